@@ -1,0 +1,18 @@
+# Notes
+
+## Open questions about the spec
+- **How far does "local" look?** A tile is taken to be legal if it overlaps nothing and the marks
+  still allow each of its four corners to be closed, as one of the eight corners of a Penrose floor.
+  The program looks no further, so a legal choice can, rarely, force a gap that nothing fits.
+- **Should such a choice be refused?** It's allowed, so that the player sees what it forced. Growth
+  stops at the gap, and she has to undo the choice.
+
+## Rules that must always hold
+1. Tile corners are exact, so the pattern never drifts.
+2. No tile overlaps another, and tiles that share an edge have matching marks on it.
+3. A tile is called forced only when every other tile for that gap breaks the matching rules.
+4. When the garden stops growing, no gap with only one legal filling is left, unless it has met a
+   gap that nothing fits.
+5. Undoing a choice removes precisely the tiles that it brought with it.
+6. A saved patch opens as it was, and no patch is replaced without asking me.
+7. A challenge is won only when all of its target is covered, and its par can be reached.
