@@ -1,0 +1,89 @@
+// Exact positions on the floor.
+//
+// Every tile edge is one unit long and points in one of ten directions, 36° apart. The sines and
+// cosines of those angles are made of whole numbers and the golden ratio φ, so four integers name a
+// corner exactly, however far it is from the origin.
+import math { pi }
+
+const golden_ratio = (1.0 + (5.0).sqrt()) / 2.0
+const sin_36 = (pi / 5.0).sin()
+
+// The number `whole + phi × φ`. Since φ is irrational, no number can be written in two ways.
+pub data Golden { whole: Int = 0, phi: Int = 0 }
+
+fn Golden.plus(self, other: Golden) -> Golden {
+  Golden { whole: @whole + other.whole, phi: @phi + other.phi }
+}
+
+fn Golden.minus(self, other: Golden) -> Golden {
+  Golden { whole: @whole - other.whole, phi: @phi - other.phi }
+}
+
+// This uses φ² = φ + 1.
+fn Golden.times(self, other: Golden) -> Golden {
+  Golden {
+    whole: @whole * other.whole + @phi * other.phi,
+    phi: @whole * other.phi + @phi * other.whole + @phi * other.phi,
+  }
+}
+
+// Twice the number is `rational + phi × √5`. If those terms differ in sign, the one with the larger
+// square decides.
+fn Golden.is_positive(self) -> Bool {
+  rational = 2 * i128(@whole) + @phi
+  root = i128(@phi)
+  if rational >= 0 and root >= 0 { return rational > 0 or root > 0 }
+  if rational <= 0 and root <= 0 { return false }
+  (rational * rational > 5 * root * root) == (rational > 0)
+}
+
+fn Golden.approximate(self) -> F64 { F64(@whole) + F64(@phi) * golden_ratio }
+
+// An angle counterclockwise from east, in tenths of a full turn.
+pub type Direction = Int where 0 <= it < 10
+
+pub fn turned(direction: Direction, tenths: Int) -> Direction { (direction + tenths).floor_mod(10) }
+
+// `x` counts halves of an edge eastward, and `y` counts lengths of sin 36° northward.
+pub data Point { x: Golden = Golden {}, y: Golden = Golden {} }
+
+pub const origin = Point {}
+
+fn point(x_whole: Int, x_phi: Int, y_whole: Int, y_phi: Int) -> Point {
+  Point { x: Golden { whole: x_whole, phi: x_phi }, y: Golden { whole: y_whole, phi: y_phi } }
+}
+
+// cos 36° is φ / 2, cos 72° is (φ - 1) / 2, and sin 72° is φ × sin 36°.
+table unit_step(direction: Direction) -> Point {
+  0 => point(2, 0, 0, 0)
+  1 => point(0, 1, 1, 0)
+  2 => point(-1, 1, 0, 1)
+  3 => point(1, -1, 0, 1)
+  4 => point(0, -1, 1, 0)
+  5 => point(-2, 0, 0, 0)
+  6 => point(0, -1, -1, 0)
+  7 => point(1, -1, 0, -1)
+  8 => point(-1, 1, 0, -1)
+  9 => point(0, 1, -1, 0)
+}
+
+// Returns the point one edge away.
+pub fn Point.step(self, direction: Direction) -> Point {
+  unit = unit_step(direction)
+  Point { x: @x.plus(unit.x), y: @y.plus(unit.y) }
+}
+
+// Returns false for a point that's on the line itself.
+pub fn Point.is_left_of(self, line_start: Point, direction: Direction) -> Bool {
+  unit = unit_step(direction)
+  east = @x.minus(line_start.x)
+  north = @y.minus(line_start.y)
+  unit.x.times(north).minus(unit.y.times(east)).is_positive()
+}
+
+// A position in edge lengths, for drawing. No rule is decided with one.
+pub data Spot { x: F64, y: F64 }
+
+pub fn Point.spot(self) -> Spot {
+  Spot { x: @x.approximate() / 2.0, y: @y.approximate() * sin_36 }
+}
