@@ -87,3 +87,7 @@ pub data Spot { x: F64, y: F64 }
 pub fn Point.spot(self) -> Spot {
   Spot { x: @x.approximate() / 2.0, y: @y.approximate() * sin_36 }
 }
+
+pub fn Spot.halfway_to(self, other: Spot) -> Spot {
+  Spot { x: (@x + other.x) / 2.0, y: (@y + other.y) / 2.0 }
+}
