@@ -1,0 +1,102 @@
+// The tiles that have been laid, and the rule for what may join them.
+import ./plane { Point, Spot }
+import ./ring { Ring, Wedge }
+import ./tile { Corner, Edge, Shape, Tile }
+
+// The floor is divided into squares, and each tile is listed under the one that holds its center.
+// No part of a tile is as much as 0.96 from its center, so tiles that overlap are in the same
+// square or in neighboring ones, with plenty to spare for rounding.
+const square_size = 2.0
+const tile_reach = 0.96
+
+data Square { column: Int, row: Int }
+
+fn square_at(spot: Spot) -> Square {
+  Square {
+    column: (spot.x / square_size).floor().to_int() else panic("the spot is on the floor"),
+    row: (spot.y / square_size).floor().to_int() else panic("the spot is on the floor"),
+  }
+}
+
+// What could be laid along an edge.
+pub type Gap = covered | free | forced(Tile) | impossible
+
+pub type Patch {
+  // In the order that they were laid.
+  pub readonly tiles: List<Tile> = [],
+  rings: Map<Point, Ring> = Map(),
+  squares: Map<Square, List<Size>> = Map(),
+}
+
+pub fn Patch.new() -> Patch { Patch {} }
+
+// Returns whether some tile already lies on the left of this edge.
+pub fn Patch.is_covered(self, edge: Edge) -> Bool {
+  @rings.get(edge.start) is some(ring) and ring.has_wedge_at(edge.direction)
+}
+
+// The matching rules. A closed ring's marks all match, so checking the corners checks the edges.
+pub fn Patch.fits(self, tile: Tile) -> Bool { @corners_accept(tile) and @has_room_for(tile) }
+
+fn Patch.corners_accept(self, tile: Tile) -> Bool {
+  Corner.all.all(corner => {
+    side = tile.side(corner)
+    ring = @rings.get(side.start) else return true
+    ring.accepts(side.direction, Wedge { shape: tile.shape, corner })
+  })
+}
+
+fn Patch.has_room_for(self, tile: Tile) -> Bool {
+  home = square_at(tile.center())
+  for column in home.column - 1..home.column + 2 {
+    for row in home.row - 1..home.row + 2 {
+      listed = @squares.get(Square { column, row }) else continue
+      if listed.any(index => @tiles[index].overlaps(tile)) { return false }
+    }
+  }
+
+  true
+}
+
+pub fn Patch.gap_at(self, edge: Edge) -> Gap {
+  if @is_covered(edge) { return :covered }
+  (thick, thin) = (edge.tile(:thick), edge.tile(:thin))
+  match (@fits(thick), @fits(thin)) {
+    (true, true) => :free
+    (true, false) => :forced(thick)
+    (false, true) => :forced(thin)
+    (false, false) => :impossible
+  }
+}
+
+pub fn Patch.lay(edit self, tile: Tile) {
+  require @fits(tile)
+
+  for corner in Corner.all {
+    side = tile.side(corner)
+    edit ring = @rings.get_or_insert(side.start, Ring.new())
+    ring.add(side.direction, Wedge { shape: tile.shape, corner })
+  }
+
+  @squares.get_or_insert(square_at(tile.center()), []).push(@tiles.size)
+  @tiles.push(tile)
+}
+
+// Lifts the latest tiles, until this many are left.
+pub fn Patch.truncate(edit self, count: Size) {
+  while @tiles.size > count { @lift_last() }
+}
+
+fn Patch.lift_last(edit self) {
+  tile = @tiles.pop() else panic("there's a tile to lift")
+  for side in tile.sides() {
+    edit ring = @rings.get(side.start) else panic("a laid tile's corners have rings")
+    ring.remove(side.direction)
+    if ring.is_empty() { @rings.swap_remove(side.start) }
+  }
+
+  square = square_at(tile.center())
+  edit listed = @squares.get(square) else panic("a laid tile is listed")
+  listed.pop()
+  if listed.is_empty() { @squares.swap_remove(square) }
+}
