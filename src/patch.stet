@@ -100,3 +100,18 @@ fn Patch.lift_last(edit self) {
   listed.pop()
   if listed.is_empty() { @squares.swap_remove(square) }
 }
+
+// For drawing: lists every tile that comes within this distance of the spot, and some that don't.
+pub fn Patch.tiles_near(self, spot: Spot, distance: F64) -> List<Size> {
+  reach = distance + tile_reach
+  low = square_at(Spot { x: spot.x - reach, y: spot.y - reach })
+  high = square_at(Spot { x: spot.x + reach, y: spot.y + reach })
+  var found = List<Size>()
+  for column in low.column..=high.column {
+    for row in low.row..=high.row {
+      if @squares.get(Square { column, row }) is some(listed) { found.extend(listed) }
+    }
+  }
+
+  found
+}

@@ -91,3 +91,5 @@ pub fn Point.spot(self) -> Spot {
 pub fn Spot.halfway_to(self, other: Spot) -> Spot {
   Spot { x: (@x + other.x) / 2.0, y: (@y + other.y) / 2.0 }
 }
+
+pub fn Spot.distance_to(self, other: Spot) -> F64 { (@x - other.x).hypot(@y - other.y) }
