@@ -1,5 +1,5 @@
 // What the player can do, apart from any keys or screen.
-import ./camera { Bounds }
+import ./camera { Bounds, Camera }
 import ./garden { Choice, Garden }
 import ./plane { Spot, origin }
 import ./tile { Shape }
@@ -9,16 +9,30 @@ import ./tile { Shape }
 const growth_divisor = 30
 const max_tiles_per_tick = 2500
 
+// A patch about triples with each choice, so a late one could fill the computer's memory. Growth
+// stops to ask each time that it has laid this many more tiles.
+const tiles_between_pauses = 1_000_000
+
 // Running takes about this many strides to go around the rim.
 const strides_per_lap = 16
+
+const zoom_step = 1.6
+const max_zoom = 16.0
+
+type Pace = steady | hurried
 
 pub type App {
   pub readonly garden: Garden,
   // A position in the garden's rim.
   cursor: Size = 0,
   pub readonly shape: Shape = :thick,
+  pace: Pace = :steady,
+  // Growth waits for the player once the patch has this many tiles.
+  pause_at: Size = tiles_between_pauses,
   // Holds every tile.
-  pub readonly bounds: Bounds,
+  bounds: Bounds,
+  // The main picture's scale while it follows the cursor, or none to show the whole patch.
+  zoom: F64? = none,
 }
 
 pub fn App.new() -> App {
@@ -30,7 +44,11 @@ pub fn App.pending(self) -> Choice? {
   Choice { edge: try @garden.rim().get(@cursor), shape: @shape }
 }
 
-pub fn App.is_growing(self) -> Bool { @garden.state is :growing(_) }
+pub fn App.is_growing(self) -> Bool { @garden.state is :growing(_) and not @is_paused() }
+
+pub fn App.is_paused(self) -> Bool {
+  @garden.state is :growing(_) and @garden.patch.tiles.size >= @pause_at
+}
 
 // Moves the cursor clockwise by this many edges.
 pub fn App.walk(edit self, edges: Int) {
@@ -46,18 +64,30 @@ pub fn App.flip_shape(edit self) {
   @shape = if @shape is :thick { :thin } else { :thick }
 }
 
-pub fn App.lay(edit self) {
-  choice = @pending() else return
+// Lays the offered tile. While tiles are growing, it hurries them along instead, so that no tile is
+// ever laid on an edge that the player hasn't seen.
+pub fn App.proceed(edit self) {
+  if @pending() is some(choice) { return @lay(choice) }
+  if @is_paused() { @allow_more_growth() }
+  @pace = :hurried
+}
+
+fn App.allow_more_growth(edit self) { @pause_at = @garden.patch.tiles.size + tiles_between_pauses }
+
+fn App.lay(edit self, choice: Choice) {
   count = @garden.patch.tiles.size
   @garden.choose(choice) catch _ { panic("the cursor is on the rim") }
   @include_tiles_from(count)
+  @pace = :steady
+  @allow_more_growth()
 }
 
 // Lays the next few forced tiles.
 pub fn App.tick(edit self) {
   if not @is_growing() { return }
   count = @garden.patch.tiles.size
-  for _ in 0..min(count / growth_divisor + 1, max_tiles_per_tick) { @garden.grow() }
+  steps = if @pace is :hurried { max_tiles_per_tick } else { count / growth_divisor + 1 }
+  for _ in 0..min(min(steps, max_tiles_per_tick), @pause_at - count) { @garden.grow() }
   @include_tiles_from(count)
   if @garden.turns.last() is some(turn) { @move_cursor_near(turn.choice.edge.middle()) }
 }
@@ -80,3 +110,35 @@ fn App.include_tiles_from(edit self, first: Size) {
 fn App.move_cursor_near(edit self, spot: Spot) {
   @cursor = @garden.rim().find_min_by(edge => edge.middle().distance_to(spot)) else return
 }
+
+// Where the player's attention is: the cursor, a dead end, or the choice that's still growing.
+pub fn App.focus(self) -> Spot {
+  match @garden.state {
+    :settled(rim) => rim[@cursor].middle()
+    :stuck(edge) => edge.middle()
+    :growing(_) => @garden.turns[@garden.turns.size - 1].choice.edge.middle()
+  }
+}
+
+// The camera for a main picture of this size.
+pub fn App.camera(self, columns: Size, rows: Size) -> Camera {
+  whole = Camera.fitting(@bounds, columns, rows)
+  if @zoom is some(scale) and scale > whole.scale {
+    Camera { ..whole, center: @focus(), scale }
+  } else {
+    whole
+  }
+}
+
+pub fn App.zoom_in(edit self, columns: Size, rows: Size) {
+  @zoom = min(@camera(columns, rows).scale * zoom_step, max_zoom)
+}
+
+pub fn App.zoom_out(edit self, columns: Size, rows: Size) {
+  scale = @camera(columns, rows).scale / zoom_step
+
+  // The slack is for rounding, so that each step out undoes a step in.
+  @zoom = if scale > 1.01 * Camera.fitting(@bounds, columns, rows).scale { scale } else { none }
+}
+
+pub fn App.show_whole(edit self) { @zoom = none }

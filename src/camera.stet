@@ -4,6 +4,9 @@ import ./plane { Spot }
 // A cell of the terminal is about twice as tall as it's wide.
 const cell_height = 2.0
 
+// The first few tiles would look silly if they filled the screen.
+const max_fitted_scale = 11.0
+
 // The smallest upright rectangle around some spots.
 pub data Bounds { low: Spot, high: Spot }
 
@@ -23,7 +26,12 @@ pub fn Camera.fitting(bounds: Bounds, columns: Size, rows: Size) -> Camera {
   width = bounds.high.x - bounds.low.x + 2.0 * margin
   height = bounds.high.y - bounds.low.y + 2.0 * margin
   scale = min(F64(max(columns - 1, 1)) / width, F64(max(rows - 1, 1)) * cell_height / height)
-  Camera { center: bounds.low.halfway_to(bounds.high), scale, columns, rows }
+  Camera {
+    center: bounds.low.halfway_to(bounds.high),
+    scale: min(scale, max_fitted_scale),
+    columns,
+    rows,
+  }
 }
 
 // Returns the column and the row, with their fractions, counted from the top left corner.

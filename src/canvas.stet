@@ -55,6 +55,7 @@ pub fn Canvas.line(edit self, from: Spot, to: Spot, ink: Color) {
     part = F64(step) / F64(max(steps, 1))
     (column, row) = (from_column + part * across, from_row + part * down)
     edit cell = @cells[@index_at(column, row) else continue]
+    if cell.symbol is not none { continue }
     dot_row = ((row - row.floor()) * 4.0).floor().to_int_clamped(0, 3)
     dot_column = ((column - column.floor()) * 2.0).floor().to_int_clamped(0, 1)
     cell.dots |= dot_bits[dot_row][dot_column]

@@ -1,19 +1,31 @@
 // What the screen shows, and what each key does.
 import extra/term_ui as ui
-import extra/tui { Style }
+import extra/tui { Frame, Style }
 import ./app { App }
 import ./camera { Camera }
 import ./picture
 
 const tick = 33ms
+const close_up_scale = 9.0
+const legend_rows = 5
 
 // This runs again after every key or timer, so change the state only inside a handler, such as
 // `if ui.is_pressed(…)` or `if ui.every(…)`.
 pub fn show(edit app: App) {
   heading(app)
-  garden_picture(app)
+  ui.row(height: :fill, gap: 1, () => {
+    garden_picture(edit app)
+    ui.column(width: :percent(35), () => {
+      close_up(app)
+      legend(app)
+    })
+  })
+
   ui.label(status(app))
-  ui.label("←→ walk  ↑↓ run  Space shape  Enter lay  u undo  q quit", style: Style { dim: true })
+  ui.label("←→ walk  ↑↓ run  Space shape  Enter lay  u undo  +- zoom  q quit", style: Style {
+    dim: true,
+  })
+
   handle_keys(edit app)
   if app.is_growing() and ui.every("growth", tick) { app.tick() }
 }
@@ -24,7 +36,7 @@ fn handle_keys(edit app: App) {
   if ui.is_pressed(:down) { app.run(-1) }
   if ui.is_pressed(:up) { app.run(1) }
   if ui.is_pressed(:char(' ')) { app.flip_shape() }
-  if ui.is_pressed(:enter) { app.lay() }
+  if ui.is_pressed(:enter) { app.proceed() }
   if ui.is_pressed(:char('u')) { app.undo() }
   if ui.is_pressed(:char('q')) { ui.quit() }
 }
@@ -49,16 +61,52 @@ fn status(app: App) -> Text {
 
   forced = garden.tiles_brought_by(number - 1) - 1
   match garden.state {
-    :growing(_) => "Choice {number} has forced {tile_count(forced)} so far…"
+    :growing(_) if app.is_paused() =>
+      "Paused after {tile_count(forced)}. Enter grows more, and u undoes them."
+    :growing(_) => "Choice {number} has forced {tile_count(forced)} so far. Enter hurries it."
     :stuck(_) => "Dead end: nothing fits at the ✗. Press u to undo choice {number}."
     :settled(_) if forced == 0 => "Choice {number} forced nothing. {offer}"
     :settled(_) => "Choice {number} forced {tile_count(forced)}. {offer}"
   }
 }
 
-fn garden_picture(app: App) {
-  ui.canvas((edit frame) => {
-    camera = Camera.fitting(app.bounds, frame.columns, frame.rows)
-    picture.draw(edit frame, camera, app.garden, app.pending())
+fn garden_picture(edit app: App) {
+  ui.with_size((columns, rows) => {
+    ui.canvas((edit frame) => draw(edit frame, app, app.camera(frame.columns, frame.rows)))
+    if ui.is_pressed(:char('+')) or ui.is_pressed(:char('=')) { app.zoom_in(columns, rows) }
+    if ui.is_pressed(:char('-')) { app.zoom_out(columns, rows) }
+    if ui.is_pressed(:char('0')) { app.show_whole() }
+  })
+}
+
+fn close_up(app: App) {
+  ui.panel("Close up", height: :fill, () => ui.canvas((edit frame) => {
+    camera = Camera {
+      center: app.focus(),
+      scale: close_up_scale,
+      columns: frame.columns,
+      rows: frame.rows,
+    }
+
+    draw(edit frame, app, camera)
+  }))
+}
+
+fn draw(edit frame: Frame, app: App, camera: Camera) {
+  picture.draw(edit frame, camera, app.garden, app.pending())
+}
+
+// The key to the colors, for the latest choices.
+fn legend(app: App) {
+  turns = app.garden.turns
+  ui.panel("Choices", height: :fixed(legend_rows + 2), () => {
+    for index in max(turns.size - legend_rows, 0)..turns.size {
+      number = "{index + 1}".pad_start(2)
+      forced = (app.garden.tiles_brought_by(index) - 1).with_commas()
+      ui.label(
+        "█ {number} {turns[index].choice.shape.name.pad_end(5)} forced {forced}",
+        style: Style { color: picture.color_of(index) },
+      )
+    }
   })
 }

@@ -53,7 +53,9 @@ test "a dead end is marked, and takes no more tiles until it's undone" {
   var ann = Player.new()
   ann.play(dead_end)
   ann.press("{right}\r")
-  expect ann.screen().contains("Dead end") and ann.screen().count("✗") == 2
+
+  // The cross is in the main picture, the close-up and the message.
+  expect ann.screen().contains("Dead end") and ann.screen().count("✗") == 3
   expect ann.app.garden.turns.size == 4
   ann.press("u")
   expect ann.app.garden.turns.size == 3 and ann.app.pending() is not none
@@ -63,4 +65,22 @@ test "it can be drawn at any size" {
   var ann = Player.new((each(0, 1, 7, 200), each(0, 1, 5, 60)))
   ann.play(dead_end[..2])
   expect ann.app.garden.turns.size == 2
+}
+
+test "the legend says what each choice forced" {
+  var ann = Player.new()
+  ann.play(dead_end[..2])
+  forced = ann.app.garden.patch.tiles.size - 4
+  expect ann.screen().contains("1 thin  forced 2 ")
+    and ann.screen().contains("2 thick forced {forced} ")
+}
+
+test "zooming follows the cursor, and steps back to the whole patch" {
+  var ann = Player.new()
+  ann.play(dead_end[..3])
+  whole = ann.screen()
+  ann.press("+")
+  expect ann.screen() != whole and ann.app.camera(51, 21).center == ann.app.focus()
+  ann.press(each("-", "+--", "+++++++++++0", "-----"))
+  expect ann.screen() == whole
 }

@@ -1,0 +1,32 @@
+import ./helpers { dead_end, garden_after }
+import ./player { Player }
+
+// A player who has just made a third choice, whose tiles are about to grow.
+fn growing_player() -> Player {
+  var ann = Player.new()
+  ann.play(dead_end[..2])
+  ann.app.cursor = dead_end[2].place
+  ann.press(" \r")
+  ann
+}
+
+test "Enter during growth hurries it, and lays nothing of its own" {
+  var ann = growing_player()
+  ann.press("\r\r")
+  ann.app.tick()
+  expect ann.app.garden.patch == garden_after(dead_end[..3]).patch and not ann.app.is_growing()
+}
+
+test "a long growth pauses, and carries on at Enter" {
+  var ann = growing_player()
+  pause_at = ann.app.garden.patch.tiles.size + 5
+  ann.app.pause_at = pause_at
+  ann.press(each("", "\r"))
+  ann.wait()
+  expect ann.app.garden.patch.tiles.size == pause_at
+    and ann.screen().contains("Paused after 5 tiles")
+
+  ann.press("\r")
+  ann.wait()
+  expect ann.app.garden.patch == garden_after(dead_end[..3]).patch
+}
