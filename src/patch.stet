@@ -101,7 +101,7 @@ fn Patch.lift_last(edit self) {
   if listed.is_empty() { @squares.swap_remove(square) }
 }
 
-// For drawing: lists every tile that comes within this distance of the spot, and some that don't.
+// Lists every tile that comes within this distance of the spot, and some that don't.
 pub fn Patch.tiles_near(self, spot: Spot, distance: F64) -> List<Size> {
   reach = distance + tile_reach
   low = square_at(Spot { x: spot.x - reach, y: spot.y - reach })
@@ -114,4 +114,8 @@ pub fn Patch.tiles_near(self, spot: Spot, distance: F64) -> List<Size> {
   }
 
   found
+}
+
+pub fn Patch.covers(self, point: Point) -> Bool {
+  @tiles_near(point.spot(), 0.0).any(index => @tiles[index].covers(point))
 }
