@@ -1,7 +1,8 @@
 // What the player can do, apart from any keys or screen.
 import ./camera { Bounds, Camera }
+import ./challenge { Challenge }
 import ./garden { Choice, Garden }
-import ./plane { Spot, origin }
+import ./plane { Point, Spot, origin }
 import ./tile { Shape }
 
 // Each tick lays this share of the patch's size, so that a small growth can be followed tile by
@@ -23,21 +24,26 @@ type Pace = steady | hurried
 
 pub type App {
   pub readonly garden: Garden,
+  pub readonly challenge: Challenge?,
   // A position in the garden's rim.
   cursor: Size = 0,
   pub readonly shape: Shape = :thick,
   pace: Pace = :steady,
   // Growth waits for the player once the patch has this many tiles.
   pause_at: Size = tiles_between_pauses,
-  // Holds every tile.
+  // Holds every tile and flower.
   bounds: Bounds,
   // The main picture's scale while it follows the cursor, or none to show the whole patch.
   zoom: F64? = none,
 }
 
-pub fn App.new() -> App {
-  App { garden: Garden.new(), bounds: Bounds.around(origin.spot()) }
+pub fn App.new(challenge: Challenge? = none) -> App {
+  var app = App { garden: Garden.new(), challenge, bounds: Bounds.around(origin.spot()) }
+  app.measure_bounds()
+  app
 }
+
+pub fn App.flowers(self) -> List<Point> { @challenge?.flowers() else [] }
 
 // The choice that `lay` would make. There's none unless the garden is settled.
 pub fn App.pending(self) -> Choice? {
@@ -97,7 +103,12 @@ pub fn App.undo(edit self) {
   undone = @garden.undo() else return
   @move_cursor_near(undone.edge.middle())
   @shape = undone.shape
+  @measure_bounds()
+}
+
+fn App.measure_bounds(edit self) {
   @bounds = Bounds.around(origin.spot())
+  for flower in @flowers() { @bounds.include(flower.spot()) }
   @include_tiles_from(0)
 }
 

@@ -5,7 +5,7 @@ import ./player { Player }
 fn growing_player() -> Player {
   var ann = Player.new()
   ann.play(dead_end[..2])
-  ann.app.cursor = dead_end[2].place
+  ann.game.app.cursor = dead_end[2].place
   ann.press(" \r")
   ann
 }
@@ -13,20 +13,21 @@ fn growing_player() -> Player {
 test "Enter during growth hurries it, and lays nothing of its own" {
   var ann = growing_player()
   ann.press("\r\r")
-  ann.app.tick()
-  expect ann.app.garden.patch == garden_after(dead_end[..3]).patch and not ann.app.is_growing()
+  ann.game.app.tick()
+  expect ann.game.app.garden.patch == garden_after(dead_end[..3]).patch
+    and not ann.game.app.is_growing()
 }
 
 test "a long growth pauses, and carries on at Enter" {
   var ann = growing_player()
-  pause_at = ann.app.garden.patch.tiles.size + 5
-  ann.app.pause_at = pause_at
+  pause_at = ann.game.app.garden.patch.tiles.size + 5
+  ann.game.app.pause_at = pause_at
   ann.press(each("", "\r"))
   ann.wait()
-  expect ann.app.garden.patch.tiles.size == pause_at
+  expect ann.game.app.garden.patch.tiles.size == pause_at
     and ann.screen().contains("Paused after 5 tiles")
 
   ann.press("\r")
   ann.wait()
-  expect ann.app.garden.patch == garden_after(dead_end[..3]).patch
+  expect ann.game.app.garden.patch == garden_after(dead_end[..3]).patch
 }

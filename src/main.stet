@@ -6,8 +6,8 @@ import io
 import screen_io { ScreenIo }
 import terminal
 import extra/term_ui as ui
-import ./app { App }
-import ./view
+import ./game { Game }
+import ./menus
 
 // Grows a floor of Penrose tiles, one choice at a time.
 data Options is cli.Cli {}
@@ -16,12 +16,12 @@ data Options is cli.Cli {}
 const time_to_stop = 5s
 
 // Takes over the terminal, runs the view until it ends, and then puts the terminal back.
-fn run_on_screen(edit app: App) -> ui.Ending {
+fn run_on_screen(edit game: Game) -> ui.Ending {
   (ending, received) = terminal.full_screen(time_to_stop, screen => with ScreenIo = screen.io() {
     // `ui.run` would copy the whole patch for every key and every frame of growth.
     options = ui.Options { uses_mouse: false }
     ui.run_without_undo(options, (edit provider) => with ui.View = edit provider {
-      view.show(edit app)
+      menus.show(edit game)
     })
   })
 
@@ -32,8 +32,8 @@ fn run_on_screen(edit app: App) -> ui.Ending {
 
 fn main() -> u8 {
   _ = cli.read<Options>("tile-garden") catch e { return cli.report(e) }
-  var app = App.new()
-  ending = run_on_screen(edit app) catch e {
+  var game = Game.new()
+  ending = run_on_screen(edit game) catch e {
     return io.report(1, "tile-garden: can't use the terminal: {e}")
   }
 

@@ -3,7 +3,7 @@ import extra/tui { Color, Frame }
 import ./camera { Camera }
 import ./canvas { Canvas, soil }
 import ./garden { Choice, Garden }
-import ./plane { Direction, Spot, turned }
+import ./plane { Direction, Point, Spot, turned }
 import ./tile { Edge, Shape, Tile }
 
 // The smallest scales at which there's room for outlines, and for marks.
@@ -12,6 +12,7 @@ const mark_scale = 7.5
 
 const black: Color = :rgb(0, 0, 0)
 const white: Color = :rgb(255, 255, 255)
+const pink: Color = :rgb(255, 135, 215)
 const red: Color = :rgb(215, 0, 0)
 
 // One for each choice. Neighbors in the list are far apart in hue, since their tiles will touch.
@@ -43,11 +44,19 @@ table brightness(shape: Shape, has_outlines: Bool) -> Int {
 }
 
 // `pending` is the tile that the cursor offers.
-pub fn draw(edit frame: Frame, camera: Camera, garden: Garden, pending: Choice?) {
+pub fn draw(edit frame: Frame, camera: Camera, garden: Garden, pending: Choice?, flowers: [Point]) {
   var canvas = Canvas.new(camera)
   has_outlines = camera.scale >= outline_scale
   canvas.fill(not has_outlines, spot => color_at(garden, spot, has_outlines))
   if has_outlines { draw_outlines(edit canvas, garden) }
+
+  for flower in flowers {
+    if garden.patch.covers(flower) {
+      canvas.write(flower.spot(), "✿", black, background: white)
+    } else {
+      canvas.write(flower.spot(), "❀", pink)
+    }
+  }
 
   if pending is some(choice) {
     offered = choice.edge.tile(choice.shape)

@@ -1,24 +1,24 @@
 // Plays the program through its keys, with no terminal.
 import extra/term_ui as ui
 import extra/tui { Frame }
-import ./app { App }
+import ./game { Game }
 import ./helpers { Move }
-import ./view
+import ./menus
 
 pub const right = "\x1b[C"
 pub const left = "\x1b[D"
 pub const up = "\x1b[A"
 pub const down = "\x1b[B"
 
-pub type Player { pub app: App, pub session: ui.Session }
+pub type Player { pub game: Game, pub session: ui.Session }
 
 pub fn Player.new(size: (Int, Int) = (80, 24)) -> Player {
-  Player { app: App.new(), session: ui.Session.new(size) }
+  Player { game: Game.new(), session: ui.Session.new(size) }
 }
 
 pub fn Player.frame(edit self) -> Frame {
-  edit app = @app
-  @session.render((edit provider) => with ui.View = edit provider { view.show(edit app) })
+  edit game = @game
+  @session.render((edit provider) => with ui.View = edit provider { menus.show(edit game) })
 }
 
 pub fn Player.screen(edit self) -> Text { @frame().text() }
@@ -30,14 +30,14 @@ pub fn Player.press(edit self, keys: Str) {
 
 // Lets the tiles finish growing, without drawing each step.
 pub fn Player.wait(edit self) {
-  while @app.is_growing() { @app.tick() }
+  while @game.app.is_growing() { @game.app.tick() }
 }
 
 pub fn Player.play(edit self, moves: [Move]) {
   for move in moves {
-    choice = helpers.choice_for(@app.garden, move)
-    while @app.pending()?.edge != choice.edge { @app.walk(1) }
-    @press(if @app.shape == move.shape { "\r" } else { " \r" })
+    choice = helpers.choice_for(@game.app.garden, move)
+    while @game.app.pending()?.edge != choice.edge { @game.app.walk(1) }
+    @press(if @game.app.shape == move.shape { "\r" } else { " \r" })
     @wait()
   }
 }

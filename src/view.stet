@@ -1,6 +1,6 @@
-// What the screen shows, and what each key does.
+// The garden's screen, and the keys that play in it.
 import extra/term_ui as ui
-import extra/tui { Frame, Style }
+import extra/tui { Color, Frame, Style }
 import ./app { App }
 import ./camera { Camera }
 import ./picture
@@ -21,11 +21,7 @@ pub fn show(edit app: App) {
     })
   })
 
-  ui.label(status(app))
-  ui.label("←→ walk  ↑↓ run  Space shape  Enter lay  u undo  +- zoom  q quit", style: Style {
-    dim: true,
-  })
-
+  status_line(app)
   handle_keys(edit app)
   if app.is_growing() and ui.every("growth", tick) { app.tick() }
 }
@@ -38,15 +34,38 @@ fn handle_keys(edit app: App) {
   if ui.is_pressed(:char(' ')) { app.flip_shape() }
   if ui.is_pressed(:enter) { app.proceed() }
   if ui.is_pressed(:char('u')) { app.undo() }
-  if ui.is_pressed(:char('q')) { ui.quit() }
 }
 
 fn heading(app: App) {
   choices = app.garden.turns.size.with_noun("choice", "choices")
   ui.row(gap: 2, () => {
-    ui.label("Never Repeating Tile Garden", style: Style { bold: true }, width: :fill)
+    ui.label(title(app), style: Style { bold: true }, width: :fill)
     ui.label("{choices}, {tile_count(app.garden.patch.tiles.size)}")
   })
+}
+
+fn title(app: App) -> Text {
+  challenge = app.challenge else return "Never Repeating Tile Garden"
+  flowers = challenge.flowers()
+  covered = flowers.count(flower => app.garden.patch.covers(flower))
+  "{challenge.title}: {covered} of {flowers.size} covered, par {challenge.par}"
+}
+
+fn status_line(app: App) {
+  if app.challenge is some(challenge) and challenge.is_won(app.garden) {
+    ui.label(verdict(app.garden.turns.size, challenge.par), style: Style {
+      color: :green,
+      bold: true,
+    })
+  } else {
+    color: Color = if app.garden.state is :stuck(_) { :red } else { :usual }
+    ui.label(status(app), style: Style { color })
+  }
+}
+
+fn verdict(choices: Size, par: Size) -> Text {
+  remark = if choices <= par { "Nobody could do it in fewer!" } else { "It can be done in {par}." }
+  "Covered in {choices} choices. {remark} Press c for another."
 }
 
 fn tile_count(count: Size) -> Text {
@@ -57,7 +76,10 @@ fn status(app: App) -> Text {
   garden = app.garden
   number = garden.turns.size
   offer = "Enter lays a {app.shape.name} tile."
-  if number == 0 { return "{offer} Space changes its shape." }
+  if number == 0 {
+    goal = if app.challenge is none { "" } else { "Cover every ❀ with few choices. " }
+    return "{goal}{offer} Space changes it."
+  }
 
   forced = garden.tiles_brought_by(number - 1) - 1
   match garden.state {
@@ -93,7 +115,7 @@ fn close_up(app: App) {
 }
 
 fn draw(edit frame: Frame, app: App, camera: Camera) {
-  picture.draw(edit frame, camera, app.garden, app.pending())
+  picture.draw(edit frame, camera, app.garden, app.pending(), app.flowers())
 }
 
 // The key to the colors, for the latest choices.

@@ -15,13 +15,13 @@ test "forced tiles appear one by one" {
 test "the cursor walks and runs around the rim, both ways" {
   var ann = Player.new()
   ann.play(dead_end[..2])
-  start = ann.app.pending() else panic("there's a cursor")
+  start = ann.game.app.pending() else panic("there's a cursor")
   ann.press(right)
-  expect ann.app.pending()?.edge.start == start.edge.end()
+  expect ann.game.app.pending()?.edge.start == start.edge.end()
   ann.press("{left}{up}")
-  expect ann.app.pending() != start
-  ann.press(down + right.repeat(ann.app.garden.rim().size))
-  expect ann.app.pending() == start
+  expect ann.game.app.pending() != start
+  ann.press(down + right.repeat(ann.game.app.garden.rim().size))
+  expect ann.game.app.pending() == start
 }
 
 test "undo brings back the picture and the offered tile, even during growth" {
@@ -56,21 +56,21 @@ test "a dead end is marked, and takes no more tiles until it's undone" {
 
   // The cross is in the main picture, the close-up and the message.
   expect ann.screen().contains("Dead end") and ann.screen().count("✗") == 3
-  expect ann.app.garden.turns.size == 4
+  expect ann.game.app.garden.turns.size == 4
   ann.press("u")
-  expect ann.app.garden.turns.size == 3 and ann.app.pending() is not none
+  expect ann.game.app.garden.turns.size == 3 and ann.game.app.pending() is not none
 }
 
 test "it can be drawn at any size" {
   var ann = Player.new((each(0, 1, 7, 200), each(0, 1, 5, 60)))
   ann.play(dead_end[..2])
-  expect ann.app.garden.turns.size == 2
+  expect ann.game.app.garden.turns.size == 2
 }
 
 test "the legend says what each choice forced" {
   var ann = Player.new()
   ann.play(dead_end[..2])
-  forced = ann.app.garden.patch.tiles.size - 4
+  forced = ann.game.app.garden.patch.tiles.size - 4
   expect ann.screen().contains("1 thin  forced 2 ")
     and ann.screen().contains("2 thick forced {forced} ")
 }
@@ -80,7 +80,7 @@ test "zooming follows the cursor, and steps back to the whole patch" {
   ann.play(dead_end[..3])
   whole = ann.screen()
   ann.press("+")
-  expect ann.screen() != whole and ann.app.camera(51, 21).center == ann.app.focus()
+  expect ann.screen() != whole and ann.game.app.camera(51, 21).center == ann.game.app.focus()
   ann.press(each("-", "+--", "+++++++++++0", "-----"))
   expect ann.screen() == whole
 }

@@ -32,7 +32,7 @@ fn main() {
   wait_for(terminal, edit screen, "0 choices, 0 tiles")
   terminal.add(" \r".bytes)
   wait_for(terminal, edit screen, "Choice 1 forced 2 tiles")
-  terminal.add("q".bytes)
+  terminal.add("qy".bytes)
 
   // Read to the end, since it can't end while the terminal's buffer is full.
   while tasks.limit_waits(10s, () => terminal.next()) is not none {}

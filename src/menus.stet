@@ -1,0 +1,91 @@
+// The whole screen: the garden, with any dialog over it.
+import extra/term_ui as ui
+import extra/tui { Style }
+import ./challenge { Challenge }
+import ./game { Action, Game }
+import ./view
+
+const help_text = """
+  Two tiles can share an edge only if their arrows on it match: single (→) or double (⇒), and the same way round. Choose one tile, and every gap with only one legal filling is filled in that choice's color.
+
+  ← →     walk the cursor around the patch
+  ↑ ↓     run around it
+  Space   offer the other shape, thick or thin
+  Enter   lay the tile, or hurry the ones that it forces
+  u       undo the last choice, and all that it forced
+  + - 0   zoom in, zoom out, show the whole patch
+  c       start a challenge, or a new free garden
+  q       quit
+  """
+
+pub fn show(edit game: Game) {
+  view.show(edit game.app)
+  hint("←→↑↓ move  Space shape  Enter lay  u undo  c challenges  ? help  q quit")
+  if ui.is_pressed(:char('?')) { game.dialog = :help }
+  if ui.is_pressed(:char('c')) { game.dialog = :challenges(next_challenge_row(game)) }
+  if ui.is_pressed(:char('q')) { game.request(:quit) }
+
+  match copy game.dialog {
+    none => {}
+    some(:help) => help_dialog(edit game)
+    some(:challenges(selected)) => challenge_dialog(edit game, selected)
+    some(:discard(action)) => discard_dialog(edit game, action)
+  }
+
+  if game.has_quit { ui.quit() }
+}
+
+fn hint(keys: Str) { ui.label(keys, style: Style { dim: true }) }
+
+// A dialog that Escape closes.
+fn dialog(edit game: Game, title: Str, keys: Str, content: fn(edit Game)) {
+  ui.dialog(title, title, width: :fixed(62), () => {
+    content(edit game)
+    ui.label("")
+    hint(keys)
+    if ui.is_pressed(:escape) { game.dialog = none }
+  })
+}
+
+fn help_dialog(edit game: Game) {
+  dialog(edit game, "How to play", "Esc close", (edit current) => {
+    ui.text(help_text)
+    if ui.is_pressed(:enter) or ui.is_pressed(:char('?')) { current.dialog = none }
+  })
+}
+
+// The menu's first row is the free garden.
+fn challenge_at(row: Size) -> Challenge? { Challenge.all.get(row - 1) }
+
+// The menu opens at the present challenge, or at the next one once that's won.
+fn next_challenge_row(game: Game) -> Size {
+  challenge = game.app.challenge else return 1
+  row = Int(challenge) + 1
+  if challenge.is_won(game.app.garden) { (row + 1) % (Challenge.all.size + 1) } else { row }
+}
+
+fn challenge_dialog(edit game: Game, selected: Size) {
+  dialog(edit game, "Challenges", "↑↓ choose  Enter start  Esc back", (edit current) => {
+    count = Challenge.all.size + 1
+    row = ui.list("challenges", count, selected, height: :fixed(count), row => {
+      ui.label(challenge_label(challenge_at(row)))
+    })
+
+    current.dialog = :challenges(row)
+    if ui.is_pressed(:enter) { current.request(:start(challenge_at(row))) }
+  })
+}
+
+fn challenge_label(choice: Challenge?) -> Text {
+  challenge = choice else return "Free garden"
+  flowers = challenge.flowers().size.with_noun("flower", "flowers")
+  "{challenge.title.pad_end(18)}{flowers.pad_end(14)}par {challenge.par}"
+}
+
+fn discard_dialog(edit game: Game, action: Action) {
+  dialog(edit game, "This patch isn't saved", "y discard it  n keep it", (edit current) => {
+    ui.text(if action is :quit { "Quit anyway?" } else { "Leave it for another?" })
+    if ui.is_pressed(:char('y')) { current.perform(action) }
+    if ui.is_pressed(:char('n')) { current.dialog = none }
+  })
+}

@@ -1,0 +1,68 @@
+import ./helpers { Move }
+import ./player { Player, down, up }
+
+const escape = "\x1b"
+const thin = Move { place: 0, shape: :thin }
+const thick = Move { place: 0, shape: :thick }
+
+test "the help opens and closes, and keys don't reach the garden behind it" {
+  var ann = Player.new()
+  ann.press("? ")
+  expect ann.screen().contains("How to play") and ann.screen().contains("q       quit")
+  ann.press(each(escape, "\r", "?"))
+  expect ann.screen() == Player.new().screen()
+}
+
+test "a challenge is won at par, and the menu then offers the next" {
+  var ann = Player.new()
+  ann.press("c\r")
+  expect ann.screen().contains("First flower: 0 of 1 covered, par 2")
+  ann.play([thin])
+  expect ann.screen().contains("❀") and not ann.screen().contains("Covered")
+  ann.play([thin])
+  expect ann.screen().contains("Covered in 2 choices. Nobody could do it in fewer!")
+  expect ann.screen().contains("✿") and not ann.screen().contains("❀")
+
+  ann.press("c\ry")
+  expect ann.game.app.challenge == :border and ann.game.app.garden.turns.is_empty()
+}
+
+test "a win over par says so" {
+  var ann = Player.new()
+  ann.press("c\r")
+  ann.play([thin, thick, thick])
+  expect ann.screen().contains("Covered in 3 choices. It can be done in 2.")
+}
+
+test "every flower is in sight when a challenge starts" {
+  challenge = each(Challenge.all)
+  var ann = Player.new()
+  ann.press("c{down.repeat(Int(challenge))}\r")
+
+  // The message has one too, and the close-up may have more.
+  expect ann.screen().count("❀") > challenge.flowers().size
+}
+
+test "the menu's first row starts a free garden" {
+  var ann = Player.new()
+  ann.press("c\rc{up}\r")
+  expect ann.game.app.challenge is none and ann.game.dialog is none
+}
+
+test "a patch isn't discarded without a yes" {
+  var ann = Player.new()
+  ann.play([thin])
+  before = ann.screen()
+  ann.press(each("q", "c\r"))
+  expect ann.screen().contains("This patch isn't saved")
+  ann.press(each("n", escape, "\rn"))
+  expect ann.screen() == before and not ann.session.has_quit()
+  ann.press("qy")
+  expect ann.session.has_quit()
+}
+
+test "an empty garden quits at once" {
+  var ann = Player.new()
+  ann.press("q")
+  expect ann.session.has_quit()
+}
