@@ -1,0 +1,40 @@
+// What's saved of a patch. Only the choices are kept, since they decide every other tile. So a file
+// can't hold an illegal patch: each choice is checked as it's played again.
+import json { Json }
+import ./challenge { Challenge }
+import ./garden { Choice, Garden }
+
+pub data Record { challenge: Challenge?, choices: List<Choice> }
+pub Record is Json { is_saved = true }
+
+pub fn Record.of(garden: Garden, challenge: Challenge?) -> Record {
+  Record { challenge, choices: garden.turns.map(turn => turn.choice) }
+}
+
+pub fn Record.encode(self) -> Text { json.encode(self) }
+
+pub fn Record.decode(bytes: [u8]) -> Record { json.decode_strict<Record>(bytes) }
+
+// Grows a garden from a record, a little at a time, since a large one takes a while.
+pub type Replay { pub readonly record: Record, pub readonly garden: Garden }
+
+pub fn Replay.new(take record: Record) -> Replay { Replay { record, garden: Garden.new() } }
+
+// The last choice's tiles are left to grow on the screen, where the player can pause or undo them.
+pub fn Replay.is_done(self) -> Bool { @garden.turns.size == @record.choices.size }
+
+// Choices are numbered from 1.
+pub data IllegalChoice { number: Size }
+
+// Each step lays at most one tile.
+pub fn Replay.advance(edit self, steps: Size) {
+  for _ in 0..steps {
+    made = @garden.turns.size
+    choice = @record.choices.get(made) else return
+    if @garden.state is :growing(_) {
+      @garden.grow()
+    } else {
+      @garden.choose(choice) catch _ { fail IllegalChoice { number: made + 1 } }
+    }
+  }
+}
