@@ -1,4 +1,4 @@
-// tile-garden
+// tile-garden [FOLDER]
 //
 // Shows a screen on the terminal until the user quits.
 import cli
@@ -10,18 +10,22 @@ import ./game { Game }
 import ./menus
 
 // Grows a floor of Penrose tiles, one choice at a time.
-data Options is cli.Cli {}
+data Options {
+  folder: cli.File?,  // where patches are saved (default: gardens)
+}
+
+Options is cli.Cli { folder as "FOLDER" }
 
 // How long the program has to finish after a signal such as SIGTERM.
 const time_to_stop = 5s
 
 // Takes over the terminal, runs the view until it ends, and then puts the terminal back.
-fn run_on_screen(edit game: Game) -> ui.Ending {
+fn run_on_screen(edit game: Game, folder: Path) -> ui.Ending {
   (ending, received) = terminal.full_screen(time_to_stop, screen => with ScreenIo = screen.io() {
     // `ui.run` would copy the whole patch for every key and every frame of growth.
     options = ui.Options { uses_mouse: false }
     ui.run_without_undo(options, (edit provider) => with ui.View = edit provider {
-      menus.show(edit game)
+      menus.show(edit game, folder)
     })
   })
 
@@ -31,9 +35,10 @@ fn run_on_screen(edit game: Game) -> ui.Ending {
 }
 
 fn main() -> u8 {
-  _ = cli.read<Options>("tile-garden") catch e { return cli.report(e) }
+  options = cli.read<Options>("tile-garden") catch e { return cli.report(e) }
+  folder: Path = options.folder?.path() else "gardens"
   var game = Game.new()
-  ending = run_on_screen(edit game) catch e {
+  ending = run_on_screen(edit game, folder) catch e {
     return io.report(1, "tile-garden: can't use the terminal: {e}")
   }
 

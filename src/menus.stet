@@ -15,21 +15,27 @@ const help_text = """
   u       undo the last choice, and all that it forced
   + - 0   zoom in, zoom out, show the whole patch
   c       start a challenge, or a new free garden
+  s       save the patch
   q       quit
   """
 
-pub fn show(edit game: Game) {
+// `folder` holds the saved patches.
+pub fn show(edit game: Game, folder: Path) {
   view.show(edit game.app)
-  hint("←→↑↓ move  Space shape  Enter lay  u undo  c challenges  ? help  q quit")
+  hint("←→↑↓ move  Space shape  Enter lay  u undo  c challenges  s save  ? help  q quit")
   if ui.is_pressed(:char('?')) { game.dialog = :help }
   if ui.is_pressed(:char('c')) { game.dialog = :challenges(next_challenge_row(game)) }
+  if ui.is_pressed(:char('s')) { game.dialog = :save(game.saved?.name else "") }
   if ui.is_pressed(:char('q')) { game.request(:quit) }
 
   match copy game.dialog {
     none => {}
-    some(:help) => help_dialog(edit game)
+    some(:help) => notice_dialog(edit game, "How to play", help_text)
     some(:challenges(selected)) => challenge_dialog(edit game, selected)
     some(:discard(action)) => discard_dialog(edit game, action)
+    some(:save(name)) => save_dialog(edit game, folder, name)
+    some(:overwrite(name)) => overwrite_dialog(edit game, folder, name)
+    some(:notice(title, message)) => notice_dialog(edit game, title, message)
   }
 
   if game.has_quit { ui.quit() }
@@ -47,9 +53,9 @@ fn dialog(edit game: Game, title: Str, keys: Str, content: fn(edit Game)) {
   })
 }
 
-fn help_dialog(edit game: Game) {
-  dialog(edit game, "How to play", "Esc close", (edit current) => {
-    ui.text(help_text)
+fn notice_dialog(edit game: Game, title: Str, message: Str) {
+  dialog(edit game, title, "Enter close", (edit current) => {
+    ui.text(message)
     if ui.is_pressed(:enter) or ui.is_pressed(:char('?')) { current.dialog = none }
   })
 }
@@ -87,5 +93,22 @@ fn discard_dialog(edit game: Game, action: Action) {
     ui.text(if action is :quit { "Quit anyway?" } else { "Leave it for another?" })
     if ui.is_pressed(:char('y')) { current.perform(action) }
     if ui.is_pressed(:char('n')) { current.dialog = none }
+  })
+}
+
+fn save_dialog(edit game: Game, folder: Path, typed: Str) {
+  dialog(edit game, "Save the patch as", "Enter save  Esc back", (edit current) => {
+    var name: Text = typed
+    is_entered = ui.text_input("name", edit name, placeholder: "a name")
+    current.dialog = :save(name)
+    if is_entered and not name.is_blank() { current.save(folder, name.trim()) }
+  })
+}
+
+fn overwrite_dialog(edit game: Game, folder: Path, name: Str) {
+  dialog(edit game, "That name is taken", "y replace it  n choose another name", (edit current) => {
+    ui.text("Replace the patch that's saved as {name}?")
+    if ui.is_pressed(:char('y')) { current.overwrite(folder, name) }
+    if ui.is_pressed(:char('n')) { current.dialog = :save(name) }
   })
 }

@@ -18,7 +18,9 @@ pub fn Player.new(size: (Int, Int) = (80, 24)) -> Player {
 
 pub fn Player.frame(edit self) -> Frame {
   edit game = @game
-  @session.render((edit provider) => with ui.View = edit provider { menus.show(edit game) })
+  @session.render((edit provider) => with ui.View = edit provider {
+    menus.show(edit game, "gardens")
+  })
 }
 
 pub fn Player.screen(edit self) -> Text { @frame().text() }
