@@ -8,7 +8,7 @@ import ./tile { Shape }
 // Each tick lays this share of the patch's size, so that a small growth can be followed tile by
 // tile and a large one takes about as long. The cap keeps the keys responsive.
 const growth_divisor = 30
-const max_tiles_per_tick = 2500
+pub const max_tiles_per_tick = 2500
 
 // A patch about triples with each choice, so a late one could fill the computer's memory. Growth
 // stops to ask each time that it has laid this many more tiles.
@@ -30,16 +30,17 @@ pub type App {
   pub readonly shape: Shape = :thick,
   pace: Pace = :steady,
   // Growth waits for the player once the patch has this many tiles.
-  pause_at: Size = tiles_between_pauses,
+  pause_at: Size = 0,
   // Holds every tile and flower.
   bounds: Bounds,
   // The main picture's scale while it follows the cursor, or none to show the whole patch.
   zoom: F64? = none,
 }
 
-pub fn App.new(challenge: Challenge? = none) -> App {
-  var app = App { garden: Garden.new(), challenge, bounds: Bounds.around(origin.spot()) }
+pub fn App.new(challenge: Challenge? = none, take garden: Garden = Garden.new()) -> App {
+  var app = App { garden, challenge, bounds: Bounds.around(origin.spot()) }
   app.measure_bounds()
+  app.allow_more_growth()
   app
 }
 

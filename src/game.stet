@@ -1,8 +1,9 @@
 // What surrounds the play: which garden is open, whether it's saved, and which dialog is showing.
 import io
-import ./app { App }
+import json
+import ./app { App, max_tiles_per_tick }
 import ./challenge { Challenge }
-import ./record { Record }
+import ./record { IllegalChoice, Record, Replay }
 import ./shelf
 
 pub type Dialog =
@@ -12,22 +13,29 @@ pub type Dialog =
   | discard(Action)
   | save(name: Text)
   | overwrite(name: Text)
+  | open(names: List<Text>, selected: Size)
   | notice(title: Text, message: Text)
 
 // Something that takes the present patch away.
-pub type Action = quit | start(Challenge?)
+pub type Action = quit | start(Challenge?) | open(name: Text)
 
 pub data Saved { name: Text, record: Record }
 
+// A saved patch that's growing back. The present one stays until that has succeeded.
+pub data Opening { name: Text, replay: Replay }
+
 pub type Game {
+  // Holds the saved patches.
+  folder: Path,
   pub app: App,
   pub dialog: Dialog? = none,
   // How this garden was last saved.
   pub readonly saved: Saved? = none,
+  pub readonly opening: Opening? = none,
   pub readonly has_quit: Bool = false,
 }
 
-pub fn Game.new() -> Game { Game { app: App.new() } }
+pub fn Game.new(take folder: Path) -> Game { Game { folder, app: App.new() } }
 
 fn Game.record(self) -> Record { Record.of(@app.garden, @app.challenge) }
 
@@ -44,12 +52,13 @@ pub fn Game.perform(edit self, action: Action) {
   match action {
     :quit => @has_quit = true
     :start(challenge) => (@app, @saved) = (App.new(challenge), none)
+    :open(name) => @start_opening(name)
   }
 }
 
 // Asks first if the name is taken.
-pub fn Game.save(edit self, folder: Path, name: Str) {
-  shelf.save_new(folder, name, @record()) catch e {
+pub fn Game.save(edit self, name: Str) {
+  shelf.save_new(@folder, name, @record()) catch e {
     @dialog = if e.reason is :exists { :overwrite(name) } else { not_saved(e) }
     return
   }
@@ -57,8 +66,8 @@ pub fn Game.save(edit self, folder: Path, name: Str) {
   @note_saved(name)
 }
 
-pub fn Game.overwrite(edit self, folder: Path, name: Str) {
-  shelf.overwrite(folder, name, @record()) catch e {
+pub fn Game.overwrite(edit self, name: Str) {
+  shelf.overwrite(@folder, name, @record()) catch e {
     @dialog = not_saved(e)
     return
   }
@@ -72,3 +81,50 @@ fn Game.note_saved(edit self, name: Str) {
   @saved = Saved { name, record: @record() }
   @dialog = :notice("Saved", "The patch is saved as {name}.")
 }
+
+pub fn Game.list_saved(edit self) {
+  names = shelf.names(@folder) catch e {
+    @dialog = :notice("The saved patches can't be listed", e.unquoted())
+    return
+  }
+
+  @dialog = if names.is_empty() {
+    :notice("No patches are saved yet", "Press s in the garden to save one.")
+  } else {
+    :open(names, 0)
+  }
+}
+
+fn Game.start_opening(edit self, name: Str) {
+  record = shelf.load(@folder, name) catch e {
+    @dialog = not_opened(match e {
+      io.Error(error) => error.unquoted()
+      json.Error(error) => "That file doesn't hold a patch: {error}"
+    })
+
+    return
+  }
+
+  @opening = Opening { name, replay: Replay.new(record) }
+}
+
+pub fn Game.continue_opening(edit self) {
+  var opening = @opening.take() else return
+  opening.replay.advance(max_tiles_per_tick) catch IllegalChoice(illegal) {
+    @dialog = not_opened("Its choice {illegal.number} breaks the rules.")
+    return
+  }
+
+  if not opening.replay.is_done() {
+    @opening = opening
+    return
+  }
+
+  record = opening.replay.record
+  @saved = Saved { name: opening.name, record }
+  @app = App.new(record.challenge, opening.replay.into_garden())
+}
+
+pub fn Game.cancel_opening(edit self) { @opening = none }
+
+fn not_opened(reason: Str) -> Dialog { :notice("The patch wasn't opened", reason) }

@@ -1,6 +1,6 @@
 import system { FakeDisk }
 import ./helpers { dead_end }
-import ./player { Player }
+import ./player { Player, down }
 
 with Fs, Disk, FileInfo, FileControl = FakeDisk.new()
 
@@ -53,4 +53,58 @@ test "a failed save says so, keeps the old file, and doesn't count as saved" {
   expect ann.screen().contains("The patch wasn't saved") and saved_choices("rose") == 2
   ann.press("\rq")
   expect ann.screen().contains("This patch isn't saved")
+}
+
+test "a patch opens as it was saved, with its challenge and its undo" {
+  var ann = Player.new()
+  ann.press("c{down}\r")
+  ann.play(dead_end[..3])
+  ann.press("srose\r\r")
+  var bo = player_after(1)
+  bo.press("sdaisy\r\ro{down}\r")
+  bo.wait()
+  expect bo.game.app.garden.patch == ann.game.app.garden.patch
+  expect bo.screen().contains("The border") and not bo.game.has_unsaved_work()
+
+  ann.press("u")
+  bo.press("u")
+  expect bo.screen() == ann.screen()
+}
+
+test "opening asks before it discards a patch, and can be stopped" {
+  var ann = player_after(3)
+  ann.press("srose\r\ru")
+  before = ann.screen()
+  ann.press("o\r")
+  expect ann.screen().contains("This patch isn't saved")
+  ann.press("y")
+  expect ann.screen().contains("Opening rose")
+  ann.press("\x1b")
+  ann.wait()
+  expect ann.screen() == before
+}
+
+test "a damaged file is explained, and the garden stays as it was" {
+  var ann = player_after(3)
+  ann.press("srose\r\r")
+  before = ann.screen()
+  saved = io.read_text("gardens/rose.json")
+  (damaged, reason) = each(
+    (saved.first_bytes(40).repeat(1), "doesn't hold a patch"),
+    (saved.replace(`"direction":0`, `"direction":10`), "doesn't hold a patch"),
+    (saved.replace(`"direction":0`, `"direction":1`), "Its choice 1 breaks the rules."),
+  )
+  io.save("gardens/rose.json", damaged)
+  ann.press("o\r")
+  ann.wait()
+  expect ann.screen().contains(reason)
+  ann.press("\r")
+  expect ann.screen() == before
+}
+
+test "with nothing saved, opening says so" {
+  var ann = Player.new()
+  if each(false, true) { Fs.files["gardens/notes.txt"] = [] }
+  ann.press("o")
+  expect ann.screen().contains("No patches are saved yet")
 }

@@ -20,12 +20,12 @@ Options is cli.Cli { folder as "FOLDER" }
 const time_to_stop = 5s
 
 // Takes over the terminal, runs the view until it ends, and then puts the terminal back.
-fn run_on_screen(edit game: Game, folder: Path) -> ui.Ending {
+fn run_on_screen(edit game: Game) -> ui.Ending {
   (ending, received) = terminal.full_screen(time_to_stop, screen => with ScreenIo = screen.io() {
     // `ui.run` would copy the whole patch for every key and every frame of growth.
     options = ui.Options { uses_mouse: false }
     ui.run_without_undo(options, (edit provider) => with ui.View = edit provider {
-      menus.show(edit game, folder)
+      menus.show(edit game)
     })
   })
 
@@ -37,8 +37,8 @@ fn run_on_screen(edit game: Game, folder: Path) -> ui.Ending {
 fn main() -> u8 {
   options = cli.read<Options>("tile-garden") catch e { return cli.report(e) }
   folder: Path = options.folder?.path() else "gardens"
-  var game = Game.new()
-  ending = run_on_screen(edit game, folder) catch e {
+  var game = Game.new(folder)
+  ending = run_on_screen(edit game) catch e {
     return io.report(1, "tile-garden: can't use the terminal: {e}")
   }
 

@@ -15,17 +15,17 @@ const help_text = """
   u       undo the last choice, and all that it forced
   + - 0   zoom in, zoom out, show the whole patch
   c       start a challenge, or a new free garden
-  s       save the patch
+  s o     save the patch, or open a saved one
   q       quit
   """
 
-// `folder` holds the saved patches.
-pub fn show(edit game: Game, folder: Path) {
+pub fn show(edit game: Game) {
   view.show(edit game.app)
-  hint("←→↑↓ move  Space shape  Enter lay  u undo  c challenges  s save  ? help  q quit")
+  hint("←→ walk  Space shape  Enter lay  u undo  c challenges  s save  o open  ? help")
   if ui.is_pressed(:char('?')) { game.dialog = :help }
   if ui.is_pressed(:char('c')) { game.dialog = :challenges(next_challenge_row(game)) }
   if ui.is_pressed(:char('s')) { game.dialog = :save(game.saved?.name else "") }
+  if ui.is_pressed(:char('o')) { game.list_saved() }
   if ui.is_pressed(:char('q')) { game.request(:quit) }
 
   match copy game.dialog {
@@ -33,11 +33,13 @@ pub fn show(edit game: Game, folder: Path) {
     some(:help) => notice_dialog(edit game, "How to play", help_text)
     some(:challenges(selected)) => challenge_dialog(edit game, selected)
     some(:discard(action)) => discard_dialog(edit game, action)
-    some(:save(name)) => save_dialog(edit game, folder, name)
-    some(:overwrite(name)) => overwrite_dialog(edit game, folder, name)
+    some(:save(name)) => save_dialog(edit game, name)
+    some(:overwrite(name)) => overwrite_dialog(edit game, name)
+    some(:open(names, selected)) => open_dialog(edit game, names, selected)
     some(:notice(title, message)) => notice_dialog(edit game, title, message)
   }
 
+  opening_dialog(edit game)
   if game.has_quit { ui.quit() }
 }
 
@@ -96,19 +98,40 @@ fn discard_dialog(edit game: Game, action: Action) {
   })
 }
 
-fn save_dialog(edit game: Game, folder: Path, typed: Str) {
+fn save_dialog(edit game: Game, typed: Str) {
   dialog(edit game, "Save the patch as", "Enter save  Esc back", (edit current) => {
     var name: Text = typed
     is_entered = ui.text_input("name", edit name, placeholder: "a name")
     current.dialog = :save(name)
-    if is_entered and not name.is_blank() { current.save(folder, name.trim()) }
+    if is_entered and not name.is_blank() { current.save(name.trim()) }
   })
 }
 
-fn overwrite_dialog(edit game: Game, folder: Path, name: Str) {
+fn overwrite_dialog(edit game: Game, name: Str) {
   dialog(edit game, "That name is taken", "y replace it  n choose another name", (edit current) => {
     ui.text("Replace the patch that's saved as {name}?")
-    if ui.is_pressed(:char('y')) { current.overwrite(folder, name) }
+    if ui.is_pressed(:char('y')) { current.overwrite(name) }
     if ui.is_pressed(:char('n')) { current.dialog = :save(name) }
+  })
+}
+
+fn open_dialog(edit game: Game, names: [Text], selected: Size) {
+  dialog(edit game, "Open a patch", "↑↓ choose  Enter open  Esc back", (edit current) => {
+    height: ui.Length = :fixed(min(names.size, 12))
+    row = ui.list("patches", names.size, selected, height: height, row => ui.label(names[row]))
+    current.dialog = :open(names, row)
+    if ui.is_pressed(:enter) { current.request(:open(names[row])) }
+  })
+}
+
+fn opening_dialog(edit game: Game) {
+  opening = game.opening else return
+  title = "Opening {opening.name}"
+  progress = "{opening.replay.garden.patch.tiles.size.with_commas()} tiles have grown back."
+  ui.dialog("opening", title, () => {
+    ui.label(progress)
+    hint("Esc stop")
+    if ui.is_pressed(:escape) { game.cancel_opening() }
+    if ui.every("replay", 1ms) { game.continue_opening() }
   })
 }

@@ -13,14 +13,12 @@ pub const down = "\x1b[B"
 pub type Player { pub game: Game, pub session: ui.Session }
 
 pub fn Player.new(size: (Int, Int) = (80, 24)) -> Player {
-  Player { game: Game.new(), session: ui.Session.new(size) }
+  Player { game: Game.new("gardens"), session: ui.Session.new(size) }
 }
 
 pub fn Player.frame(edit self) -> Frame {
   edit game = @game
-  @session.render((edit provider) => with ui.View = edit provider {
-    menus.show(edit game, "gardens")
-  })
+  @session.render((edit provider) => with ui.View = edit provider { menus.show(edit game) })
 }
 
 pub fn Player.screen(edit self) -> Text { @frame().text() }
@@ -30,8 +28,9 @@ pub fn Player.press(edit self, keys: Str) {
   _ = @frame()
 }
 
-// Lets the tiles finish growing, without drawing each step.
+// Lets a patch finish opening and growing, without drawing each step.
 pub fn Player.wait(edit self) {
+  while @game.opening is not none { @game.continue_opening() }
   while @game.app.is_growing() { @game.app.tick() }
 }
 

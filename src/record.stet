@@ -38,3 +38,5 @@ pub fn Replay.advance(edit self, steps: Size) {
     }
   }
 }
+
+pub fn Replay.into_garden(take self) -> Garden { take @garden }

@@ -5,7 +5,7 @@ fn regrown(bytes: [u8]) -> Garden {
   var replay = Replay.new(Record.decode(bytes))
   while not replay.is_done() { replay.advance(7) }
 
-  var garden = copy replay.garden
+  var garden = replay.into_garden()
   grow_fully(edit garden)
   garden
 }

@@ -11,3 +11,11 @@ pub fn save_new(folder: Path, name: Str, record: Record) {
 pub fn overwrite(folder: Path, name: Str, record: Record) {
   io.save("{folder}/{name}.json", record.encode())
 }
+
+// In alphabetical order. The folder isn't made until the first save.
+pub fn names(folder: Path) -> List<Text> {
+  files = io.list_names(folder) catch io.Error { reason: :missing, .. } { return [] }
+  files.filter_map(file => copy file.strip_suffix(".json"))
+}
+
+pub fn load(folder: Path, name: Str) -> Record { Record.decode(io.read("{folder}/{name}.json")) }
