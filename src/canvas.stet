@@ -82,7 +82,7 @@ pub fn Canvas.show(self, edit frame: Frame) {
   }
 }
 
-// Bare soil is always blank, so that a terminal with no colors still shows the patch's shape.
+// Only bare soil is blank, so that a terminal with no colors still shows the patch's shape.
 fn Cell.look(self) -> (Char, Style) {
   inked = Style { color: @ink, background: @top }
   if @symbol is some(symbol) { return (symbol, Style { ..inked, bold: true }) }
@@ -90,7 +90,10 @@ fn Cell.look(self) -> (Char, Style) {
     return (Char.of(blank_braille + u32(@dots)) else panic("every pattern is a character"), inked)
   }
 
-  if @top == @bottom { return (' ', Style { background: @top }) }
+  if @top == @bottom {
+    return (if @top == soil { ' ' } else { '█' }, Style { color: @top, background: @top })
+  }
+
   if @top == soil { return ('▄', Style { color: @bottom, background: soil }) }
   ('▀', Style { color: @top, background: @bottom })
 }

@@ -79,7 +79,7 @@ fn not_saved(error: io.Error) -> Dialog { :notice("The patch wasn't saved", erro
 
 fn Game.note_saved(edit self, name: Str) {
   @saved = Saved { name, record: @record() }
-  @dialog = :notice("Saved", "The patch is saved as {name}.")
+  @dialog = :notice("Saved", "The patch is saved as {name}. Press o in the garden to open it.")
 }
 
 pub fn Game.list_saved(edit self) {

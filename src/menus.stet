@@ -21,7 +21,7 @@ const help_text = """
 
 pub fn show(edit game: Game) {
   view.show(edit game.app)
-  hint("←→ walk  Space shape  Enter lay  u undo  c challenges  s save  o open  ? help")
+  hint("←→ walk  Space shape  Enter lay  u undo  c challenges  s save  ? help  q quit")
   if ui.is_pressed(:char('?')) { game.dialog = :help }
   if ui.is_pressed(:char('c')) { game.dialog = :challenges(next_challenge_row(game)) }
   if ui.is_pressed(:char('s')) { game.dialog = :save(game.saved?.name else "") }

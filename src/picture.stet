@@ -13,6 +13,7 @@ const mark_scale = 7.5
 const black: Color = :rgb(0, 0, 0)
 const white: Color = :rgb(255, 255, 255)
 const pink: Color = :rgb(255, 135, 215)
+const rose: Color = :rgb(175, 0, 95)
 const red: Color = :rgb(215, 0, 0)
 
 // One for each choice. Neighbors in the list are far apart in hue, since their tiles will touch.
@@ -52,7 +53,7 @@ pub fn draw(edit frame: Frame, camera: Camera, garden: Garden, pending: Choice?,
 
   for flower in flowers {
     if garden.patch.covers(flower) {
-      canvas.write(flower.spot(), "✿", black, background: white)
+      canvas.write(flower.spot(), "✿", white, background: rose)
     } else {
       canvas.write(flower.spot(), "❀", pink)
     }

@@ -84,3 +84,9 @@ test "zooming follows the cursor, and steps back to the whole patch" {
   ann.press(each("-", "+--", "+++++++++++0", "-----"))
   expect ann.screen() == whole
 }
+
+test "a patch that's too large for outlines shows its shape without colors" {
+  var ann = Player.new()
+  ann.play([dead_end[0], dead_end[1], helpers.Move { place: 3, shape: :thin }])
+  expect ann.screen().contains("298 tiles") and ann.screen().count("█") > 100
+}
