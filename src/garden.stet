@@ -33,6 +33,10 @@ pub type Garden {
   pub readonly turns: List<Turn>,
   pub readonly state: State,
 }
+  claim every turn in @turns { turn.first_tile < @patch.tiles.size }
+  claim every i in 0..@turns.size {
+    every j in 0..i { @turns[j].first_tile < @turns[i].first_tile }
+  }
 
 pub fn Garden.new() -> Garden {
   Garden { patch: Patch.new(), turns: [], state: :settled([opening]) }
@@ -47,6 +51,15 @@ pub data NotOnRim {}
 
 // Lays the chosen tile. Call `grow` for the ones that it forces.
 pub fn Garden.choose(edit self, choice: Choice) {
+  claim succeeds == (old self).rim().has(choice.edge)
+  claim if fails { identical(self, old self) }
+  claim if succeeds {
+    @patch.tiles == old @patch.tiles + [choice.edge.tile(choice.shape)]
+      and @turns
+        == old @turns
+          + [Turn { choice, first_tile: old @patch.tiles.size, rim_before: (old self).rim() }]
+  }
+
   if not @rim().has(choice.edge) { fail NotOnRim {} }
 
   chosen = choice.edge.tile(choice.shape)
@@ -60,9 +73,14 @@ fn edges_around(tile: Tile) -> List<Edge> { tile.sides().map(side => side.revers
 
 // Lays the next forced tile. If there's none, the garden settles or is stuck.
 pub fn Garden.grow(edit self) {
+  claim @turns == old @turns
+  claim @patch.tiles == old @patch.tiles or any edge: Edge, tile: Tile {
+    (old @patch).forces(edge, tile) and @patch.tiles == old @patch.tiles + [tile]
+  }
+
   :growing(growth) = edit @state else return
   match growth.next(@patch) {
-    :forced(forced) => {
+    :forced(_, forced) => {
       @patch.lay(forced)
       for edge in edges_around(forced) { growth.unchecked.push_back(edge) }
       growth.is_stale = true
@@ -72,11 +90,13 @@ pub fn Garden.grow(edit self) {
   }
 }
 
-type Finding = forced(Tile) | impossible(Edge) | all_free
+type Finding = forced(Edge, Tile) | impossible(Edge) | all_free
 
 // A new tile can force one on an edge that it doesn't touch, so the free edges are all checked
 // again until a whole round finds nothing.
 fn Growth.next(edit self, patch: Patch) -> Finding {
+  claim if result is :forced(edge, tile) { patch.forces(edge, tile) }
+
   loop {
     edge = @unchecked.pop_front() else {
       if not @is_stale { return :all_free }
@@ -88,7 +108,7 @@ fn Growth.next(edit self, patch: Patch) -> Finding {
     match patch.gap_at(edge) {
       :covered => {}
       :free => @free.push(edge)
-      :forced(forced) => return :forced(forced)
+      :forced(forced) => return :forced(edge, forced)
       :impossible => return :impossible(edge)
     }
   }
@@ -112,6 +132,15 @@ fn in_walking_order(edges: [Edge]) -> List<Edge> {
 
 // Takes back the last choice and its forced tiles, even if they're still growing.
 pub fn Garden.undo(edit self) -> Choice? {
+  claim if (old @turns).last() is some(turn) {
+    result == turn.choice
+      and @patch.tiles == (old @patch.tiles)[..turn.first_tile]
+      and @turns == (old @turns)[..(old @turns).size - 1]
+      and @rim() == turn.rim_before
+  } else {
+    result is none and identical(self, old self)
+  }
+
   turn = try @turns.pop()
   @patch.truncate(turn.first_tile)
   @state = :settled(turn.rim_before)

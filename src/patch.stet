@@ -58,7 +58,18 @@ fn Patch.has_room_for(self, tile: Tile) -> Bool {
   true
 }
 
+// The tile fits along this edge, and the other shape doesn't.
+pub spec fn Patch.forces(self, edge: Edge, tile: Tile) -> Bool {
+  other: Shape = if tile.shape is :thick { :thin } else { :thick }
+  tile == edge.tile(tile.shape) and @fits(tile) and not @fits(edge.tile(other))
+}
+
 pub fn Patch.gap_at(self, edge: Edge) -> Gap {
+  claim (result is :covered) == @is_covered(edge)
+  claim if result is :forced(tile) { @forces(edge, tile) }
+  claim if result is :free { @fits(edge.tile(:thick)) and @fits(edge.tile(:thin)) }
+  claim if result is :impossible { not @fits(edge.tile(:thick)) and not @fits(edge.tile(:thin)) }
+
   if @is_covered(edge) { return :covered }
   (thick, thin) = (edge.tile(:thick), edge.tile(:thin))
   match (@fits(thick), @fits(thin)) {
@@ -71,6 +82,7 @@ pub fn Patch.gap_at(self, edge: Edge) -> Gap {
 
 pub fn Patch.lay(edit self, tile: Tile) {
   require @fits(tile)
+  claim @tiles == old @tiles + [tile]
 
   for corner in Corner.all {
     side = tile.side(corner)
@@ -84,10 +96,16 @@ pub fn Patch.lay(edit self, tile: Tile) {
 
 // Lifts the latest tiles, until this many are left.
 pub fn Patch.truncate(edit self, count: Size) {
+  require count <= @tiles.size
+  claim @tiles == (old @tiles)[..count]
+
   while @tiles.size > count { @lift_last() }
 }
 
 fn Patch.lift_last(edit self) {
+  require @tiles.size > 0
+  claim @tiles == (old @tiles)[..(old @tiles).size - 1]
+
   tile = @tiles.pop() else panic("there's a tile to lift")
   for side in tile.sides() {
     edit ring = @rings.get(side.start) else panic("a laid tile's corners have rings")

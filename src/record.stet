@@ -40,3 +40,5 @@ pub fn Replay.advance(edit self, steps: Size) {
 }
 
 pub fn Replay.into_garden(take self) -> Garden { take @garden }
+
+pub proof fn reads_back(record: Record) { claim json.try_decode<Record>(record.encode()) == record }

@@ -68,6 +68,8 @@ pub fn Edge.middle(self) -> Spot { @start.spot().halfway_to(@end().spot()) }
 
 // Each shape has each mark once, so there's just one way to lay it along an edge.
 pub fn Edge.tile(self, shape: Shape) -> Tile {
+  claim result.shape == shape
+
   side = Corner.all.first_where(side => mark_on(shape, side) == @mark)
     else panic("each shape has every mark")
   facing = turned(@direction, -shape.turn_to(side))
@@ -119,4 +121,22 @@ pub fn Tile.overlaps(self, other: Tile) -> Bool {
 
 fn has_parting_side(sides: [Edge; 4], others: [Edge; 4]) -> Bool {
   sides.any(side => others.all(other => not other.start.is_left_of(side.start, side.direction)))
+}
+
+// A neighbor that's laid across an edge has exactly the same two corners.
+pub proof fn neighbors_share_corners(edge: Edge, shape: Shape) {
+  claim edge.reversed().start == edge.end() and edge.reversed().end() == edge.start
+  claim edge.tile(shape).sides().has(edge)
+}
+
+pub proof fn sides_join_up(tile: Tile) {
+  claim tile.side(:head).end() == tile.side(:right).start
+  claim tile.side(:right).end() == tile.side(:tail).start
+  claim tile.side(:tail).end() == tile.side(:left).start
+  claim tile.side(:left).end() == tile.side(:head).start
+}
+
+// No other tile has this marked edge, so trying both shapes tries every alternative.
+pub proof fn one_tile_of_each_shape(tile: Tile, from: Corner) {
+  claim tile.side(from).tile(tile.shape) == tile
 }
