@@ -34,5 +34,11 @@ pub fn Challenge.flowers(self) -> List<Point> {
 
 // A dead end wins nothing, whatever it covers.
 pub fn Challenge.is_won(self, garden: Garden) -> Bool {
+  claim if result {
+    every flower in @flowers() {
+      any tile in garden.patch.tiles { tile.covers(flower) }
+    }
+  }
+
   garden.state is :settled(_) and @flowers().all(flower => garden.patch.covers(flower))
 }

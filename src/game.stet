@@ -58,6 +58,8 @@ pub fn Game.perform(edit self, action: Action) {
 
 // Asks first if the name is taken.
 pub fn Game.save(edit self, name: Str) {
+  claim never uses files except [io.make_folders, io.save_new]
+
   shelf.save_new(@folder, name, @record()) catch e {
     @dialog = if e.reason is :exists { :overwrite(name) } else { not_saved(e) }
     return

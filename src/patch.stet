@@ -135,5 +135,9 @@ pub fn Patch.tiles_near(self, spot: Spot, distance: F64) -> List<Size> {
 }
 
 pub fn Patch.covers(self, point: Point) -> Bool {
+  claim if result {
+    any tile in @tiles { tile.covers(point) }
+  }
+
   @tiles_near(point.spot(), 0.0).any(index => @tiles[index].covers(point))
 }

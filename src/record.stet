@@ -17,6 +17,9 @@ pub fn Record.decode(bytes: [u8]) -> Record { json.decode_strict<Record>(bytes) 
 
 // Grows a garden from a record, a little at a time, since a large one takes a while.
 pub type Replay { pub readonly record: Record, pub readonly garden: Garden }
+  // The garden has the record's first choices, and no others.
+  claim @garden.turns.size <= @record.choices.size
+    and every i in 0..@garden.turns.size { @garden.turns[i].choice == @record.choices[i] }
 
 pub fn Replay.new(take record: Record) -> Replay { Replay { record, garden: Garden.new() } }
 
