@@ -71,8 +71,8 @@ pub fn App.flip_shape(edit self) {
   @shape = if @shape is :thick { :thin } else { :thick }
 }
 
-// Lays the offered tile. While tiles are growing, it hurries them along instead, so that no tile is
-// ever laid on an edge that the player hasn't seen.
+// Lays the offered tile. While tiles are growing, it hurries them along instead, since there's no
+// cursor until they've settled.
 pub fn App.proceed(edit self) {
   if @pending() is some(choice) { return @lay(choice) }
   if @is_paused() { @allow_more_growth() }

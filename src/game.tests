@@ -1,4 +1,5 @@
 import system { FakeDisk }
+import ./garden
 import ./helpers { dead_end }
 import ./player { Player, down }
 
@@ -107,4 +108,41 @@ test "with nothing saved, opening says so" {
   if each(false, true) { Fs.files["gardens/notes.txt"] = [] }
   ann.press("o")
   expect ann.screen().contains("No patches are saved yet")
+}
+
+table Key    | bytes: Str {
+  enter      | "\r"
+  space      | " "
+  right      | "\x1b[C"
+  left       | "\x1b[D"
+  up         | "\x1b[A"
+  down       | "\x1b[B"
+  escape     | "\x1b"
+  undo       | "u"
+  zoom_in    | "+"
+  zoom_out   | "-"
+  challenges | "c"
+  save       | "s"
+  open       | "o"
+  yes        | "y"
+  no         | "n"
+}
+
+test "whatever is pressed, the garden is the one that its choices make" (steps: List<(Key, Bool)>) {
+  set_time_limit(120s)
+  var ann = Player.new((40, 12))
+  for (key, waits) in steps.first_items(30) {
+    if ann.game.app.garden.patch.tiles.size > 100 { break }
+    ann.press(key.bytes)
+    if waits { ann.wait() }
+  }
+
+  ann.wait()
+  var expected = garden.Garden.new()
+  for choice in ann.game.record().choices {
+    expected.choose(choice)
+    helpers.grow_fully(edit expected)
+  }
+
+  expect ann.game.app.garden.patch == expected.patch
 }
