@@ -46,7 +46,7 @@ pub fn App.new(challenge: Challenge? = none, take garden: Garden = Garden.new())
 
 pub fn App.flowers(self) -> List<Point> { @challenge?.flowers() else [] }
 
-// The choice that `lay` would make. There's none unless the garden is settled.
+// The choice that `proceed` would make. There's none unless the garden is settled.
 pub fn App.pending(self) -> Choice? {
   Choice { edge: try @garden.rim().get(@cursor), shape: @shape }
 }

@@ -1,5 +1,5 @@
-// A picture made of terminal cells. Each cell has two colored halves, and can show lines as braille
-// dots, or one symbol.
+// A picture made of terminal cells. Each cell shows two colored halves, or lines as braille dots,
+// or one symbol.
 import extra/tui { Color, Frame, Style }
 import ./camera { Camera }
 import ./plane { Spot }
@@ -12,7 +12,8 @@ const blank_braille = 0x2800
 
 data Cell {
   top: Color = soil,
-  bottom: Color = soil,
+  // A cell that's all one color behind its dots has none.
+  bottom: Color? = none,
   dots: u8 = 0,
   symbol: Char? = none,
   ink: Color = soil,
@@ -35,7 +36,6 @@ pub fn Canvas.fill(edit self, splits_cells: Bool, color_at: fn(Spot) -> Color) {
       cell.bottom = color_at(camera.spot_at(column, row + 0.75))
     } else {
       cell.top = color_at(camera.spot_at(column, row + 0.5))
-      cell.bottom = cell.top
     }
   }
 }
@@ -82,7 +82,6 @@ pub fn Canvas.show(self, edit frame: Frame) {
   }
 }
 
-// Only bare soil is blank, so that a terminal with no colors still shows the patch's shape.
 fn Cell.look(self) -> (Char, Style) {
   inked = Style { color: @ink, background: @top }
   if @symbol is some(symbol) { return (symbol, Style { ..inked, bold: true }) }
@@ -90,10 +89,12 @@ fn Cell.look(self) -> (Char, Style) {
     return (Char.of(blank_braille + u32(@dots)) else panic("every pattern is a character"), inked)
   }
 
-  if @top == @bottom {
-    return (if @top == soil { ' ' } else { '█' }, Style { color: @top, background: @top })
-  }
+  bottom = @bottom else return (' ', Style { background: @top })
 
-  if @top == soil { return ('▄', Style { color: @bottom, background: soil }) }
-  ('▀', Style { color: @top, background: @bottom })
+  // Bare soil is never inked, so that a terminal with no colors still shows the patch's shape.
+  match (@top == soil, bottom == soil) {
+    (true, true) => (' ', Style { background: soil })
+    (true, false) => ('▄', Style { color: bottom, background: soil })
+    _ => (if @top == bottom { '█' } else { '▀' }, Style { color: @top, background: bottom })
+  }
 }

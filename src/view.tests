@@ -90,3 +90,9 @@ test "a patch that's too large for outlines shows its shape without colors" {
   ann.play([dead_end[0], dead_end[1], helpers.Move { place: 3, shape: :thin }])
   expect ann.screen().contains("298 tiles") and ann.screen().count("█") > 100
 }
+
+test "outlined tiles have no blocks inside, which would hide them if there were no colors" {
+  var ann = Player.new()
+  ann.play(dead_end[..2])
+  expect ann.screen().count("█") == 2  // These are in the legend.
+}
