@@ -16,3 +16,17 @@
 5. Undoing a choice removes precisely the tiles that it brought with it.
 6. A saved patch opens as it was, and no patch is replaced without asking me.
 7. A challenge is won only when all of its target is covered, and its par can be reached.
+
+## Other rules
+- A garden starts empty, and its first tile counts as a choice.
+- A patch has no size limit, but it about triples with each choice. So growth pauses after each
+  million tiles, until Enter carries on or `u` undoes the choice.
+- No tile can be chosen while tiles are growing. Undo and save work at any time.
+- A flower on a tile's outline is covered. A dead end wins nothing, whatever it covers.
+- A choice that's undone doesn't count against par. Wins aren't kept, except in a saved patch.
+- The colors repeat after ten choices.
+- A save is the file NAME.json, which holds the challenge and the choices. Opening grows the tiles
+  again, so a patch that was saved in mid-growth carries on growing. A file with an illegal choice is
+  refused, and the present patch stays.
+- Quitting, starting a challenge or opening a patch asks first if the present one isn't saved. Ctrl-C
+  and signals end the program without asking or saving.
