@@ -1,0 +1,162 @@
+// These tests read the picture back cell by cell, with no legend or message around it.
+import math
+import extra/tui { Style }
+import ./camera { Bounds }
+import ./helpers { Move, dead_end, play }
+import ./plane { origin }
+import ./tile { Corner }
+
+// `owners` has the choice that brought each tile, as noted while the choices were made.
+data Planting { garden: Garden, owners: List<Size> }
+
+fn plant(moves: [Move]) -> Planting {
+  var garden = Garden.new(), owners = List<Size>()
+  for turn, move in moves {
+    play(edit garden, move)
+    owners.grow_to(garden.patch.tiles.size, turn)
+  }
+
+  Planting { garden, owners }
+}
+
+data Look { symbol: Char, style: Style }
+data Photo { camera: Camera, rows: List<List<Look>> }
+
+// Draws the whole garden at this scale.
+fn photo_of(garden: Garden, scale: F64, pending: Choice? = none) -> Photo {
+  var bounds = Bounds.around(origin.spot())
+  for laid in garden.patch.tiles { bounds.include(laid.center()) }
+  camera = Camera {
+    center: bounds.low.halfway_to(bounds.high),
+    scale,
+    columns: ((bounds.high.x - bounds.low.x + 5.0) * scale).to_int_clamped(1, 1000),
+    rows: ((bounds.high.y - bounds.low.y + 5.0) * scale / 2.0).to_int_clamped(1, 1000),
+  }
+
+  var frame = Frame.new((camera.columns, camera.rows))
+  draw(edit frame, camera, garden, pending, [])
+  rows = frame.runs().map(runs => runs.flat_map(run => {
+    run.text.char_list().map(symbol => Look { symbol, style: run.style })
+  }))
+
+  Photo { camera, rows }
+}
+
+fn Photo.at(self, spot: Spot) -> Look {
+  (column, row) = @camera.locate(spot)
+  @rows[row.floor().to_int_clamped(0, 1000)][column.floor().to_int_clamped(0, 1000)]
+}
+
+test "neighboring choices differ in color, and the colors repeat after ten" {
+  colors = List.filled_by(20, turn => color_of(turn))
+  expect colors[..10].all(color => colors.count(other => other == color) == 2)
+  expect colors[10..] == colors[..10]
+}
+
+test "each tile is filled with the color of the choice that brought it" {
+  Planting { garden, owners } = plant(dead_end[..3])
+  photo = photo_of(garden, 16.0)
+  for index, laid in garden.patch.tiles {
+    // A chosen tile's number hides its center, so look along its longer diagonal.
+    far_corner: Corner = if laid.shape is :thick { :head } else { :left }
+    inside = laid.center().halfway_to(laid.center().halfway_to(laid.corner(far_corner).spot()))
+    expect photo.at(inside).style.background
+      == color_of(owners[index], brightness(laid.shape, true))
+  }
+}
+
+test "without outlines, each half of a cell has the color of the tile that it's on" {
+  Planting { garden, owners } = plant(dead_end[..3])
+  photo = photo_of(garden, 2.9)
+  var seen = Set<Size>()
+  for row, looks in photo.rows {
+    for column, look in looks {
+      for (down, blocks) in [(0.25, "█▀"), (0.75, "█▄")] {
+        spot = photo.camera.spot_at(F64(column) + 0.5, F64(row) + down)
+        shown = if blocks.char_list().has(look.symbol) {
+          look.style.color
+        } else {
+          look.style.background
+        }
+
+        if garden.patch.tiles.find_where(laid => is_inside(laid, spot, 1e-4)) is some(index) {
+          expect shown
+            == color_of(owners[index], brightness(garden.patch.tiles[index].shape, false))
+          seen.add(owners[index])
+        } else if not garden.patch.tiles.any(laid => is_inside(laid, spot, -1e-4)) {
+          expect shown == soil
+        }
+      }
+    }
+  }
+
+  expect seen.size == 3
+}
+
+// Whether the spot is at least this far to the left of every side.
+fn is_inside(laid: Tile, spot: Spot, margin: F64) -> Bool {
+  laid.sides().all(side => {
+    (from, to) = (side.start.spot(), side.end().spot())
+    (to.x - from.x) * (spot.y - from.y) - (to.y - from.y) * (spot.x - from.x) > margin
+  })
+}
+
+test "each edge is drawn in the color of the earliest choice that touches it" {
+  Planting { garden, owners } = plant(dead_end[..3])
+  photo = photo_of(garden, 16.0)
+  var drawn = Set<Edge>()
+  for index, laid in garden.patch.tiles {
+    for side in laid.sides() {
+      drawn.add(side)
+      if drawn.has(side.reversed()) { continue }
+      expect photo.at(side.middle()).style.color == color_of(owners[index])
+    }
+  }
+
+  // Lines have their tiles' colors too, and not only the arrows on them.
+  dots = photo.rows.flat_map(looks => looks.filter(look => look.symbol is '⠁'..='⣿'))
+  for turn in 0..3 { expect dots.any(look => look.style.color == color_of(turn)) }
+}
+
+test "a chosen tile has its choice's number, and a forced one has none" {
+  Planting { garden, owners } = plant(dead_end[..3])
+  photo = photo_of(garden, each(4.0, 16.0))
+  for turn in 0..3 {
+    chosen = garden.patch.tiles[owners.find(turn) else panic("each choice lays a tile")]
+    look = photo.at(chosen.center())
+    expect "{look.symbol}" == "{turn + 1}" and look.style.background == color_of(turn)
+  }
+
+  expect photo.rows.sum(looks => looks.count(look => look.symbol.is_digit())) == 3
+}
+
+// Of the eight arrows, which go counterclockwise from east, the one that points most nearly this
+// way.
+fn nearest_arrow(eight_arrows: Str, from: Point, to: Point) -> Char {
+  angle = (to.spot().y - from.spot().y).atan2(to.spot().x - from.spot().x)
+  eight_arrows.char_list()[(angle * 4.0 / math.pi).round().to_int_clamped(-4, 4).floor_mod(8)]
+}
+
+// Double arrows point at the head. Single ones leave a thick tile's tail, and enter a thin one's.
+fn expect_marks(photo: Photo, drawn: Tile) {
+  (head, tail) = (drawn.corner(:head), drawn.corner(:tail))
+  for flank in [drawn.corner(:left), drawn.corner(:right)] {
+    (from, to) = if drawn.shape is :thick { (tail, flank) } else { (flank, tail) }
+    expect photo.at(flank.spot().halfway_to(head.spot())).symbol
+      == nearest_arrow("⇒⇗⇑⇖⇐⇙⇓⇘", flank, head)
+    expect photo.at(flank.spot().halfway_to(tail.spot())).symbol
+      == nearest_arrow("→↗↑↖←↙↓↘", from, to)
+  }
+}
+
+test "each edge of a laid tile shows its own arrow" {
+  garden = plant(dead_end[..3]).garden
+  photo = photo_of(garden, 16.0)
+  for laid in garden.patch.tiles { expect_marks(photo, laid) }
+}
+
+test "each edge of the offered tile shows its own arrow, whichever way it faces" {
+  edge = Edge { start: origin, direction: each(0..10), mark: :double_backward }
+  choice = Choice { edge, shape: each(Shape.all) }
+  expect_marks(photo_of(Garden.new(), 9.0, choice), edge.tile(choice.shape))
+}
