@@ -27,6 +27,31 @@ test "a challenge is won at par, and the menu then offers the next" {
   expect ann.game.app.challenge == :border and ann.game.app.garden.turns.is_empty()
 }
 
+test "the heading counts the covered flowers, and only all of them win" {
+  var ann = Player.new(), counts = List<Size>()
+  ann.press("c{down}\r")
+  for move in [thin, thin, Move { place: 6, shape: :thick }] {
+    ann.play([move])
+    tiles = ann.game.app.garden.patch.tiles
+    count = Challenge.border.flowers().count(flower => tiles.any(laid => laid.covers(flower)))
+    expect ann.screen().contains("The border: {count} of 5 covered")
+    expect ann.screen().contains("Covered in") == (count == 5)
+    counts.push(count)
+  }
+
+  expect counts == [0, 1, 5]
+}
+
+test "a win isn't announced until the tiles have settled" {
+  var ann = Player.new()
+  ann.press("c\r")
+  ann.play([thin, thin])
+  ann.press("\r")
+  expect ann.screen().contains("1 of 1 covered") and not ann.screen().contains("Covered in")
+  ann.wait()
+  expect ann.screen().contains("Covered in 3 choices")
+}
+
 test "a win over par says so" {
   var ann = Player.new()
   ann.press("c\r")
