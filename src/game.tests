@@ -1,7 +1,7 @@
 import system { FakeDisk }
 import ./garden
-import ./helpers { dead_end }
-import ./player { Player, down }
+import ./helpers { Move, dead_end }
+import ./player { Player, down, right, up }
 
 with Fs, Disk, FileInfo, FileControl = FakeDisk.new()
 
@@ -21,6 +21,32 @@ test "a saved patch can be left without a question, until it changes" {
   is_changed = each(false, true)
   ann.press(if is_changed { "\ruq" } else { "\rq" })
   expect ann.session.has_quit() == not is_changed
+}
+
+test "a different choice in place of a saved one is unsaved work" {
+  var ann = player_after(2)
+  ann.press("srose\r\ru")
+  (move, is_same) = each(
+    (dead_end[1], true),
+    (Move { ..dead_end[1], shape: :thin }, false),
+    (Move { ..dead_end[1], place: 3 }, false),
+  )
+  ann.play([move])
+  ann.press("q")
+  expect ann.session.has_quit() == is_same
+}
+
+test "a new garden doesn't inherit the last one's save" {
+  var ann = player_after(2)
+  ann.press("srose\r\r")
+  ann.press(each("c{up}\r", "c\r"))
+  ann.play(dead_end[..2])
+  ann.press("q")
+  expect ann.screen().contains("This patch isn't saved")
+
+  // If the old name were offered, this would ask to replace rose.
+  ann.press("nsdaisy\r")
+  expect shelf.names("gardens") == ["daisy", "rose"]
 }
 
 test "another player's patch is replaced only after a yes" {
@@ -145,4 +171,86 @@ test "whatever is pressed, the garden is the one that its choices make" (steps: 
   }
 
   expect ann.game.app.garden.patch == expected.patch
+}
+
+type Name = rose | daisy
+
+type Step =
+  | lay(is_flipped: Bool, is_moved: Bool)
+  | undo
+  | save(Name, says_yes: Bool)
+  | start(is_free: Bool, says_yes: Bool)
+  | open(says_yes: Bool)
+  | quit(says_yes: Bool)
+
+// Reads the patch straight from the garden, without the code that saves it.
+fn patch_on_screen(ann: Player) -> Record {
+  var choices = List<garden.Choice>()
+  for turn in ann.game.app.garden.turns { choices.push(turn.choice) }
+  Record { challenge: ann.game.app.challenge, choices }
+}
+
+// Presses keys that take the patch away, and returns whether they did. `kept` is what this garden
+// was last saved as, or opened from.
+fn leave(edit ann: Player, keys: Str, says_yes: Bool, kept: Record?) -> Bool {
+  before = patch_on_screen(ann)
+  ann.press(keys)
+  is_asked = ann.screen().contains("This patch isn't saved")
+  expect is_asked == (before.choices.size > 0 and kept != before)
+  if not is_asked { return true }
+
+  expect patch_on_screen(ann) == before and not ann.session.has_quit()
+  ann.press(if says_yes { "y" } else { "n" })
+  if not says_yes {
+    expect patch_on_screen(ann) == before and ann.game.opening is none
+  }
+
+  says_yes
+}
+
+test "whatever she does, no patch is lost or replaced without a yes" (steps: List<Step>) {
+  set_time_limit(120s)
+  var ann = Player.new((70, 14)), files = Map<Text, Record>(), kept: Record? = none
+  for step in steps.first_items(25) {
+    match step {
+      :lay(is_flipped, is_moved) => if ann.game.app.garden.turns.size < 2 {
+        ann.press("{if is_flipped { " " } else { "" }}{if is_moved { right } else { "" }}\r")
+      }
+      :undo => ann.press("u")
+      :save(name, says_yes) => {
+        ann.press("s{"\x7f".repeat(5)}{name}\r")
+        is_taken = files.has(name.name)
+        expect ann.screen().contains("That name is taken") == is_taken
+        if is_taken and says_yes { ann.press("y") }
+        if says_yes or not is_taken {
+          files[name.name] = patch_on_screen(ann)
+          kept = patch_on_screen(ann)
+        }
+
+        ann.press("\x1b")
+      }
+      :start(is_free, says_yes) => {
+        keys = "c{up.repeat(8)}{if is_free { "" } else { down }}\r"
+        if leave(edit ann, keys, says_yes, kept) {
+          kept = none
+          expect ann.game.app.garden.turns.is_empty()
+        }
+      }
+      :open(says_yes) => if files.keys().min() is some(first) {
+        if leave(edit ann, "o\r", says_yes, kept) {
+          ann.wait()
+          kept = files[first]
+          expect patch_on_screen(ann) == files[first]
+        }
+      }
+      :quit(says_yes) => {
+        expect leave(edit ann, "q", says_yes, kept) == ann.session.has_quit()
+        if ann.session.has_quit() { return }
+      }
+    }
+
+    ann.wait()
+    expect shelf.names("gardens") == files.keys().sorted()
+    for name, record in files { expect shelf.load("gardens", name) == record }
+  }
 }
