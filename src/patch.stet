@@ -1,20 +1,33 @@
 // The tiles that have been laid, and the rule for what may join them.
-import ./plane { Point, Spot }
+import ./plane { Golden, Point, Spot, origin }
 import ./ring { Ring, Wedge }
 import ./tile { Corner, Edge, Shape, Tile }
 
-// The floor is divided into squares, and each tile is listed under the one that holds its center.
-// No part of a tile is as much as 0.96 from its center, so tiles that overlap are in the same
-// square or in neighboring ones, with plenty to spare for rounding.
-const square_size = 2.0
-const tile_reach = 0.96
-
+// The floor is divided into squares, about two edges each way, and each tile is listed under the
+// one that holds its center. Tiles that overlap are in the same square or in neighboring ones.
 data Square { column: Int, row: Int }
+
+// Twice a square's width and height, in the units of a Point.
+const doubled_square = Point { x: Golden { whole: 8 }, y: Golden { whole: 7 } }
+
+// The square that's halfway between two points.
+fn square_between(first: Point, second: Point) -> Square {
+  Square {
+    column: (first.x.rough() + second.x.rough()).floor_div(doubled_square.x.rough()),
+    row: (first.y.rough() + second.y.rough()).floor_div(doubled_square.y.rough()),
+  }
+}
+
+fn square_of(tile: Tile) -> Square { square_between(tile.head, tile.corner(:tail)) }
+
+// These two are only for drawing. No part of a tile is as far as `tile_reach` from its center.
+const square_size = origin.spot().halfway_to(doubled_square.spot())
+const tile_reach = 0.96
 
 fn square_at(spot: Spot) -> Square {
   Square {
-    column: (spot.x / square_size).floor().to_int() else panic("the spot is on the floor"),
-    row: (spot.y / square_size).floor().to_int() else panic("the spot is on the floor"),
+    column: (spot.x / square_size.x).floor().to_int() else panic("the spot is on the floor"),
+    row: (spot.y / square_size.y).floor().to_int() else panic("the spot is on the floor"),
   }
 }
 
@@ -47,15 +60,19 @@ fn Patch.corners_accept(self, tile: Tile) -> Bool {
 }
 
 fn Patch.has_room_for(self, tile: Tile) -> Bool {
-  home = square_at(tile.center())
+  not @any_tile_around(square_of(tile), laid => laid.overlaps(tile))
+}
+
+// Tests the tiles in a square and in its eight neighbors.
+fn Patch.any_tile_around(self, home: Square, is_wanted: fn(Tile) -> Bool) -> Bool {
   for column in home.column - 1..home.column + 2 {
     for row in home.row - 1..home.row + 2 {
       listed = @squares.get(Square { column, row }) else continue
-      if listed.any(index => @tiles[index].overlaps(tile)) { return false }
+      if listed.any(index => is_wanted(@tiles[index])) { return true }
     }
   }
 
-  true
+  false
 }
 
 // The tile fits along this edge, and the other shape doesn't.
@@ -90,7 +107,7 @@ pub fn Patch.lay(edit self, tile: Tile) {
     ring.add(side.direction, Wedge { shape: tile.shape, corner })
   }
 
-  @squares.get_or_insert(square_at(tile.center()), []).push(@tiles.size)
+  @squares.get_or_insert(square_of(tile), []).push(@tiles.size)
   @tiles.push(tile)
 }
 
@@ -113,7 +130,7 @@ fn Patch.lift_last(edit self) {
     if ring.is_empty() { @rings.swap_remove(side.start) }
   }
 
-  square = square_at(tile.center())
+  square = square_of(tile)
   edit listed = @squares.get(square) else panic("a laid tile is listed")
   listed.pop()
   if listed.is_empty() { @squares.swap_remove(square) }
@@ -139,5 +156,5 @@ pub fn Patch.covers(self, point: Point) -> Bool {
     any tile in @tiles { tile.covers(point) }
   }
 
-  @tiles_near(point.spot(), 0.0).any(index => @tiles[index].covers(point))
+  @any_tile_around(square_between(point, point), tile => tile.covers(point))
 }

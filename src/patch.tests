@@ -1,4 +1,4 @@
-import ./plane { Direction, origin }
+import ./plane { Direction }
 
 const thick = Tile { shape: :thick, head: origin, facing: 0 }
 const thin = Tile { shape: :thin, head: origin, facing: 0 }
@@ -51,7 +51,23 @@ test "no part of a tile is beyond its reach" {
     expect (corner.x - center.x).hypot(corner.y - center.y) < tile_reach
   }
 
-  expect 2.0 * tile_reach < square_size
+  expect 2.0 * tile_reach < min(square_size.x, square_size.y)
+}
+
+test "a tile is found for drawing from each of its corners, wherever it is" (
+  walk: List<Direction>,
+  shape: Shape,
+  facing: Direction,
+) {
+  var head = origin
+  for step in walk {
+    for _ in 0..37 { head = head.step(step) }
+  }
+
+  laid = Tile { shape, head, facing }
+  for side in laid.sides() {
+    expect patch_of([laid]).tiles_near(side.start.spot(), 0.0) == [0]
+  }
 }
 
 test "lifting tiles leaves no trace of them" {

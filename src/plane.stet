@@ -5,6 +5,8 @@
 // corner exactly, however far it is from the origin.
 import math { pi }
 
+part proofs/plane
+
 const golden_ratio = (1.0 + (5.0).sqrt()) / 2.0
 const sin_36 = (pi / 5.0).sin()
 
@@ -39,6 +41,14 @@ fn Golden.is_positive(self) -> Bool {
 
 fn Golden.approximate(self) -> F64 { F64(@whole) + F64(@phi) * golden_ratio }
 
+// The ratio of these two Fibonacci numbers is within 10⁻¹⁴ of φ.
+pub const rough_one = 9_227_465
+const rough_phi = 14_930_352
+
+// The number in parts of `rough_one`. Unlike a float, this adds up with no rounding, so a proof can
+// follow it.
+pub fn Golden.rough(self) -> Int { @whole * rough_one + @phi * rough_phi }
+
 // An angle counterclockwise from east, in tenths of a full turn.
 pub type Direction = Int where 0 <= it < 10
 
@@ -48,6 +58,16 @@ pub fn turned(direction: Direction, tenths: Int) -> Direction { (direction + ten
 pub data Point { x: Golden = Golden {}, y: Golden = Golden {} }
 
 pub const origin = Point {}
+
+// The floor ends some 10¹⁰ edges from the origin, far beyond any patch that fits in memory. On it,
+// no arithmetic overflows, and `rough` is good to a thousandth of an edge.
+const floor_limit: Int = 1 << 35
+
+pub fn Point.is_on_floor(self) -> Bool { @x.is_within(floor_limit) and @y.is_within(floor_limit) }
+
+fn Golden.is_within(self, limit: Size) -> Bool {
+  -limit <= @whole <= limit and -limit <= @phi <= limit
+}
 
 fn point(x_whole: Int, x_phi: Int, y_whole: Int, y_phi: Int) -> Point {
   Point { x: Golden { whole: x_whole, phi: x_phi }, y: Golden { whole: y_whole, phi: y_phi } }

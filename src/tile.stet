@@ -6,6 +6,8 @@
 // one.
 import ./plane { Direction, Point, Spot, turned }
 
+part proofs/tile
+
 // Angles are in tenths of a full turn.
 pub table Shape | head_angle: Int {
   thick         | 2
