@@ -1,7 +1,10 @@
 // The tiles that have been laid, and the rule for what may join them.
-import ./plane { Golden, Point, Spot, origin }
+import ./plane { Direction, Golden, Point, Spot, origin }
 import ./ring { Ring, Wedge }
+import ./rules
 import ./tile { Corner, Edge, Shape, Tile }
+
+part proofs/patch
 
 // The floor is divided into squares, about two edges each way, and each tile is listed under the
 // one that holds its center. Tiles that overlap are in the same square or in neighboring ones.
@@ -40,33 +43,116 @@ pub type Patch {
   rings: Map<Point, Ring> = Map(),
   squares: Map<Square, List<Size>> = Map(),
 }
+  claim every tile in @tiles { tile.head.is_on_floor() }
+  claim rules.follows_rules(@tiles)
+  // No two tiles overlap.
+  claim every j in 0..@tiles.size {
+    every i in 0..j { not @tiles[i].overlaps(@tiles[j]) }
+  }
+  // The rings and the squares agree with the list of tiles.
+  claim every point: Point, direction: Direction {
+    wedge_in(@rings, point, direction) == rules.wedge_among(@tiles, point, direction)
+  }
+  claim every square: Square { listed_in(@squares, square) == centered_in(@tiles, square) }
+
+spec fn wedge_in(rings: Map<Point, Ring>, point: Point, direction: Direction) -> Wedge? {
+  if rings.get(point) is some(ring) { ring.wedges[direction] } else { none }
+}
+
+spec fn listed_in(squares: Map<Square, List<Size>>, square: Square) -> [Int] {
+  if squares.get(square) is some(listed) { listed } else { [] }
+}
+
+spec fn centered_in(tiles: [Tile], square: Square) -> [Int] {
+  claim every index in result { 0 <= index < tiles.size }
+  claim every index, tile in tiles {
+    if square_of(tile) == square { result.has(index) }
+  }
+
+  last = tiles.last() else return []
+  earlier = centered_in(tiles[..tiles.size - 1], square)
+  if square_of(last) == square { earlier + [tiles.size - 1] } else { earlier }
+}
 
 pub fn Patch.new() -> Patch { Patch {} }
 
 // Returns whether some tile already lies on the left of this edge.
 pub fn Patch.is_covered(self, edge: Edge) -> Bool {
+  claim result == (rules.wedge_among(@tiles, edge.start, edge.direction) is not none)
+
   @rings.get(edge.start) is some(ring) and ring.has_wedge_at(edge.direction)
 }
 
 // The matching rules. A closed ring's marks all match, so checking the corners checks the edges.
-pub fn Patch.fits(self, tile: Tile) -> Bool { @corners_accept(tile) and @has_room_for(tile) }
+pub fn Patch.fits(self, tile: Tile) -> Bool {
+  claim result == rules.is_legal(@tiles, tile)
+
+  if not tile.head.is_on_floor() { panic("no patch reaches the end of the floor") }
+  @corners_accept(tile) and @has_room_for(tile)
+}
 
 fn Patch.corners_accept(self, tile: Tile) -> Bool {
+  claim result == rules.corners_close(@tiles, tile)
+
   Corner.all.all(corner => {
     side = tile.side(corner)
-    ring = @rings.get(side.start) else return true
-    ring.accepts(side.direction, Wedge { shape: tile.shape, corner })
+    @accepts(side.start, side.direction, Wedge { shape: tile.shape, corner })
   })
 }
 
+fn Patch.accepts(self, point: Point, direction: Direction, wedge: Wedge) -> Bool {
+  claim result == rules.can_close(@tiles, point, direction, wedge)
+
+  proof ring.a_lone_wedge_closes(direction, wedge)
+  prove every other: Direction {
+    wedge_in(@rings, point, other) == rules.wedge_among(@tiles, point, other)
+  }
+
+  around = @rings.get(point) else return true
+  around.accepts(direction, wedge)
+}
+
 fn Patch.has_room_for(self, tile: Tile) -> Bool {
+  proved require tile.head.is_on_floor()
+  claim result == every laid in @tiles { not laid.overlaps(tile) }
+
+  prove every laid in @tiles {
+    if laid.overlaps(tile) { are_neighbors(square_of(laid), square_of(tile)) }
+  } by {
+    overlapping_tiles_are_neighbors(laid, tile)
+  }
+
   not @any_tile_around(square_of(tile), laid => laid.overlaps(tile))
 }
 
 // Tests the tiles in a square and in its eight neighbors.
 fn Patch.any_tile_around(self, home: Square, is_wanted: fn(Tile) -> Bool) -> Bool {
+  claim if result {
+    any tile in @tiles { is_wanted(tile) }
+  } else {
+    every tile in @tiles {
+      if are_neighbors(square_of(tile), home) { not is_wanted(tile) }
+    }
+  }
+
   for column in home.column - 1..home.column + 2 {
+    invariant every tile in @tiles {
+      if are_neighbors(square_of(tile), home) and square_of(tile).column < column {
+        not is_wanted(tile)
+      }
+    }
+
     for row in home.row - 1..home.row + 2 {
+      invariant every tile in @tiles {
+        if are_neighbors(square_of(tile), home)
+            and square_of(tile).column == column
+            and square_of(tile).row < row {
+          not is_wanted(tile)
+        }
+      }
+
+      prove listed_in(@squares, Square { column, row })
+        == centered_in(@tiles, Square { column, row })
       listed = @squares.get(Square { column, row }) else continue
       if listed.any(index => is_wanted(@tiles[index])) { return true }
     }
@@ -101,14 +187,31 @@ pub fn Patch.lay(edit self, tile: Tile) {
   require @fits(tile)
   claim @tiles == old @tiles + [tile]
 
-  for corner in Corner.all {
-    side = tile.side(corner)
-    edit ring = @rings.get_or_insert(side.start, Ring.new())
-    ring.add(side.direction, Wedge { shape: tile.shape, corner })
-  }
-
+  add_wedges(edit @rings, tile)
   @squares.get_or_insert(square_of(tile), []).push(@tiles.size)
   @tiles.push(tile)
+}
+
+fn add_wedges(edit rings: Map<Point, Ring>, tile: Tile) {
+  claim every point: Point, direction: Direction {
+    wedge_in(rings, point, direction)
+      == (rules.wedge_of(tile, point, direction) else wedge_in(old rings, point, direction))
+  }
+
+  for done, corner in Corner.all {
+    invariant every point: Point, direction: Direction {
+      wedge_in(rings, point, direction)
+        == if rules.wedge_of(tile, point, direction) is some(wedge) and Int(wedge.corner) < done {
+          wedge
+        } else {
+          wedge_in(old rings, point, direction)
+        }
+    }
+
+    side = tile.side(corner)
+    edit around = rings.get_or_insert(side.start, Ring.new())
+    around.add(side.direction, Wedge { shape: tile.shape, corner })
+  }
 }
 
 // Lifts the latest tiles, until this many are left.
@@ -124,16 +227,38 @@ fn Patch.lift_last(edit self) {
   claim @tiles == (old @tiles)[..(old @tiles).size - 1]
 
   tile = @tiles.pop() else panic("there's a tile to lift")
-  for side in tile.sides() {
-    edit ring = @rings.get(side.start) else panic("a laid tile's corners have rings")
-    ring.remove(side.direction)
-    if ring.is_empty() { @rings.swap_remove(side.start) }
-  }
-
+  remove_wedges(edit @rings, tile)
   square = square_of(tile)
   edit listed = @squares.get(square) else panic("a laid tile is listed")
   listed.pop()
   if listed.is_empty() { @squares.swap_remove(square) }
+}
+
+fn remove_wedges(edit rings: Map<Point, Ring>, tile: Tile) {
+  claim every point: Point, direction: Direction {
+    wedge_in(rings, point, direction)
+      == if rules.wedge_of(tile, point, direction) is none {
+        wedge_in(old rings, point, direction)
+      } else {
+        none
+      }
+  }
+
+  for done, corner in Corner.all {
+    invariant every point: Point, direction: Direction {
+      wedge_in(rings, point, direction)
+        == if rules.wedge_of(tile, point, direction) is some(wedge) and Int(wedge.corner) < done {
+          none
+        } else {
+          wedge_in(old rings, point, direction)
+        }
+    }
+
+    side = tile.side(corner)
+    edit around = rings.get(side.start) else panic("a laid tile's corners have rings")
+    around.remove(side.direction)
+    if around.is_empty() { rings.swap_remove(side.start) }
+  }
 }
 
 // Lists every tile that comes within this distance of the spot, and some that don't.
@@ -152,8 +277,13 @@ pub fn Patch.tiles_near(self, spot: Spot, distance: F64) -> List<Size> {
 }
 
 pub fn Patch.covers(self, point: Point) -> Bool {
-  claim if result {
-    any tile in @tiles { tile.covers(point) }
+  require point.is_on_floor()
+  claim result == any tile in @tiles { tile.covers(point) }
+
+  prove every tile in @tiles {
+    if tile.covers(point) { are_neighbors(square_of(tile), square_between(point, point)) }
+  } by {
+    covered_points_are_neighbors(tile, point)
   }
 
   @any_tile_around(square_between(point, point), tile => tile.covers(point))

@@ -2,6 +2,8 @@
 import ./plane { Direction, turned }
 import ./tile { Corner, Shape }
 
+part proofs/ring
+
 // One corner of one tile.
 pub data Wedge { shape: Shape, corner: Corner }
 
@@ -22,12 +24,12 @@ const figures: List<List<Wedge>> = [
   [thick(:tail), thick(:tail), thin(:right), thin(:left), thick(:tail), thin(:right), thin(:left)],
 ]
 
-const closed_rings: List<Ring> = figures.flat_map(figure => {
+pub const closed_rings: List<Ring> = figures.flat_map(figure => {
   List.filled_by(10, start => Ring.of(figure, turned(0, start)))
 })
 
 // Each wedge is kept under the direction of its clockwise side.
-pub type Ring { wedges: [Wedge?; 10] = [none; 10] }
+pub type Ring { pub readonly wedges: [Wedge?; 10] = [none; 10] }
 
 pub fn Ring.new() -> Ring { Ring {} }
 
@@ -51,6 +53,13 @@ pub fn Ring.remove(edit self, direction: Direction) { @wedges[direction] = none 
 
 // Returns whether there's room for this wedge, and the ring could still be closed afterward.
 pub fn Ring.accepts(self, direction: Direction, wedge: Wedge) -> Bool {
+  claim result
+    == (@wedges[direction] is none and any closed in closed_rings {
+      closed.wedges[direction] == wedge and every other: Direction {
+        @wedges[other] is none or @wedges[other] == closed.wedges[other]
+      }
+    })
+
   not @has_wedge_at(direction)
     and closed_rings.any(closed => closed.wedges[direction] == wedge and @is_part_of(closed))
 }

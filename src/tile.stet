@@ -111,7 +111,11 @@ pub fn Tile.center(self) -> Spot { @head.spot().halfway_to(@corner(:tail).spot()
 
 // A point on the tile's outline is covered too.
 pub fn Tile.covers(self, point: Point) -> Bool {
-  @sides().all(side => not point.is_left_of(side.start, turned(side.direction, 5)))
+  for side in @sides() {
+    if point.is_left_of(side.start, turned(side.direction, 5)) { return false }
+  }
+
+  true
 }
 
 // Two convex shapes are apart just when one of them has a side with all of the other beyond it.
@@ -122,7 +126,19 @@ pub fn Tile.overlaps(self, other: Tile) -> Bool {
 }
 
 fn has_parting_side(sides: [Edge; 4], others: [Edge; 4]) -> Bool {
-  sides.any(side => others.all(other => not other.start.is_left_of(side.start, side.direction)))
+  for side in sides {
+    if not has_corner_left_of(others, side) { return true }
+  }
+
+  false
+}
+
+fn has_corner_left_of(others: [Edge; 4], side: Edge) -> Bool {
+  for other in others {
+    if other.start.is_left_of(side.start, side.direction) { return true }
+  }
+
+  false
 }
 
 // A neighbor that's laid across an edge has exactly the same two corners.

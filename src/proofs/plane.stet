@@ -63,7 +63,7 @@ pub spec fn leftward(direction: Int, offset: Offset) -> Int {
 
 // A tile whose head is on the floor has all of its corners near it.
 pub spec fn Point.is_near_floor(self) -> Bool {
-  @x.is_within(floor_limit + 4) and @y.is_within(floor_limit + 4)
+  max(max(@x.whole.abs(), @x.phi.abs()), max(@y.whole.abs(), @y.phi.abs())) <= floor_limit + 4
 }
 
 // More than `across` can be off by, on the floor.
@@ -81,4 +81,19 @@ pub proof fn left_in_parts(point: Point, start: Point, direction: Direction) {
 
   unit = unit_step(direction)
   sign_in_parts(unit.x.times(point.y.minus(start.y)).minus(unit.y.times(point.x.minus(start.x))))
+}
+
+proof fn sign_never_overflows(number: Golden) {
+  require number.whole.abs() <= 1 << 39, number.phi.abs() <= 1 << 39
+  claim number.is_positive() returns _
+}
+
+pub proof fn left_never_overflows(point: Point, start: Point, direction: Direction) {
+  require point.is_near_floor(), start.is_near_floor()
+  claim point.is_left_of(start, direction) returns _ by { cases direction }
+
+  unit = unit_step(direction)
+  sign_never_overflows(
+    unit.x.times(point.y.minus(start.y)).minus(unit.y.times(point.x.minus(start.x)))
+  )
 }

@@ -211,3 +211,43 @@ pub proof fn covered_points_are_close(tile: Tile, point: Point) {
   point_within_width(tile, point, b)
   meeting_diamonds_are_close(a, b, a, b, tile.doubled_offset_to(point))
 }
+
+pub proof fn sides_never_overflow(tile: Tile) {
+  require tile.head.is_on_floor()
+  claim tile.sides() returns _
+  claim every side in tile.sides() { side.start.is_near_floor() }
+}
+
+proof fn parting_never_overflows(sides: [Edge; 4], others: [Edge; 4]) {
+  require every side in sides { side.start.is_near_floor() }
+  require every other in others { other.start.is_near_floor() }
+  claim has_parting_side(sides, others) returns _
+
+  prove every side in sides {
+    every other in others { other.start.is_left_of(side.start, side.direction) returns _ }
+  } by {
+    plane.left_never_overflows(other.start, side.start, side.direction)
+  }
+}
+
+pub proof fn overlaps_never_overflows(first: Tile, second: Tile) {
+  require first.head.is_on_floor(), second.head.is_on_floor()
+  claim first.overlaps(second) returns _
+
+  sides_never_overflow(first)
+  sides_never_overflow(second)
+  parting_never_overflows(first.sides(), second.sides())
+  parting_never_overflows(second.sides(), first.sides())
+}
+
+pub proof fn covers_never_overflows(tile: Tile, point: Point) {
+  require tile.head.is_on_floor(), point.is_on_floor()
+  claim tile.covers(point) returns _
+
+  sides_never_overflow(tile)
+  prove every side in tile.sides() {
+    point.is_left_of(side.start, turned(side.direction, 5)) returns _
+  } by {
+    plane.left_never_overflows(point, side.start, turned(side.direction, 5))
+  }
+}

@@ -1,0 +1,18 @@
+part of ring
+
+// For each shape, corner and direction in turn, a closed ring that has that wedge.
+const first_rings: List<Size> = List.filled_by(80, index => {
+  wedge = Wedge { shape: Shape.all[index / 40], corner: Corner.all[index / 10 % 4] }
+  closed_rings.find_where(closed => closed.wedges[index % 10] == wedge)
+    else panic("every wedge is in some figure")
+})
+
+pub proof fn a_lone_wedge_closes(direction: Direction, wedge: Wedge) {
+  claim any closed in closed_rings { closed.wedges[direction] == wedge }
+
+  prove closed_rings[
+    first_rings[40 * Int(wedge.shape) + 10 * Int(wedge.corner) + direction]
+  ].wedges[direction] == wedge by {
+    cases wedge.shape, wedge.corner, direction
+  }
+}
