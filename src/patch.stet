@@ -45,9 +45,11 @@ pub type Patch {
 }
   claim every tile in @tiles { tile.head.is_on_floor() }
   claim rules.follows_rules(@tiles)
-  // No two tiles overlap.
+  // No two tiles overlap, or draw different arrows on an edge that they share.
   claim every j in 0..@tiles.size {
-    every i in 0..j { not @tiles[i].overlaps(@tiles[j]) }
+    every i in 0..j {
+      not @tiles[i].overlaps(@tiles[j]) and rules.marks_match(@tiles[i], @tiles[j])
+    }
   }
   // The rings and the squares agree with the list of tiles.
   claim every point: Point, direction: Direction {
@@ -187,6 +189,7 @@ pub fn Patch.lay(edit self, tile: Tile) {
   require @fits(tile)
   claim @tiles == old @tiles + [tile]
 
+  proof rules.legal_tile_matches(@tiles, tile)
   add_wedges(edit @rings, tile)
   @squares.get_or_insert(square_of(tile), []).push(@tiles.size)
   @tiles.push(tile)

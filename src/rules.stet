@@ -2,7 +2,9 @@
 // nothing of the rings and squares that make a patch fast.
 import ./plane { Direction, Point }
 import ./ring { Wedge, closed_rings }
-import ./tile { Corner, Edge, Tile }
+import ./tile { Corner, Edge, Tile, opposite }
+
+part proofs/rules
 
 // The tile's corner at this point, if the side that starts there runs in this direction.
 pub spec fn wedge_of(tile: Tile, point: Point, direction: Direction) -> Wedge? {
@@ -53,4 +55,17 @@ pub spec fn is_legal(tiles: [Tile], tile: Tile) -> Bool {
 pub spec fn follows_rules(tiles: [Tile]) -> Bool {
   last = tiles.last() else return true
   follows_rules(tiles[..tiles.size - 1]) and is_legal(tiles[..tiles.size - 1], last)
+}
+
+// Wherever the tiles share an edge, they draw the same arrow on it.
+pub spec fn marks_match(first: Tile, second: Tile) -> Bool {
+  every ours: Corner, theirs: Corner { edges_match(first.side(ours), second.side(theirs)) }
+}
+
+spec fn edges_match(first: Edge, second: Edge) -> Bool {
+  if second.start == first.end() and second.end() == first.start {
+    second.mark == opposite(first.mark)
+  } else {
+    true
+  }
 }

@@ -16,3 +16,25 @@ pub proof fn a_lone_wedge_closes(direction: Direction, wedge: Wedge) {
     cases wedge.shape, wedge.corner, direction
   }
 }
+
+pub spec fn after(corner: Corner) -> Corner {
+  match corner {
+    :head => :right
+    :right => :tail
+    :tail => :left
+    :left => :head
+  }
+}
+
+// In a closed ring, the side that ends at one wedge matches the side that starts at the next.
+pub proof fn neighbors_match(
+  closed: Ring,
+  direction: Direction,
+  shape: Shape,
+  side: Corner,
+  next: Wedge,
+) {
+  require closed_rings.has(closed), closed.wedges[direction] == Wedge { shape, corner: after(side) }
+  require closed.wedges[turned(direction, shape.angle_at(after(side)))] == next
+  claim tile.mark_on(next.shape, next.corner) == tile.opposite(tile.mark_on(shape, side))
+}
