@@ -1,7 +1,10 @@
 // A patch together with the choices that made it: choosing, growing what's forced, and undoing.
 import ./patch { Patch }
 import ./plane { Point, origin }
+import ./rules
 import ./tile { Edge, Shape, Tile }
+
+part proofs/garden
 
 // Where the first tile goes.
 const opening = Edge { start: origin, direction: 0, mark: :double_backward }
@@ -37,8 +40,62 @@ pub type Garden {
   claim every i in 0..@turns.size {
     every j in 0..i { @turns[j].first_tile < @turns[i].first_tile }
   }
+  // The state tells the truth about the gaps, and so will the one that an undo brings back.
+  claim match @state {
+    :settled(rim) => is_rim(@patch.tiles, rim)
+    :growing(growth) => growth.tracks(@patch.tiles)
+    :stuck(edge) => rules.is_open(@patch.tiles, edge) and rules.allows_neither(@patch.tiles, edge)
+  }
+  claim remember_rims(@turns, @patch.tiles)
+
+// The rim has every gap and nothing else, and each gap can take either shape. So none is forced.
+spec fn is_rim(tiles: [Tile], rim: [Edge]) -> Bool {
+  (every edge in rim { rules.allows_both(tiles, edge) })
+    and if tiles.is_empty() {
+      rim == [opening]
+    } else {
+      every edge: Edge { rim.has(edge) == rules.is_open(tiles, edge) }
+    }
+}
+
+spec fn remember_rims(turns: [Turn], tiles: [Tile]) -> Bool {
+  every turn in turns {
+    turn.first_tile <= tiles.size and is_rim(tiles[..turn.first_tile], turn.rim_before)
+  }
+}
+
+// The lists have every gap, and the free ones can take either shape unless that's stale.
+spec fn Growth.tracks(self, tiles: [Tile]) -> Bool {
+  not tiles.is_empty()
+    and @touches(tiles)
+    and (every edge: Edge {
+      if rules.is_open(tiles, edge) { @has(edge) }
+    })
+    and (@is_stale or every edge in @free {
+      rules.is_open(tiles, edge) and rules.allows_both(tiles, edge)
+    })
+}
+
+spec fn Growth.has(self, edge: Edge) -> Bool { @unchecked.items().has(edge) or @free.has(edge) }
+
+// Each listed edge is a gap, or has been filled.
+spec fn Growth.touches(self, tiles: [Tile]) -> Bool {
+  every edge: Edge {
+    if @has(edge) { rules.borders(tiles, edge) or rules.is_covered(tiles, edge) }
+  }
+}
+
+spec fn Growth.has_gaps_besides(self, tiles: [Tile], gap: Edge) -> Bool {
+  every edge: Edge {
+    if rules.is_open(tiles, edge) { edge == gap or @has(edge) }
+  }
+}
 
 pub fn Garden.new() -> Garden {
+  claim result.patch.tiles.is_empty() and result.turns.is_empty()
+
+  proof rules.any_first_tile_is_legal(opening.tile(:thick))
+  proof rules.any_first_tile_is_legal(opening.tile(:thin))
   Garden { patch: Patch.new(), turns: [], state: :settled([opening]) }
 }
 
@@ -65,29 +122,62 @@ pub fn Garden.choose(edit self, choice: Choice) {
   chosen = choice.edge.tile(choice.shape)
   rim = copy @rim()
   @turns.push(Turn { choice, first_tile: @patch.tiles.size, rim_before: rim })
+  spec turn = @turns[@turns.size - 1]
   @patch.lay(chosen)
+  proof rules.tile_fills_its_edge(choice.edge, choice.shape)
+  proof new_turn_remembers(old @turns, old @patch.tiles, turn, chosen)
+  prove @turns == old @turns + [turn] and @patch.tiles == old @patch.tiles + [chosen]
+  prove remember_rims(@turns, @patch.tiles)
   @state = :growing(Growth { unchecked: Deque.of(edges_around(chosen)), free: rim, is_stale: true })
+  proof if @state is :growing(growth) {
+    starts_tracking(old @patch.tiles, (old self).rim(), choice.edge, chosen, growth)
+  }
 }
 
-fn edges_around(tile: Tile) -> List<Edge> { tile.sides().map(side => side.reversed()) }
+fn edges_around(tile: Tile) -> List<Edge> {
+  claim every edge: Edge { result.has(edge) == rules.is_beside(tile, edge) }
+
+  tile.sides().map(side => side.reversed())
+}
 
 // Lays the next forced tile. If there's none, the garden settles or is stuck.
 pub fn Garden.grow(edit self) {
   claim @turns == old @turns
-  claim @patch.tiles == old @patch.tiles or any edge: Edge, tile: Tile {
-    (old @patch).forces(edge, tile) and @patch.tiles == old @patch.tiles + [tile]
+  claim if old @state is not :growing(_) { identical(self, old self) }
+  claim if old @state is :growing(_) and @state is :growing(_) {
+    any edge: Edge, tile: Tile {
+      rules.is_open(old @patch.tiles, edge)
+        and rules.forces(old @patch.tiles, edge, tile)
+        and @patch.tiles == old @patch.tiles + [tile]
+    }
+  } else {
+    @patch.tiles == old @patch.tiles
   }
 
   :growing(growth) = edit @state else return
   match growth.next(@patch) {
-    :forced(_, forced) => {
+    :forced(gap, forced) => {
+      spec before = growth
       @patch.lay(forced)
-      for edge in edges_around(forced) { growth.unchecked.push_back(edge) }
-      growth.is_stale = true
+      growth.add(edges_around(forced))
+      proof still_tracks(old @patch.tiles, gap, forced, before, growth)
+      proof earlier_rims_stay(@turns, old @patch.tiles, @patch.tiles, old @patch.tiles.size)
     }
     :impossible(edge) => @state = :stuck(edge)
     :all_free => @state = :settled(in_walking_order(growth.free))
   }
+}
+
+fn Growth.add(edit self, edges: [Edge]) {
+  claim @is_stale and every edge: Edge { @has(edge) == ((old self).has(edge) or edges.has(edge)) }
+
+  for done, edge in edges {
+    invariant @unchecked.items() == (old self).unchecked.items() + edges[..done]
+
+    @unchecked.push_back(edge)
+  }
+
+  @is_stale = true
 }
 
 type Finding = forced(Edge, Tile) | impossible(Edge) | all_free
@@ -95,9 +185,19 @@ type Finding = forced(Edge, Tile) | impossible(Edge) | all_free
 // A new tile can force one on an edge that it doesn't touch, so the free edges are all checked
 // again until a whole round finds nothing.
 fn Growth.next(edit self, patch: Patch) -> Finding {
-  claim if result is :forced(edge, tile) { patch.forces(edge, tile) }
+  proved require @tracks(patch.tiles)
+  claim match result {
+    :forced(gap, tile) => rules.is_open(patch.tiles, gap)
+      and rules.forces(patch.tiles, gap, tile)
+      and @touches(patch.tiles)
+      and @has_gaps_besides(patch.tiles, gap)
+    :impossible(gap) => rules.is_open(patch.tiles, gap) and rules.allows_neither(patch.tiles, gap)
+    :all_free => is_rim(patch.tiles, @free)
+  }
 
   loop {
+    invariant @tracks(patch.tiles)
+
     edge = @unchecked.pop_front() else {
       if not @is_stale { return :all_free }
       @unchecked = Deque.of(replace(edit @free, []))
@@ -117,11 +217,32 @@ fn Growth.next(edit self, patch: Patch) -> Finding {
 // Puts each edge after the one that leads to it. The edges of a hole would make a loop of their
 // own.
 fn in_walking_order(edges: [Edge]) -> List<Edge> {
+  claim every edge: Edge { result.has(edge) == edges.has(edge) }
+
   var leaving = Map<Point, List<Edge>>(), ordered = List<Edge>()
-  for edge in edges { leaving.get_or_insert(edge.start, []).push(edge) }
-  for first in edges {
+  for done, edge in edges {
+    invariant every point: Point {
+      left_at(leaving, point) == edges[..done].filter(listed => listed.start == point)
+    }
+
+    leaving.get_or_insert(edge.start, []).push(edge)
+  }
+
+  for done, first in edges {
+    invariant is_split(edges, ordered, leaving)
+    invariant every point: Point {
+      left_at(leaving, point).size <= edges[done..].count(listed => listed.start == point)
+    }
+
     var at = first.start
     while leaving.get_or_insert(at, []).pop() is some(edge) {
+      invariant is_split(edges, ordered, leaving)
+      invariant every point: Point {
+        left_at(leaving, point).size
+          <= edges[done + 1..].count(listed => listed.start == point)
+            + if point == first.start and at == point { 1 } else { 0 }
+      }
+
       ordered.push(edge)
       at = edge.end()
     }
@@ -143,6 +264,9 @@ pub fn Garden.undo(edit self) -> Choice? {
 
   turn = try @turns.pop()
   @patch.truncate(turn.first_tile)
+  prove every earlier in @turns { earlier.first_tile < turn.first_tile }
+  prove remember_rims(@turns, old @patch.tiles)
+  proof earlier_rims_stay(@turns, old @patch.tiles, @patch.tiles, turn.first_tile)
   @state = :settled(turn.rim_before)
   turn.choice
 }

@@ -80,7 +80,7 @@ pub fn Patch.new() -> Patch { Patch {} }
 
 // Returns whether some tile already lies on the left of this edge.
 pub fn Patch.is_covered(self, edge: Edge) -> Bool {
-  claim result == (rules.wedge_among(@tiles, edge.start, edge.direction) is not none)
+  claim result == rules.is_covered(@tiles, edge)
 
   @rings.get(edge.start) is some(ring) and ring.has_wedge_at(edge.direction)
 }
@@ -88,6 +88,7 @@ pub fn Patch.is_covered(self, edge: Edge) -> Bool {
 // The matching rules. A closed ring's marks all match, so checking the corners checks the edges.
 pub fn Patch.fits(self, tile: Tile) -> Bool {
   claim result == rules.is_legal(@tiles, tile)
+  claim tile.head.is_on_floor()
 
   if not tile.head.is_on_floor() { panic("no patch reaches the end of the floor") }
   @corners_accept(tile) and @has_room_for(tile)
@@ -163,21 +164,18 @@ fn Patch.any_tile_around(self, home: Square, is_wanted: fn(Tile) -> Bool) -> Boo
   false
 }
 
-// The tile fits along this edge, and the other shape doesn't.
-pub spec fn Patch.forces(self, edge: Edge, tile: Tile) -> Bool {
-  other: Shape = if tile.shape is :thick { :thin } else { :thick }
-  tile == edge.tile(tile.shape) and @fits(tile) and not @fits(edge.tile(other))
-}
-
 pub fn Patch.gap_at(self, edge: Edge) -> Gap {
-  claim (result is :covered) == @is_covered(edge)
-  claim if result is :forced(tile) { @forces(edge, tile) }
-  claim if result is :free { @fits(edge.tile(:thick)) and @fits(edge.tile(:thin)) }
-  claim if result is :impossible { not @fits(edge.tile(:thick)) and not @fits(edge.tile(:thin)) }
+  claim (result is :covered) == rules.is_covered(@tiles, edge)
+  claim if result is :forced(tile) { rules.forces(@tiles, edge, tile) }
+  claim if result is :free { rules.allows_both(@tiles, edge) }
+  claim if result is :impossible { rules.allows_neither(@tiles, edge) }
 
   if @is_covered(edge) { return :covered }
   (thick, thin) = (edge.tile(:thick), edge.tile(:thin))
-  match (@fits(thick), @fits(thin)) {
+  (thick_fits, thin_fits) = (@fits(thick), @fits(thin))
+  proof rules.tile_fills_its_edge(edge, :thick)
+  proof rules.tile_fills_its_edge(edge, :thin)
+  match (thick_fits, thin_fits) {
     (true, true) => :free
     (true, false) => :forced(thick)
     (false, true) => :forced(thin)
@@ -187,6 +185,7 @@ pub fn Patch.gap_at(self, edge: Edge) -> Gap {
 
 pub fn Patch.lay(edit self, tile: Tile) {
   require @fits(tile)
+  proved require rules.is_legal(@tiles, tile)
   claim @tiles == old @tiles + [tile]
 
   proof rules.legal_tile_matches(@tiles, tile)

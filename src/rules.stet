@@ -2,7 +2,7 @@
 // nothing of the rings and squares that make a patch fast.
 import ./plane { Direction, Point }
 import ./ring { Wedge, closed_rings }
-import ./tile { Corner, Edge, Tile, opposite }
+import ./tile { Corner, Edge, Shape, Tile, opposite }
 
 part proofs/rules
 
@@ -68,4 +68,45 @@ spec fn edges_match(first: Edge, second: Edge) -> Bool {
   } else {
     true
   }
+}
+
+pub spec fn fills(tile: Tile, edge: Edge) -> Bool {
+  wedge_of(tile, edge.start, edge.direction) is not none
+}
+
+// Some tile lies on the left of this edge.
+pub spec fn is_covered(tiles: [Tile], edge: Edge) -> Bool {
+  wedge_among(tiles, edge.start, edge.direction) is not none
+}
+
+// Some tile lies on the right of this edge, and has its mark.
+pub spec fn borders(tiles: [Tile], edge: Edge) -> Bool {
+  any tile in tiles { is_beside(tile, edge) }
+}
+
+pub spec fn is_beside(tile: Tile, edge: Edge) -> Bool {
+  opaque
+  any corner: Corner { tile.side(corner).reversed() == edge }
+}
+
+// There's a gap along this edge.
+pub spec fn is_open(tiles: [Tile], edge: Edge) -> Bool {
+  borders(tiles, edge) and not is_covered(tiles, edge)
+}
+
+// The tile is legal along this edge, and the other shape isn't.
+pub spec fn forces(tiles: [Tile], edge: Edge, tile: Tile) -> Bool {
+  other: Shape = if tile.shape is :thick { :thin } else { :thick }
+  tile == edge.tile(tile.shape)
+    and fills(tile, edge)
+    and is_legal(tiles, tile)
+    and not is_legal(tiles, edge.tile(other))
+}
+
+pub spec fn allows_both(tiles: [Tile], edge: Edge) -> Bool {
+  is_legal(tiles, edge.tile(:thick)) and is_legal(tiles, edge.tile(:thin))
+}
+
+pub spec fn allows_neither(tiles: [Tile], edge: Edge) -> Bool {
+  not is_legal(tiles, edge.tile(:thick)) and not is_legal(tiles, edge.tile(:thin))
 }

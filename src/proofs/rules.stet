@@ -61,3 +61,30 @@ pub proof fn legal_tile_matches(tiles: [Tile], added: Tile) {
     }
   }
 }
+
+pub proof fn any_first_tile_is_legal(first: Tile) {
+  require first.head.is_on_floor()
+  claim is_legal([], first)
+
+  prove every corner: Corner {
+    can_close([], first.side(corner).start, first.side(corner).direction, Wedge {
+      shape: first.shape,
+      corner,
+    })
+  } by {
+    ring.a_lone_wedge_closes(first.side(corner).direction, Wedge { shape: first.shape, corner })
+  }
+}
+
+pub proof fn gap_after_laying(tiles: [Tile], added: Tile, edge: Edge) {
+  claim borders(tiles + [added], edge) == (borders(tiles, edge) or is_beside(added, edge))
+  claim is_covered(tiles + [added], edge) == (is_covered(tiles, edge) or fills(added, edge))
+}
+
+pub proof fn tile_fills_its_edge(edge: Edge, shape: Shape) {
+  require edge.tile(shape).head.is_on_floor()
+  claim fills(edge.tile(shape), edge)
+
+  tile.sides_never_overflow(edge.tile(shape))
+  prove edge.tile(shape).sides().has(edge)
+}
