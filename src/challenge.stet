@@ -32,13 +32,12 @@ pub fn Challenge.flowers(self) -> List<Point> {
   bed(self).map(((east, north)) => Point { x: Golden { whole: east }, y: Golden { whole: north } })
 }
 
-// A dead end wins nothing, whatever it covers.
+// A dead end wins nothing, whatever it covers, and tiles that are growing may yet reach one.
 pub fn Challenge.is_won(self, garden: Garden) -> Bool {
-  claim if result {
-    every flower in @flowers() {
+  claim result
+    == (garden.state is :settled(_) and every flower in @flowers() {
       any tile in garden.patch.tiles { tile.covers(flower) }
-    }
-  }
+    })
 
   garden.state is :settled(_) and @flowers().all(flower => garden.patch.covers(flower))
 }

@@ -40,6 +40,11 @@ pub type Garden {
   claim every i in 0..@turns.size {
     every j in 0..i { @turns[j].first_tile < @turns[i].first_tile }
   }
+  // Every tile belongs to a choice, and each choice's first tile is the one that was chosen.
+  claim if @turns.first() is some(turn) { turn.first_tile == 0 } else { @patch.tiles.is_empty() }
+  claim every turn in @turns {
+    @patch.tiles[turn.first_tile] == turn.choice.edge.tile(turn.choice.shape)
+  }
   // The state tells the truth about the gaps, and so will the one that an undo brings back.
   claim match @state {
     :settled(rim) => is_rim(@patch.tiles, rim)
@@ -274,6 +279,8 @@ pub fn Garden.undo(edit self) -> Choice? {
 // Returns the position in `turns` of the choice that brought this tile.
 pub fn Garden.turn_of(self, tile_index: Size) -> Size {
   require tile_index < @patch.tiles.size
+  claim result < @turns.size and @turns[result].first_tile <= tile_index
+  claim every later in result + 1..@turns.size { tile_index < @turns[later].first_tile }
 
   @turns.partition_point(turn => turn.first_tile <= tile_index) - 1
 }
