@@ -39,15 +39,36 @@ pub fn Game.new(take folder: Path) -> Game { Game { folder, app: App.new() } }
 
 fn Game.record(self) -> Record { Record.of(@app.garden, @app.challenge) }
 
+// What was last saved or opened is the patch on the screen, choice for choice.
+spec fn Game.is_saved(self) -> Bool {
+  @saved is some(saved) and saved.record.describes(@app.garden, @app.challenge)
+}
+
 fn Game.has_unsaved_work(self) -> Bool {
+  claim result == (not @app.garden.patch.tiles.is_empty() and not @is_saved())
+
   not @app.garden.turns.is_empty() and @saved?.record != @record()
 }
 
 pub fn Game.request(edit self, action: Action) {
+  // An unsaved patch only gets a question, and any other is left with none.
+  claim if old @app.garden.patch.tiles.is_empty() or (old self).is_saved() {
+    @dialog is not some(:discard(_)) and (action is not :quit or @has_quit)
+  } else {
+    identical(self, Game { ..old self, dialog: :discard(action) })
+  }
+
   if @has_unsaved_work() { @dialog = :discard(action) } else { @perform(action) }
 }
 
 pub fn Game.perform(edit self, action: Action) {
+  // A new garden has never been saved. Otherwise the patch stays for now.
+  claim if action is :start(challenge) {
+    @saved is none and @app.challenge == challenge
+  } else {
+    identical(@app, old @app) and @saved == old @saved
+  }
+
   @dialog = none
   match action {
     :quit => @has_quit = true
@@ -60,6 +81,13 @@ pub fn Game.perform(edit self, action: Action) {
 pub fn Game.save(edit self, name: Str) {
   claim never uses files except [io.make_folders, io.save_new]
 
+  // A patch counts as saved only once it has been written.
+  claim identical(@app, old @app)
+  claim @saved == old @saved
+    or (@is_saved() and any shelf.save_new(_, written, record) returned _ {
+      written == name and record.describes(@app.garden, @app.challenge)
+    })
+
   shelf.save_new(@folder, name, @record()) catch e {
     @dialog = if e.reason is :exists { :overwrite(name) } else { not_saved(e) }
     return
@@ -69,6 +97,12 @@ pub fn Game.save(edit self, name: Str) {
 }
 
 pub fn Game.overwrite(edit self, name: Str) {
+  claim identical(@app, old @app)
+  claim @saved == old @saved
+    or (@is_saved() and any shelf.overwrite(_, written, record) returned _ {
+      written == name and record.describes(@app.garden, @app.challenge)
+    })
+
   shelf.overwrite(@folder, name, @record()) catch e {
     @dialog = not_saved(e)
     return
@@ -111,6 +145,10 @@ fn Game.start_opening(edit self, name: Str) {
 }
 
 pub fn Game.continue_opening(edit self) {
+  // The present patch gives way only to one that has all of the file's choices.
+  claim (identical(@app, old @app) and @saved == old @saved)
+    or (old @opening is some(opening) and @is_saved() and @saved?.record == opening.replay.record)
+
   var opening = @opening.take() else return
   opening.replay.advance(max_tiles_per_tick) catch IllegalChoice(illegal) {
     @dialog = not_opened("Its choice {illegal.number} breaks the rules.")

@@ -111,6 +111,15 @@ test "opening asks before it discards a patch, and can be stopped" {
   expect ann.screen() == before
 }
 
+test "while a patch is opening, no key changes the one that it will replace" {
+  var ann = player_after(3)
+  ann.press("srose\r\ro\r")
+  before = patch_on_screen(ann)
+  ann.press(each("\r", "u", "c\r", "q"))
+  expect ann.screen().contains("Opening rose") and patch_on_screen(ann) == before
+  expect ann.game.dialog is none and not ann.session.has_quit()
+}
+
 test "a damaged file is explained, and the garden stays as it was" {
   var ann = player_after(3)
   ann.press("srose\r\r")

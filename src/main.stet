@@ -9,6 +9,11 @@ import extra/term_ui as ui
 import ./game { Game }
 import ./menus
 
+// Only the question about a name that's taken can replace a file, and only the one about an unsaved
+// patch can skip the check for one.
+claim never uses files except [files.read, io.make_folders, io.save_new, menus.overwrite_dialog]
+claim never uses Game.perform except [Game.request, menus.discard_dialog]
+
 // Grows a floor of Penrose tiles, one choice at a time.
 data Options {
   folder: cli.File?,  // where patches are saved (default: gardens)

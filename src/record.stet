@@ -7,7 +7,16 @@ import ./garden { Choice, Garden }
 pub data Record { challenge: Challenge?, choices: List<Choice> }
 pub Record is Json { is_saved = true }
 
+// The record has this challenge, and the garden's choices in their order.
+pub spec fn Record.describes(self, garden: Garden, challenge: Challenge?) -> Bool {
+  @challenge == challenge
+    and @choices.size == garden.turns.size
+    and every i in 0..@choices.size { @choices[i] == garden.turns[i].choice }
+}
+
 pub fn Record.of(garden: Garden, challenge: Challenge?) -> Record {
+  claim result.describes(garden, challenge)
+
   Record { challenge, choices: garden.turns.map(turn => turn.choice) }
 }
 
