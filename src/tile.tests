@@ -1,4 +1,5 @@
-import ./plane { origin }
+import math { pi }
+import ./plane { Golden, origin }
 
 fn end_of(walk: [Direction]) -> Point {
   var walker = origin
@@ -34,6 +35,29 @@ test "a tile covers its inside and its outline, and nothing else" {
   expect thick.sides().all(side => thick.covers(side.start))
   expect thick.covers(origin.step(1))
   expect not thick.covers(origin.step(3)) and not thick.covers(origin.step(1).step(1))
+}
+
+test "a tile covers a point just when trigonometry puts the point on it" {
+  laid = Tile { shape: each(Shape.all), head: origin, facing: each(0..10) }
+  first = F64(laid.facing) * pi / 5.0
+  second = first + if laid.shape is :thick { 0.4 * pi } else { 0.8 * pi }
+  var covered = 0
+  for code in 0..7 * 7 * 7 * 7 {
+    point = Point {
+      x: Golden { whole: code % 7 - 3, phi: code / 7 % 7 - 3 },
+      y: Golden { whole: code / 49 % 7 - 3, phi: code / 343 - 3 },
+    }
+
+    // How far the point is along each of the two sides that leave the head.
+    spot = point.spot()
+    along_first = (spot.x * second.sin() - spot.y * second.cos()) / (second - first).sin()
+    along_second = (spot.y * first.cos() - spot.x * first.sin()) / (second - first).sin()
+    is_on_tile = -1e-9 < along_first < 1.0 + 1e-9 and -1e-9 < along_second < 1.0 + 1e-9
+    expect laid.covers(point) == is_on_tile
+    if is_on_tile { covered += 1 }
+  }
+
+  expect covered > 20
 }
 
 fn corner_spots(laid: Tile) -> List<Spot> { laid.sides().map(side => side.start.spot()) }
