@@ -131,7 +131,6 @@ pub fn Garden.choose(edit self, choice: Choice) {
   @patch.lay(chosen)
   proof rules.tile_fills_its_edge(choice.edge, choice.shape)
   proof new_turn_remembers(old @turns, old @patch.tiles, turn, chosen)
-  prove @turns == old @turns + [turn] and @patch.tiles == old @patch.tiles + [chosen]
   prove remember_rims(@turns, @patch.tiles)
   @state = :growing(Growth { unchecked: Deque.of(edges_around(chosen)), free: rim, is_stale: true })
   proof if @state is :growing(growth) {
@@ -169,18 +168,18 @@ pub fn Garden.grow(edit self) {
       proof earlier_rims_stay(@turns, old @patch.tiles, @patch.tiles, old @patch.tiles.size)
     }
     :impossible(edge) => @state = :stuck(edge)
-    :all_free => @state = :settled(in_walking_order(growth.free))
+    :all_free => {
+      rim = in_walking_order(growth.free)
+      proof reordered_rim(@patch.tiles, growth.free, rim)
+      @state = :settled(rim)
+    }
   }
 }
 
 fn Growth.add(edit self, edges: [Edge]) {
   claim @is_stale and every edge: Edge { @has(edge) == ((old self).has(edge) or edges.has(edge)) }
 
-  for done, edge in edges {
-    invariant @unchecked.items() == (old self).unchecked.items() + edges[..done]
-
-    @unchecked.push_back(edge)
-  }
+  for edge in edges { @unchecked.push_back(edge) }
 
   @is_stale = true
 }
@@ -272,6 +271,7 @@ pub fn Garden.undo(edit self) -> Choice? {
   prove every earlier in @turns { earlier.first_tile < turn.first_tile }
   prove remember_rims(@turns, old @patch.tiles)
   proof earlier_rims_stay(@turns, old @patch.tiles, @patch.tiles, turn.first_tile)
+  prove is_rim((old @patch.tiles)[..turn.first_tile], turn.rim_before)
   @state = :settled(turn.rim_before)
   turn.choice
 }

@@ -107,9 +107,6 @@ fn Patch.accepts(self, point: Point, direction: Direction, wedge: Wedge) -> Bool
   claim result == rules.can_close(@tiles, point, direction, wedge)
 
   proof ring.a_lone_wedge_closes(direction, wedge)
-  prove every other: Direction {
-    wedge_in(@rings, point, other) == rules.wedge_among(@tiles, point, other)
-  }
 
   around = @rings.get(point) else return true
   around.accepts(direction, wedge)

@@ -1,3 +1,4 @@
+// Each change to a garden keeps its lists of gaps true.
 part of garden
 
 spec fn left_at(leaving: Map<Point, List<Edge>>, point: Point) -> [Edge] {
@@ -54,7 +55,6 @@ proof fn new_turn_remembers(turns: [Turn], tiles: [Tile], turn: Turn, chosen: Ti
   require remember_rims(turns, tiles), turn.first_tile == tiles.size, is_rim(tiles, turn.rim_before)
   claim remember_rims(turns + [turn], tiles + [chosen])
 
-  prove tiles[..turn.first_tile] == tiles
   prove remember_rims(turns + [turn], tiles)
 
   earlier_rims_stay(turns + [turn], tiles, tiles + [chosen], tiles.size)
@@ -80,7 +80,12 @@ proof fn starts_tracking(tiles: [Tile], rim: [Edge], gap: Edge, chosen: Tile, gr
     if growth.has(edge) {
       rules.borders(tiles + [chosen], edge) or rules.is_covered(tiles + [chosen], edge)
     }
-  } by {
-    rules.gap_after_laying(tiles, chosen, edge)
   }
+}
+
+proof fn reordered_rim(tiles: [Tile], rim: [Edge], ordered: [Edge]) {
+  require not tiles.is_empty(),
+    is_rim(tiles, rim),
+    every edge: Edge { ordered.has(edge) == rim.has(edge) }
+  claim is_rim(tiles, ordered)
 }

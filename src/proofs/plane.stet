@@ -1,6 +1,7 @@
 // Carries the exact test of left and right over to rough positions, where it's linear.
 part of plane
 
+// What `rough` works out, but with no overflow.
 pub spec fn Golden.in_parts(self) -> Int { @whole * rough_one + @phi * rough_phi }
 
 proof fn squares_keep_order(small: Int, large: Int) {
@@ -8,16 +9,18 @@ proof fn squares_keep_order(small: Int, large: Int) {
   claim small <= large
 }
 
+// The rough value has the same sign as the exact one, unless it's very near 0.
 proof fn sign_in_parts(number: Golden) {
   require number.whole.abs() <= 1 << 39, number.phi.abs() <= 1 << 39
   claim if number.is_positive() { number.in_parts() > -30_000 } else { number.in_parts() < 30_000 }
 
-  // √5 is between 20,633,239 and 20,633,239.0000001 parts.
   rational = (2 * number.whole + number.phi).abs()
   root = number.phi.abs()
   if rational * rational > 5 * root * root {
+    // √5 is over 20,633,239 parts.
     squares_keep_order(20_633_239 * root, rough_one * rational)
   } else {
+    // It's under 20,633,239.0000001 parts.
     squares_keep_order(10_000_000 * rough_one * rational, 206_332_390_000_001 * root)
   }
 }
@@ -75,8 +78,6 @@ pub proof fn left_in_parts(point: Point, start: Point, direction: Direction) {
     leftward(direction, point.offset().minus(start.offset())) > -slack
   } else {
     leftward(direction, point.offset().minus(start.offset())) < slack
-  } by {
-    cases direction
   }
 
   unit = unit_step(direction)
@@ -90,7 +91,7 @@ proof fn sign_never_overflows(number: Golden) {
 
 pub proof fn left_never_overflows(point: Point, start: Point, direction: Direction) {
   require point.is_near_floor(), start.is_near_floor()
-  claim point.is_left_of(start, direction) returns _ by { cases direction }
+  claim point.is_left_of(start, direction) returns _
 
   unit = unit_step(direction)
   sign_never_overflows(

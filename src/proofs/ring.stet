@@ -1,3 +1,4 @@
+// Facts about the table of closed rings.
 part of ring
 
 // For each shape, corner and direction in turn, a closed ring that has that wedge.
@@ -10,6 +11,7 @@ const first_rings: List<Size> = List.filled_by(80, index => {
 pub proof fn a_lone_wedge_closes(direction: Direction, wedge: Wedge) {
   claim any closed in closed_rings { closed.wedges[direction] == wedge }
 
+  // The prover looks up each of the 80 cases.
   prove closed_rings[
     first_rings[40 * Int(wedge.shape) + 10 * Int(wedge.corner) + direction]
   ].wedges[direction] == wedge by {

@@ -24,6 +24,7 @@ pub spec fn Tile.doubled_center(self) -> Offset {
     .plus(step_toward((@facing + @shape.head_angle) % 10))
 }
 
+// Shorter, each way, than a square of the patch.
 pub spec fn is_short(offset: Offset) -> Bool {
   offset.x.abs() < 8 * rough_one and offset.y.abs() < 7 * rough_one
 }
@@ -47,6 +48,7 @@ proof fn meeting_diamonds_are_close(a: Int, b: Int, c: Int, d: Int, apart: Offse
 
 spec fn Tile.width(self, axis: Int) -> Int { width(axis, @first_axis(), @second_axis()) }
 
+// From the center to a corner, doubled.
 spec fn Tile.spoke(self, corner: Corner) -> Offset {
   first = step_toward(@facing)
   second = step_toward((@facing + @shape.head_angle) % 10)
@@ -66,11 +68,11 @@ proof fn corner_from_center(tile: Tile, corner: Corner) {
 }
 
 proof fn spoke_is_within_width(tile: Tile, corner: Corner, direction: Direction) {
-  claim leftward(direction, tile.spoke(corner)).abs() <= tile.width(direction % 5) by {
-    cases direction
-  }
+  claim leftward(direction, tile.spoke(corner)).abs() <= tile.width(direction % 5)
 }
 
+// The second tile comes, give or take the slack, to the left of the first one's side in this
+// direction.
 spec fn reaches_past(second: Tile, first: Tile, direction: Int) -> Bool {
   opaque
   leftward(direction, second.doubled_center().minus(first.doubled_center()))
@@ -98,18 +100,34 @@ proof fn corner_past_side(
   plane.left_in_parts(second.corner(corner), first.corner(side), direction)
 }
 
+proof fn some_corner_is_left(first: Tile, side: Corner, second: Tile) {
+  require first.head.is_on_floor(), second.head.is_on_floor()
+  require not has_parting_side(first.sides(), second.sides())
+  claim any corner in Corner.all {
+    second.corner(corner).is_left_of(first.corner(side), first.side(side).direction)
+  }
+
+  prove first.sides()[Int(side)] == first.side(side)
+  prove has_corner_left_of(second.sides(), first.side(side))
+  prove every index in 0..4 {
+    second.sides()[index].start == second.corner(Corner.all[index])
+  }
+}
+
 proof fn side_doesnt_part(first: Tile, side: Corner, second: Tile) {
   require first.head.is_on_floor(), second.head.is_on_floor()
   require not has_parting_side(first.sides(), second.sides())
   claim reaches_past(second, first, first.side(side).direction)
 
   direction = first.side(side).direction
-  prove first.sides()[Int(side)] == first.side(side)
-  prove second.sides().any(other => other.start.is_left_of(first.corner(side), direction))
-  corner_past_side(first, side, second, :head, direction)
-  corner_past_side(first, side, second, :right, direction)
-  corner_past_side(first, side, second, :tail, direction)
-  corner_past_side(first, side, second, :left, direction)
+  some_corner_is_left(first, side, second)
+  prove every corner: Corner {
+    if second.corner(corner).is_left_of(first.corner(side), direction) {
+      reaches_past(second, first, direction)
+    }
+  } by {
+    corner_past_side(first, side, second, corner, direction)
+  }
 }
 
 spec fn Tile.meets(self, other: Tile, axis: Int) -> Bool {
@@ -149,6 +167,7 @@ pub spec fn Tile.doubled_offset_to(self, point: Point) -> Offset {
   point.offset().plus(point.offset()).minus(@doubled_center())
 }
 
+// The point is no farther to the left of this direction than the tile is, give or take the slack.
 spec fn Tile.extends_to(self, point: Point, direction: Int) -> Bool {
   opaque
   leftward(direction, @doubled_offset_to(point)) < @width(direction % 5) + 2 * slack
@@ -156,11 +175,7 @@ spec fn Tile.extends_to(self, point: Point, direction: Int) -> Bool {
 
 proof fn point_within_side(tile: Tile, side: Corner, point: Point, direction: Direction) {
   require tile.head.is_on_floor(), point.is_on_floor()
-  claim if not point.is_left_of(tile.corner(side), direction) {
-    tile.extends_to(point, direction)
-  } by {
-    cases direction
-  }
+  claim if not point.is_left_of(tile.corner(side), direction) { tile.extends_to(point, direction) }
 
   corner_from_center(tile, side)
   spoke_is_within_width(tile, side, direction)
@@ -181,9 +196,7 @@ proof fn covered_point_within_side(tile: Tile, side: Corner, point: Point) {
 proof fn point_within_sides(tile: Tile, point: Point, axis: Int) {
   require tile.head.is_on_floor(), point.is_on_floor(), tile.covers(point)
   require axis == tile.first_axis() or axis == tile.second_axis()
-  claim tile.extends_to(point, axis) and tile.extends_to(point, axis + 5) by {
-    cases tile.facing, tile.shape
-  }
+  claim tile.extends_to(point, axis) and tile.extends_to(point, axis + 5)
 
   covered_point_within_side(tile, :head, point)
   covered_point_within_side(tile, :right, point)
@@ -193,11 +206,7 @@ proof fn point_within_sides(tile: Tile, point: Point, axis: Int) {
 
 proof fn point_within_width(tile: Tile, point: Point, axis: Int) {
   require 0 <= axis < 5, tile.extends_to(point, axis), tile.extends_to(point, axis + 5)
-  claim across(axis, tile.doubled_offset_to(point)).abs() < tile.width(axis) + 2 * slack by {
-    unfold tile.extends_to(point, axis)
-    unfold tile.extends_to(point, axis + 5)
-    cases axis
-  }
+  claim across(axis, tile.doubled_offset_to(point)).abs() < tile.width(axis) + 2 * slack
 }
 
 pub proof fn covered_points_are_close(tile: Tile, point: Point) {
@@ -234,8 +243,6 @@ pub proof fn overlaps_never_overflows(first: Tile, second: Tile) {
   require first.head.is_on_floor(), second.head.is_on_floor()
   claim first.overlaps(second) returns _
 
-  sides_never_overflow(first)
-  sides_never_overflow(second)
   parting_never_overflows(first.sides(), second.sides())
   parting_never_overflows(second.sides(), first.sides())
 }
@@ -244,7 +251,6 @@ pub proof fn covers_never_overflows(tile: Tile, point: Point) {
   require tile.head.is_on_floor(), point.is_on_floor()
   claim tile.covers(point) returns _
 
-  sides_never_overflow(tile)
   prove every side in tile.sides() {
     point.is_left_of(side.start, turned(side.direction, 5)) returns _
   } by {
