@@ -22,7 +22,8 @@
 - A patch has no size limit, but it about triples with each choice. So growth pauses after each
   million tiles, until Enter carries on or `u` undoes the choice.
 - No tile can be chosen while tiles are growing. Undo and save work at any time.
-- A flower on a tile's outline is covered. A dead end wins nothing, whatever it covers.
+- A flower on a tile's outline is covered. A win waits for the tiles to settle, and a dead end wins
+  nothing, whatever it covers.
 - A choice that's undone doesn't count against par. Wins aren't kept, except in a saved patch.
 - The colors repeat after ten choices.
 - A save is the file NAME.json, which holds the challenge and the choices. Opening grows the tiles

@@ -27,23 +27,45 @@ way round. Chosen tiles are numbered, and the rest were forced. For a first win,
 Space and Enter, let the tiles settle, and press Enter again.
 
 ## What's proved
+A tile is *legal* if it overlaps no other, and each of its corners can still be closed as one of the
+eight corners of a Penrose floor. src/rules.stet says that on a plain list of tiles.
+
 - Corners are exact. A tile's sides join up, and a tile that's laid across an edge has exactly that
-  edge's corners and its arrow. (This leaves out corners some 10¹⁸ edges away, which overflow.)
-- An edge has just one possible tile of each shape, and growth lays a tile only when it passes the
-  check of the matching rules and the other shape fails it. That check itself is only tested.
+  edge's corners and its arrow.
+- No two tiles overlap, and tiles that share an edge have the same arrow on it, after any choices,
+  growth and undos. The test of whether two given tiles overlap is only tested.
+- The quick check of a tile passes it just when it's legal, so it refuses nothing more. The indexes
+  that it uses always agree with the list of tiles.
+- An edge has just one possible tile of each shape. Growth lays a tile only in a gap where it's legal
+  and the other shape isn't. The list of the eight corners is only tested.
+- Once the tiles settle, the rim has every gap and nothing else, and both shapes are legal in each.
+  So no forced gap is left, and no tile that's offered on the rim is illegal. A dead end is a gap
+  where neither shape is legal. It isn't proved that growth ends.
 - A choice adds its one tile, growth only adds tiles after it, and undo cuts the list of tiles back to
-  precisely what it was before that choice.
-- A challenge is won only if each flower is on some tile, by a test of position that's only tested.
+  precisely what it was before that choice. Each tile is traced to the choice that brought it.
+- A challenge is won just when the tiles have settled and each flower is on one of them. The test of
+  whether a given tile covers a point is only tested.
+- A request to quit, start a challenge or open a patch only brings up a question, unless the garden
+  is empty or has the very challenge and choices that were last saved or opened. Saving marks a patch
+  as saved only once writing it has succeeded, and a new garden starts unsaved. Only the dialog about
+  a name that's taken can replace a file. That the keys make these requests, and that the dialogs
+  wait for a yes, is only tested.
 - The saved choices read back unchanged, and a patch that's growing back from them makes them in
   order, and no others.
 
+These proofs are about calls that return, so they don't rule out a panic.
+
+## What's checked as it runs
+- Each tile is on the floor, which ends some 10¹⁰ edges away. No patch that fits in memory gets there.
+- Each tile is checked once more as it's laid, though it's proved to be legal.
+
 ## What's only tested
-- The check of the rules. Its eight ways to close a corner are worked out again from the arrows, and
+- The geometry that the proofs start from. Overlap is compared with the area that two tiles share,
+  and covering a point with trigonometry. The eight corners are worked out again from the arrows, and
   forced tiles are compared with real Penrose floors that are made by another method.
-- No tiles overlap, and all arrows match. Each tile has to pass the check as it's laid, and tests
-  compare every pair of tiles in generated gardens.
-- Growth leaves no gap with one legal filling, and undo also restores the indexes that find tiles.
+- The rim is in walking order.
 - A saved patch grows back tile for tile, a crash while saving leaves the old file or the new one,
-  and a file is replaced only after a yes.
+  and no patch is discarded or replaced without a yes.
 - Each par can be reached, and no shorter sequence of choices wins. Every one of those is tried.
-- The screen, the colors and the keys.
+- The screen and the keys. The picture is read back for each tile's fill, outline, arrows and number,
+  and the heading for its count of flowers.
