@@ -4,11 +4,19 @@ import ./record { Record }
 
 // Fails with `exists` if the name is taken.
 pub fn save_new(folder: Path, name: Str, record: Record) {
+  claim if succeeds {
+    any io.save_new(_, written) returned _ { written == record.encode().bytes }
+  }
+
   io.make_folders(folder)
   io.save_new("{folder}/{name}.json", record.encode())
 }
 
 pub fn overwrite(folder: Path, name: Str, record: Record) {
+  claim if succeeds {
+    any io.save(_, written) returned _ { written == record.encode().bytes }
+  }
+
   io.save("{folder}/{name}.json", record.encode())
 }
 
