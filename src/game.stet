@@ -132,6 +132,11 @@ pub fn Game.list_saved(edit self) {
 }
 
 fn Game.start_opening(edit self, name: Str) {
+  // What grows back is all that was read from the file of that name.
+  claim identical(@opening, old @opening) or any shelf.load(_, loaded) returned record {
+    loaded == name and @opening?.replay.record == record
+  }
+
   record = shelf.load(@folder, name) catch e {
     @dialog = not_opened(match e {
       io.Error(error) => error.unquoted()

@@ -22,7 +22,14 @@ pub fn Record.of(garden: Garden, challenge: Challenge?) -> Record {
 
 pub fn Record.encode(self) -> Text { json.encode(self) }
 
-pub fn Record.decode(bytes: [u8]) -> Record { json.decode_strict<Record>(bytes) }
+pub fn Record.decode(bytes: [u8]) -> Record {
+  // Whatever was saved is accepted, and comes back unchanged.
+  claim every saved: Record {
+    if bytes == saved.encode().bytes { succeeds and result == saved }
+  }
+
+  json.decode_strict<Record>(bytes)
+}
 
 // Grows a garden from a record, a little at a time, since a large one takes a while.
 pub type Replay { pub readonly record: Record, pub readonly garden: Garden }
@@ -52,5 +59,3 @@ pub fn Replay.advance(edit self, steps: Size) {
 }
 
 pub fn Replay.into_garden(take self) -> Garden { take @garden }
-
-pub proof fn reads_back(record: Record) { claim json.try_decode<Record>(record.encode()) == record }

@@ -26,4 +26,14 @@ pub fn names(folder: Path) -> List<Text> {
   files.filter_map(file => copy file.strip_suffix(".json"))
 }
 
-pub fn load(folder: Path, name: Str) -> Record { Record.decode(io.read("{folder}/{name}.json")) }
+pub fn load(folder: Path, name: Str) -> Record {
+  claim if succeeds {
+    any io.read(_) returned bytes {
+      every saved: Record {
+        if bytes == saved.encode().bytes { result == saved }
+      }
+    }
+  }
+
+  Record.decode(io.read("{folder}/{name}.json"))
+}
