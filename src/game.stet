@@ -153,6 +153,7 @@ pub fn Game.continue_opening(edit self) {
   // The present patch gives way only to one that has all of the file's choices.
   claim (identical(@app, old @app) and @saved == old @saved)
     or (old @opening is some(opening) and @is_saved() and @saved?.record == opening.replay.record)
+  claim @opening is none or @opening?.replay.record == (old @opening)?.replay.record
 
   var opening = @opening.take() else return
   opening.replay.advance(max_tiles_per_tick) catch IllegalChoice(illegal) {

@@ -47,6 +47,13 @@ pub data IllegalChoice { number: Size }
 
 // Each step lays at most one tile.
 pub fn Replay.advance(edit self, steps: Size) {
+  // A record is refused only at a choice that couldn't be made, once the earlier tiles have grown.
+  claim if fails {
+    @garden.state is not :growing(_)
+      and @record.choices.get(@garden.turns.size) is some(choice)
+      and not @garden.rim().has(choice.edge)
+  }
+
   for _ in 0..steps {
     made = @garden.turns.size
     choice = @record.choices.get(made) else return
