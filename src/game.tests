@@ -145,6 +145,17 @@ test "with nothing saved, opening says so" {
   expect ann.screen().contains("No patches are saved yet")
 }
 
+test "every dialog outlasts a window that's too small for it" {
+  var ann = player_after(2)
+  ann.press("srose\r\ru")
+  ann.press(each("?", "c", "q", "s", "s\r", "o", "o\ry"))
+  before = ann.screen()
+  ann.session.resize((each(0, 1, 7), each(0, 1, 5)))
+  _ = ann.frame()
+  ann.session.resize((80, 24))
+  expect ann.screen() == before
+}
+
 table Key    | bytes: Str {
   enter      | "\r"
   space      | " "
