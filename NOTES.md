@@ -6,6 +6,13 @@
   The program looks no further, so a legal choice can, rarely, force a gap that nothing fits.
 - **Should such a choice be refused?** It's allowed, so that the player sees what it forced. Growth
   stops at the gap, and she has to undo the choice.
+- **Should Ctrl-C ask first, as `q` does?** It ends the program at once, and an unsaved patch is
+  lost. So is one whose window is closed. The program could instead keep a copy to come back to.
+- **Should a patch still count as saved once its file has changed?** It does, since the file isn't
+  read again. If another window replaces that file, or it's deleted, `q` quits with no question.
+- **Should opening pause as growth does?** Only the last choice's tiles pause. The earlier ones grow
+  back without a stop, however many millions there are, until Esc gives up. A damaged file isn't
+  refused until they've grown as far as its bad choice.
 
 ## Rules that must always hold
 1. Tile corners are exact, so the pattern never drifts.
@@ -20,8 +27,8 @@
 ## Other rules
 - A garden starts empty, and its first tile counts as a choice.
 - A patch has no size limit, but it about triples with each choice. So growth pauses after each
-  million tiles, until Enter carries on or `u` undoes the choice.
-- No tile can be chosen while tiles are growing. Undo and save work at any time.
+  million tiles that a choice forces, until Enter carries on or `u` undoes the choice.
+- No tile can be chosen while tiles are growing, but undo and save still work.
 - A flower on a tile's outline is covered. A win waits for the tiles to settle, and a dead end wins
   nothing, whatever it covers.
 - A choice that's undone doesn't count against par. Wins aren't kept, except in a saved patch.
@@ -29,5 +36,7 @@
 - A save is the file NAME.json, which holds the challenge and the choices. Opening grows the tiles
   again, so a patch that was saved in mid-growth carries on growing. A file with an illegal choice is
   refused, and the present patch stays.
+- Saves are listed by their files' names, with capitals first. One that's a link can't be replaced,
+  or opened if it leads out of the folder.
 - Quitting, starting a challenge or opening a patch asks first if the present one isn't saved. Ctrl-C
   and signals end the program without asking or saving.

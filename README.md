@@ -23,15 +23,16 @@ It looks best in a terminal with full color, of 80 by 24 or larger.
 | ?, q | Help, quit |
 
 Two tiles can share an edge only if their arrows on it match: single (→) or double (⇒), and the same
-way round. Chosen tiles are numbered, and the rest were forced. For a first win, press `c`, Enter,
-Space and Enter, let the tiles settle, and press Enter again.
+way round. When you're close enough to see outlines, chosen tiles are numbered, and the rest were
+forced. For a first win, press `c`, Enter, Space and Enter, let the tiles settle, and press Enter
+again.
 
 ## What's proved
 A tile is *legal* if it overlaps no other, and each of its corners can still be closed as one of the
 eight corners of a Penrose floor. src/rules.stet says that on a plain list of tiles.
 
 - Corners are exact. A tile's sides join up, and a tile that's laid across an edge has exactly that
-  edge's corners and its arrow.
+  edge's corners and its arrow. The sides' lengths and angles are only tested.
 - No two tiles overlap, and tiles that share an edge have the same arrow on it, after any choices,
   growth and undos. The test of whether two given tiles overlap is only tested.
 - The quick check of a tile passes it just when it's legal, so it refuses nothing more. The indexes
@@ -46,12 +47,13 @@ eight corners of a Penrose floor. src/rules.stet says that on a plain list of ti
 - A challenge is won just when the tiles have settled and each flower is on one of them. The test of
   whether a given tile covers a point is only tested.
 - A request to quit, start a challenge or open a patch only brings up a question, unless the garden
-  is empty or has the very challenge and choices that were last saved or opened. Saving marks a patch
-  as saved only once writing it has succeeded, and a new garden starts unsaved. Only the dialog about
-  a name that's taken can replace a file. That the keys make these requests, and that the dialogs
-  wait for a yes, is only tested.
-- The saved choices read back unchanged, and a patch that's growing back from them makes them in
-  order, and no others.
+  is empty or has the very challenge and choices that were last saved or opened. A new garden starts
+  unsaved. Only the dialog about a name that's taken can replace a file. That the keys make these
+  requests, and that the dialogs wait for a yes, is only tested.
+- Saving marks a patch as saved only once its challenge and choices have been written to a file, and
+  what was written reads back unchanged. That a name leads to the right file is only tested.
+- A patch that's growing back makes the saved choices in order, and no others. It refuses a choice
+  only if that isn't on the rim, and takes the present patch's place only once it has made them all.
 
 These proofs are about calls that return, so they don't rule out a panic.
 
@@ -61,8 +63,9 @@ These proofs are about calls that return, so they don't rule out a panic.
 
 ## What's only tested
 - The geometry that the proofs start from. Overlap is compared with the area that two tiles share,
-  and covering a point with trigonometry. The eight corners are worked out again from the arrows, and
-  forced tiles are compared with real Penrose floors that are made by another method.
+  and covering a point and the sides' lengths and angles with trigonometry. The eight corners are
+  worked out again from the arrows, and forced tiles are compared with real Penrose floors that are
+  made by another method.
 - The rim is in walking order.
 - A saved patch grows back tile for tile, a crash while saving leaves the old file or the new one,
   and no patch is discarded or replaced without a yes.

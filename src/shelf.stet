@@ -20,7 +20,7 @@ pub fn overwrite(folder: Path, name: Str, record: Record) {
   io.save("{folder}/{name}.json", record.encode())
 }
 
-// In alphabetical order. The folder isn't made until the first save.
+// In the order of the files' names, byte by byte. The folder isn't made until the first save.
 pub fn names(folder: Path) -> List<Text> {
   files = io.list_names(folder) catch io.Error { reason: :missing, .. } { return [] }
   files.filter_map(file => copy file.strip_suffix(".json"))
