@@ -1,11 +1,6 @@
 # Notes
 
 ## Open questions about the spec
-- **How far does "local" look?** A tile is taken to be legal if it overlaps nothing and the marks
-  still allow each of its four corners to be closed, as one of the eight corners of a Penrose floor.
-  The program looks no further, so a legal choice can, rarely, force a gap that nothing fits.
-- **Should such a choice be refused?** It's allowed, so that the player sees what it forced. Growth
-  stops at the gap, and she has to undo the choice.
 - **Should Ctrl-C ask first, as `q` does?** It ends the program at once, and an unsaved patch is
   lost. So is one whose window is closed. The program could instead keep a copy to come back to.
 - **Should a patch still count as saved once its file has changed?** It does, since the file isn't
@@ -26,6 +21,10 @@
 
 ## Other rules
 - A garden starts empty, and its first tile counts as a choice.
+- "Local" means that a tile is legal if it overlaps nothing and the marks still allow each of its four
+  corners to be closed, as one of the eight corners of a Penrose floor. The program looks no further.
+- So a legal choice can, rarely, force a gap that nothing fits. That choice is allowed. Growth stops
+  at the gap, which is marked, and it's left to the player to undo the choice.
 - A patch has no size limit, but it about triples with each choice. So growth pauses after each
   million tiles that a choice forces, until Enter carries on or `u` undoes the choice.
 - No tile can be chosen while tiles are growing, but undo and save still work.
