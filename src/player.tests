@@ -9,6 +9,7 @@ pub const right = "\x1b[C"
 pub const left = "\x1b[D"
 pub const up = "\x1b[A"
 pub const down = "\x1b[B"
+pub const ctrl_c = "\x03"
 
 pub type Player { pub game: Game, pub session: ui.Session }
 
@@ -41,4 +42,17 @@ pub fn Player.play(edit self, moves: [Move]) {
     @press(if @game.app.shape == move.shape { "\r" } else { " \r" })
     @wait()
   }
+}
+
+// Carries on "the walk" until it has made this many choices. After 3 it has 50 tiles.
+pub fn Player.walk_to(edit self, choices: Size) {
+  for made in @game.app.garden.turns.size..choices {
+    @press(walk_keys(made + 1))
+    @wait()
+  }
+}
+
+// The keys for the walk's choice of this number.
+pub fn walk_keys(number: Size) -> Text {
+  if number == 1 { " \r" } else { "{up}{up}\r" }
 }

@@ -1,7 +1,8 @@
 // Runs the real main on a simulated machine.
 import extra/tui
-import server/scenarios { HostProcess, becomes_true, start_command }
+import server/scenarios { HostProcess, becomes_true, main_host, start_command }
 import ./main
+import ./player { ctrl_c, walk_keys }
 
 fn screen(program: HostProcess) -> Text {
   var pane = tui.Pane.new(80, 24, 0)
@@ -13,6 +14,14 @@ fn screen(program: HostProcess) -> Text {
 fn press(program: HostProcess, keys: Str, expected: Str) {
   program.type_text(keys)
   expect becomes_true(5s, () => screen(program).contains(expected))
+}
+
+// Starts the program, and makes the walk's first choices.
+fn start_walk(choices: Size) -> HostProcess {
+  program = start_command("", has_terminal: true)
+  press(program, "", "0 choices")
+  for number in 1..=choices { press(program, walk_keys(number), "Choice {number} forced") }
+  program
 }
 
 test "a saved patch outlives the program" with scenarios {
@@ -28,5 +37,39 @@ test "a saved patch outlives the program" with scenarios {
     press(second, "o\r", "2 choices, 13 tiles")
     second.type_text("q")
     expect second.wait_for_exit(1s) == 0
+  })
+}
+
+test "Ctrl-C asks about an unsaved patch, and a second one ends the program" with scenarios {
+  scenarios.run(main.main, autostart: false, () => {
+    program = start_walk(3)
+    press(program, ctrl_c, "Quit anyway?")
+    press(program, "n?", "How to play")
+    expect screen(program).contains("3 choices, 50 tiles")
+    press(program, ctrl_c, "Quit anyway?")
+    expect not screen(program).contains("How to play")
+
+    (key, status) = each((ctrl_c, 130), ("y", 0))
+    program.type_text(key)
+    expect program.wait_for_exit(1s) == status
+    expect not main_host().edit_disk((edit disk) => disk.is_folder("gardens"))
+  })
+}
+
+test "Ctrl-C ends the program at once if the patch is saved or empty" with scenarios {
+  scenarios.run(main.main, autostart: false, () => {
+    choices = each(0, 3)
+    program = start_walk(choices)
+    if choices > 0 { press(program, "srose\r", "The patch is saved") }
+    program.type_text(if choices > 0 { "\r{ctrl_c}" } else { "{ctrl_c}" })
+    expect program.wait_for_exit(1s) == 130
+  })
+}
+
+test "a signal ends the program without a question" with scenarios {
+  scenarios.run(main.main, autostart: false, () => {
+    program = start_walk(1)
+    program.signal(each(:int, :term, :hup))
+    expect program.wait_for_exit(1s) is not none and not screen(program).contains("Quit anyway?")
   })
 }
