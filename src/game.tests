@@ -1,7 +1,7 @@
 import system { FakeDisk }
 import ./garden
 import ./helpers { Move, dead_end }
-import ./player { Player, down, right, up }
+import ./player { Player, ctrl_c, down, right, up }
 
 with Fs, Disk, FileInfo, FileControl = FakeDisk.new()
 
@@ -143,6 +143,26 @@ test "with nothing saved, opening says so" {
   if each(false, true) { Fs.files["gardens/notes.txt"] = [] }
   ann.press("o")
   expect ann.screen().contains("No patches are saved yet")
+}
+
+// The keys that lead to each screen, from an unsaved patch that was once saved as rose.
+const screens: List<Text> = ["", "\r", "?", "c", "c\r", "q", "s", "s\r", "o", "o\r", "o\ry"]
+
+// The terminal library has keys of its own, so this tries them all, and not just ours.
+test "no key on any screen ends the program with an unsaved patch, before she's been asked" {
+  set_time_limit(120s)
+  keys = each(screens)
+  prefix = each("", "\x1b")
+  var ann = Player.new((40, 12))
+  ann.play(dead_end[..2])
+  ann.press("srose\r\ru{keys}")
+  is_asked = ann.screen().contains("Quit anyway?")
+  for byte in u8(0)..128 {
+    var bo = copy ann
+    key = "{prefix}{Char(byte)}"
+    bo.press(key)
+    expect bo.session.has_quit() == (is_asked and (key == "y" or key == ctrl_c))
+  }
 }
 
 test "every dialog outlasts a window that's too small for it" {
