@@ -1,8 +1,6 @@
 # Notes
 
 ## Open questions about the spec
-- **Should Ctrl-C ask first, as `q` does?** It ends the program at once, and an unsaved patch is
-  lost. So is one whose window is closed. The program could instead keep a copy to come back to.
 - **Should a patch still count as saved once its file has changed?** It does, since the file isn't
   read again. If another window replaces that file, or it's deleted, `q` quits with no question.
 - **Should opening pause as growth does?** Only the last choice's tiles pause. The earlier ones grow
@@ -37,5 +35,8 @@
   refused, and the present patch stays.
 - Saves are listed by their files' names, with capitals first. One that's a link can't be replaced,
   or opened if it leads out of the folder.
-- Quitting, starting a challenge or opening a patch asks first if the present one isn't saved. Ctrl-C
-  and signals end the program without asking or saving.
+- Quitting, starting a challenge or opening a patch asks first if the present one isn't saved.
+  Signals end the program without asking or saving.
+- With an unsaved patch, Ctrl-C closes any dialog, gives up any opening and asks "Quit anyway?". `y`
+  then quits with status 0, as it does after `q`. While that question is showing, or with an empty or
+  a saved patch, Ctrl-C ends the program at once with status 130.

@@ -21,6 +21,7 @@ It looks best in a terminal with full color, of 80 by 24 or larger.
 | c | Start a challenge, or a new free garden |
 | s, o | Save the patch, open a saved one |
 | ?, q | Help, quit |
+| Ctrl-C | Quit from any screen. It asks about an unsaved patch, and a second Ctrl-C doesn't |
 
 Two tiles can share an edge only if their arrows on it match: single (→) or double (⇒), and the same
 way round. When you're close enough to see outlines, chosen tiles are numbered, and the rest were

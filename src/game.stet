@@ -61,6 +61,20 @@ pub fn Game.request(edit self, action: Action) {
   if @has_unsaved_work() { @dialog = :discard(action) } else { @perform(action) }
 }
 
+// For Ctrl-C. Returns whether the program should end at once.
+pub fn Game.interrupt(edit self) -> Bool {
+  claim result
+    == (old @dialog is some(:discard(:quit))
+      or old @app.garden.patch.tiles.is_empty()
+      or (old self).is_saved())
+  claim result or identical(self, Game { ..old self, dialog: :discard(:quit), opening: none })
+
+  if @dialog is some(:discard(:quit)) or not @has_unsaved_work() { return true }
+  @cancel_opening()
+  @dialog = :discard(:quit)
+  false
+}
+
 pub fn Game.perform(edit self, action: Action) {
   // A new garden has never been saved. Otherwise the patch stays for now.
   claim if action is :start(challenge) {

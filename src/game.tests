@@ -146,7 +146,7 @@ test "with nothing saved, opening says so" {
 }
 
 // The keys that lead to each screen, from an unsaved patch that was once saved as rose.
-const screens: List<Text> = ["", "\r", "?", "c", "c\r", "q", "s", "s\r", "o", "o\r", "o\ry"]
+const screens: List<Text> = ["", " \r", "?", "c", "c\r", "q", "s", "s\r", "o", "o\r", "o\ry"]
 
 // The terminal library has keys of its own, so this tries them all, and not just ours.
 test "no key on any screen ends the program with an unsaved patch, before she's been asked" {
@@ -163,6 +163,17 @@ test "no key on any screen ends the program with an unsaved patch, before she's 
     bo.press(key)
     expect bo.session.has_quit() == (is_asked and (key == "y" or key == ctrl_c))
   }
+}
+
+test "on any screen, Ctrl-C gives way to the question, and a no goes back to the garden" {
+  var ann = player_after(2)
+  ann.press("srose\r\ru")
+  before = ann.screen()
+  ann.press(each(screens.filter(keys => keys != "q" and keys != " \r")))
+  ann.press(ctrl_c)
+  expect ann.screen().contains("Quit anyway?") and ann.game.opening is none
+  ann.press(each("n", "\x1b"))
+  expect ann.screen() == before and not ann.session.has_quit()
 }
 
 test "every dialog outlasts a window that's too small for it" {
@@ -221,7 +232,7 @@ type Step =
   | save(Name, says_yes: Bool)
   | start(is_free: Bool, says_yes: Bool)
   | open(says_yes: Bool)
-  | quit(says_yes: Bool)
+  | quit(is_ctrl_c: Bool, says_yes: Bool)
 
 // Reads the patch straight from the garden, without the code that saves it.
 fn patch_on_screen(ann: Player) -> Record {
@@ -283,8 +294,9 @@ test "whatever she does, no patch is lost or replaced without a yes" (steps: Lis
           expect patch_on_screen(ann) == files[first]
         }
       }
-      :quit(says_yes) => {
-        expect leave(edit ann, "q", says_yes, kept) == ann.session.has_quit()
+      :quit(is_ctrl_c, says_yes) => {
+        expect leave(edit ann, if is_ctrl_c { ctrl_c } else { "q" }, says_yes, kept)
+          == ann.session.has_quit()
         if ann.session.has_quit() { return }
       }
     }

@@ -20,6 +20,8 @@ const help_text = """
   """
 
 pub fn show(edit game: Game) {
+  // A Ctrl-C that isn't taken here ends the program.
+  ui.intercept_keys(event => event is :key(:char('c'), :ctrl) and not game.interrupt())
   view.show(edit game.app)
   hint("←→ walk  Space shape  Enter lay  u undo  c challenges  s save  ? help  q quit")
   if ui.is_pressed(:char('?')) { game.dialog = :help }
