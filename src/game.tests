@@ -60,6 +60,65 @@ test "another player's patch is replaced only after a yes" {
   expect saved_choices("rose") == 3
 }
 
+const file_warning = "gone or has changed"
+
+fn player_who_saved_rose() -> Player {
+  var ann = Player.new()
+  ann.walk_to(3)
+  ann.press("srose\r\r")
+  ann
+}
+
+test "a patch is unsaved once another window replaces its file" {
+  var ann = player_who_saved_rose(), bo = Player.new()
+  bo.walk_to(2)
+  bo.press("srose\ry\r")
+  for keys in ["q", "c\r", "o\r", ctrl_c] {
+    ann.press(keys)
+    expect ann.screen().contains("This patch isn't saved") and ann.screen().contains(file_warning)
+    ann.press("n")
+    expect ann.screen().contains("3 choices, 50 tiles") and not ann.session.has_quit()
+  }
+
+  bo.press("q")
+  expect bo.session.has_quit()
+}
+
+test "a patch is unsaved while its file is gone or unreadable, and saved once that's back" {
+  var ann = player_who_saved_rose()
+  saved = io.read_text("gardens/rose.json")
+  match each("deleted", "damaged", "denied") {
+    "deleted" => io.remove("gardens/rose.json")
+    "damaged" => io.save("gardens/rose.json", saved.first_bytes(40))
+    else => Fs.denied.push("gardens/rose.json")
+  }
+
+  ann.press("q")
+  expect ann.screen().contains("Quit anyway?") and ann.screen().contains(file_warning)
+
+  // It's the patch that counts, and not how the file spells it.
+  Fs.denied.clear()
+  io.save("gardens/rose.json", each(saved, saved.replace(",", ",\n")))
+  ann.press("nq")
+  expect ann.session.has_quit()
+}
+
+test "a file that goes while another patch is opening is asked about too" {
+  var ann = player_who_saved_rose()
+  io.save("gardens/daisy.json", player_after(2).game.record().encode())
+  ann.press("o\r")
+  expect ann.screen().contains("Opening daisy")
+  io.remove("gardens/rose.json")
+  ann.wait()
+  expect ann.screen().contains(file_warning) and ann.screen().contains("3 choices, 50 tiles")
+
+  says_yes = each(false, true)
+  ann.press(if says_yes { "y" } else { "n" })
+  ann.wait()
+  expect ann.game.app.garden.turns.size == if says_yes { 2 } else { 3 }
+  expect ann.game.dialog is none
+}
+
 test "a blank name isn't taken" {
   var ann = player_after(1)
   ann.press("s  \r")
