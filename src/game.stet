@@ -44,6 +44,16 @@ spec fn Game.is_saved(self) -> Bool {
   @saved is some(saved) and saved.record.describes(@app.garden, @app.challenge)
 }
 
+// The patch's file has just been read, and holds the patch on the screen.
+spec fn Game.is_in_file(self) -> Bool {
+  @saved is some(saved) and any shelf.load(_, name) returned record {
+    name == saved.name and record.describes(@app.garden, @app.challenge)
+  }
+}
+
+// Leaving the patch would lose nothing.
+spec fn Game.is_safe(self) -> Bool { @app.garden.patch.tiles.is_empty() or @is_in_file() }
+
 fn Game.has_unsaved_work(self) -> Bool {
   claim result == (not @app.garden.patch.tiles.is_empty() and not @is_saved())
 
@@ -52,7 +62,7 @@ fn Game.has_unsaved_work(self) -> Bool {
 
 pub fn Game.request(edit self, action: Action) {
   // An unsaved patch only gets a question, and any other is left with none.
-  claim if old @app.garden.patch.tiles.is_empty() or (old self).is_saved() {
+  claim if (old self).is_safe() {
     @dialog is not some(:discard(_)) and (action is not :quit or @has_quit)
   } else {
     identical(self, Game { ..old self, dialog: :discard(action) })
@@ -63,10 +73,7 @@ pub fn Game.request(edit self, action: Action) {
 
 // For Ctrl-C. Returns whether the program should end at once.
 pub fn Game.interrupt(edit self) -> Bool {
-  claim result
-    == (old @dialog is some(:discard(:quit))
-      or old @app.garden.patch.tiles.is_empty()
-      or (old self).is_saved())
+  claim result == (old @dialog is some(:discard(:quit)) or (old self).is_safe())
   claim result or identical(self, Game { ..old self, dialog: :discard(:quit), opening: none })
 
   if @dialog is some(:discard(:quit)) or not @has_unsaved_work() { return true }

@@ -292,6 +292,9 @@ type Step =
   | start(is_free: Bool, says_yes: Bool)
   | open(says_yes: Bool)
   | quit(is_ctrl_c: Bool, says_yes: Bool)
+  // These two happen in another window.
+  | delete(Name)
+  | replace(Name, is_same_patch: Bool)
 
 // Reads the patch straight from the garden, without the code that saves it.
 fn patch_on_screen(ann: Player) -> Record {
@@ -302,13 +305,21 @@ fn patch_on_screen(ann: Player) -> Record {
 
 // Presses keys that take the patch away, and returns whether they did. `kept` is what this garden
 // was last saved as, or opened from.
-fn leave(edit ann: Player, keys: Str, says_yes: Bool, kept: Record?) -> Bool {
+fn leave(
+  edit ann: Player,
+  keys: Str,
+  says_yes: Bool,
+  kept: Saved?,
+  files: Map<Text, Record>,
+) -> Bool {
   before = patch_on_screen(ann)
+  in_file: Record? = if kept is some(saved) { files.get(saved.name) } else { none }
   ann.press(keys)
   is_asked = ann.screen().contains("This patch isn't saved")
-  expect is_asked == (before.choices.size > 0 and kept != before)
+  expect is_asked == (before.choices.size > 0 and in_file != before)
   if not is_asked { return true }
 
+  expect ann.screen().contains(file_warning) == (in_file != kept?.record)
   expect patch_on_screen(ann) == before and not ann.session.has_quit()
   ann.press(if says_yes { "y" } else { "n" })
   if not says_yes {
@@ -318,10 +329,10 @@ fn leave(edit ann: Player, keys: Str, says_yes: Bool, kept: Record?) -> Bool {
   says_yes
 }
 
-test "whatever she does, no patch is lost or replaced without a yes" (steps: List<Step>) {
-  set_time_limit(120s)
-  var ann = Player.new((70, 14)), files = Map<Text, Record>(), kept: Record? = none
-  for step in steps.first_items(25) {
+// Takes the steps by their keys, and checks each against a plain model of the folder.
+fn follow(steps: [Step]) {
+  var ann = Player.new((70, 14)), files = Map<Text, Record>(), kept: Saved? = none
+  for step in steps {
     match step {
       :lay(is_flipped, is_moved) => if ann.game.app.garden.turns.size < 2 {
         ann.press("{if is_flipped { " " } else { "" }}{if is_moved { right } else { "" }}\r")
@@ -334,29 +345,39 @@ test "whatever she does, no patch is lost or replaced without a yes" (steps: Lis
         if is_taken and says_yes { ann.press("y") }
         if says_yes or not is_taken {
           files[name.name] = patch_on_screen(ann)
-          kept = patch_on_screen(ann)
+          kept = Saved { name: name.name, record: patch_on_screen(ann) }
         }
 
         ann.press("\x1b")
       }
       :start(is_free, says_yes) => {
         keys = "c{up.repeat(8)}{if is_free { "" } else { down }}\r"
-        if leave(edit ann, keys, says_yes, kept) {
+        if leave(edit ann, keys, says_yes, kept, files) {
           kept = none
           expect ann.game.app.garden.turns.is_empty()
         }
       }
       :open(says_yes) => if files.keys().min() is some(first) {
-        if leave(edit ann, "o\r", says_yes, kept) {
+        if leave(edit ann, "o\r", says_yes, kept, files) {
           ann.wait()
-          kept = files[first]
+          kept = Saved { name: first, record: files[first] }
           expect patch_on_screen(ann) == files[first]
         }
       }
       :quit(is_ctrl_c, says_yes) => {
-        expect leave(edit ann, if is_ctrl_c { ctrl_c } else { "q" }, says_yes, kept)
+        expect leave(edit ann, if is_ctrl_c { ctrl_c } else { "q" }, says_yes, kept, files)
           == ann.session.has_quit()
         if ann.session.has_quit() { return }
+      }
+      :delete(name) => {
+        io.remove("gardens/{name}.json")
+        _ = files.swap_remove(name.name)
+      }
+      :replace(name, is_same_patch) => {
+        other = Record.of(helpers.garden_after(dead_end[..1]), :heart)
+        files[name.name] = if is_same_patch { patch_on_screen(ann) } else { other }
+        io.make_folders("gardens")
+        io.save("gardens/{name}.json", files[name.name].encode())
       }
     }
 
@@ -364,4 +385,32 @@ test "whatever she does, no patch is lost or replaced without a yes" (steps: Lis
     expect shelf.names("gardens") == files.keys().sorted()
     for name, record in files { expect shelf.load("gardens", name) == record }
   }
+}
+
+test "whatever she does, no patch is lost or replaced without a yes" (steps: List<Step>) {
+  set_time_limit(120s)
+  follow(steps.first_items(25))
+}
+
+// Few generated runs get this far.
+test "whatever happens after a save, she's asked just when the file doesn't hold the patch" {
+  set_time_limit(120s)
+  changes: List<Step> = [
+    :undo,
+    :delete(:rose),
+    :delete(:daisy),
+    :replace(:rose, false),
+    :replace(:rose, true),
+  ]
+  exits: List<Step> = [:quit(false, true), :quit(true, false), :start(true, true), :open(true)]
+  lay: Step = :lay(true, false)
+  follow([
+    lay,
+    :save(:daisy, true),
+    lay,
+    :save(:rose, true),
+    each(changes),
+    each(changes),
+    each(exits),
+  ])
 }
