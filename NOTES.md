@@ -1,8 +1,6 @@
 # Notes
 
 ## Open questions about the spec
-- **Should a patch still count as saved once its file has changed?** It does, since the file isn't
-  read again. If another window replaces that file, or it's deleted, `q` quits with no question.
 - **Should opening pause as growth does?** Only the last choice's tiles pause. The earlier ones grow
   back without a stop, however many millions there are, until Esc gives up. A damaged file isn't
   refused until they've grown as far as its bad choice.
@@ -16,6 +14,7 @@
 5. Undoing a choice removes precisely the tiles that it brought with it.
 6. A saved patch opens as it was, and no patch is replaced without asking me.
 7. A challenge is won only when all of its target is covered, and its par can be reached.
+8. I'm asked before I quit or leave a patch that its file doesn't hold.
 
 ## Other rules
 - A garden starts empty, and its first tile counts as a choice.
@@ -35,8 +34,12 @@
   refused, and the present patch stays.
 - Saves are listed by their files' names, with capitals first. One that's a link can't be replaced,
   or opened if it leads out of the folder.
-- Quitting, starting a challenge or opening a patch asks first if the present one isn't saved.
-  Signals end the program without asking or saving.
+- Quitting, starting a challenge or opening a patch asks first if the present one isn't saved. It's
+  saved only if the file that it was last saved to or opened from holds its challenge and choices at
+  that moment. If that file is missing, unreadable or different from what it was, the question says so.
+- An opening that needed no question checks that file again at its end, and asks if the present patch
+  is no longer saved. A yes starts the opening again.
+- Signals end the program without asking or saving.
 - With an unsaved patch, Ctrl-C closes any dialog, gives up any opening and asks "Quit anyway?". `y`
   then quits with status 0, as it does after `q`. While that question is showing, or with an empty or
   a saved patch, Ctrl-C ends the program at once with status 130.

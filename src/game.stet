@@ -10,7 +10,7 @@ pub type Dialog =
   | help
   | challenges(selected: Size)
   // Asks before an action that would lose the patch.
-  | discard(Action)
+  | discard(Action, has_file_changed: Bool)
   | save(name: Text)
   | overwrite(name: Text)
   | open(names: List<Text>, selected: Size)
@@ -22,7 +22,8 @@ pub type Action = quit | start(Challenge?) | open(name: Text)
 pub data Saved { name: Text, record: Record }
 
 // A saved patch that's growing back. The present one stays until that has succeeded.
-pub data Opening { name: Text, replay: Replay }
+// `is_confirmed` says that the player has agreed to discard it.
+pub data Opening { name: Text, replay: Replay, is_confirmed: Bool }
 
 pub type Game {
   // Holds the saved patches.
@@ -54,35 +55,49 @@ spec fn Game.is_in_file(self) -> Bool {
 // Leaving the patch would lose nothing.
 spec fn Game.is_safe(self) -> Bool { @app.garden.patch.tiles.is_empty() or @is_in_file() }
 
-fn Game.has_unsaved_work(self) -> Bool {
-  claim result == (not @app.garden.patch.tiles.is_empty() and not @is_saved())
+// Returns what to ask before the action takes the patch away, or none if that would lose nothing.
+fn Game.question_before(self, action: Action) -> Dialog? {
+  claim (result is none) == @is_safe()
+  claim result is none or (result is some(:discard(asked, _)) and asked == action)
 
-  not @app.garden.turns.is_empty() and @saved?.record != @record()
+  if @app.garden.turns.is_empty() { return none }
+  saved = @saved else return :discard(action, false)
+
+  // Another window may have replaced the file, so it's read every time.
+  found = shelf.load(@folder, saved.name) catch _ { return :discard(action, true) }
+  if found == @record() { none } else { :discard(action, found != saved.record) }
 }
 
 pub fn Game.request(edit self, action: Action) {
   // An unsaved patch only gets a question, and any other is left with none.
-  claim if (old self).is_safe() {
-    @dialog is not some(:discard(_)) and (action is not :quit or @has_quit)
+  claim if @dialog is some(:discard(asked, _)) {
+    asked == action
+      and not (old self).is_safe()
+      and identical(self, Game { ..old self, dialog: @dialog })
   } else {
-    identical(self, Game { ..old self, dialog: :discard(action) })
+    (old self).is_safe() and (action is not :quit or @has_quit)
   }
 
-  if @has_unsaved_work() { @dialog = :discard(action) } else { @perform(action) }
+  claim before Game.perform(_, _, is_confirmed) { not is_confirmed and (old self).is_safe() }
+
+  @dialog = @question_before(action)
+  if @dialog is none { @perform(action, is_confirmed: false) }
 }
 
 // For Ctrl-C. Returns whether the program should end at once.
 pub fn Game.interrupt(edit self) -> Bool {
-  claim result == (old @dialog is some(:discard(:quit)) or (old self).is_safe())
-  claim result or identical(self, Game { ..old self, dialog: :discard(:quit), opening: none })
+  claim result == (old @dialog is some(:discard(:quit, _)) or (old self).is_safe())
+  claim result
+    or (@dialog is some(:discard(:quit, _))
+      and identical(self, Game { ..old self, dialog: @dialog, opening: none }))
 
-  if @dialog is some(:discard(:quit)) or not @has_unsaved_work() { return true }
+  if @dialog is some(:discard(:quit, _)) { return true }
+  @dialog = @question_before(:quit)
   @cancel_opening()
-  @dialog = :discard(:quit)
-  false
+  @dialog is none
 }
 
-pub fn Game.perform(edit self, action: Action) {
+pub fn Game.perform(edit self, action: Action, is_confirmed: Bool) {
   // A new garden has never been saved. Otherwise the patch stays for now.
   claim if action is :start(challenge) {
     @saved is none and @app.challenge == challenge
@@ -90,11 +105,13 @@ pub fn Game.perform(edit self, action: Action) {
     identical(@app, old @app) and @saved == old @saved
   }
 
+  claim @dialog is not some(:discard(_, _)) and (action is not :quit or @has_quit)
+
   @dialog = none
   match action {
     :quit => @has_quit = true
     :start(challenge) => (@app, @saved) = (App.new(challenge), none)
-    :open(name) => @start_opening(name)
+    :open(name) => @start_opening(name, is_confirmed)
   }
 }
 
@@ -152,7 +169,7 @@ pub fn Game.list_saved(edit self) {
   }
 }
 
-fn Game.start_opening(edit self, name: Str) {
+fn Game.start_opening(edit self, name: Str, is_confirmed: Bool) {
   // What grows back is all that was read from the file of that name.
   claim identical(@opening, old @opening) or any shelf.load(_, loaded) returned record {
     loaded == name and @opening?.replay.record == record
@@ -167,7 +184,7 @@ fn Game.start_opening(edit self, name: Str) {
     return
   }
 
-  @opening = Opening { name, replay: Replay.new(record) }
+  @opening = Opening { name, replay: Replay.new(record), is_confirmed }
 }
 
 pub fn Game.continue_opening(edit self) {
@@ -175,6 +192,9 @@ pub fn Game.continue_opening(edit self) {
   claim (identical(@app, old @app) and @saved == old @saved)
     or (old @opening is some(opening) and @is_saved() and @saved?.record == opening.replay.record)
   claim @opening is none or @opening?.replay.record == (old @opening)?.replay.record
+
+  // And only if it's safe to leave even now, or the player has said yes.
+  claim identical(@app, old @app) or (old @opening)?.is_confirmed == true or (old self).is_safe()
 
   var opening = @opening.take() else return
   opening.replay.advance(max_tiles_per_tick) catch IllegalChoice(illegal) {
@@ -184,6 +204,12 @@ pub fn Game.continue_opening(edit self) {
 
   if not opening.replay.is_done() {
     @opening = opening
+    return
+  }
+
+  // An opening can take minutes, in which the present patch's file may have gone.
+  if not opening.is_confirmed and @question_before(:open(opening.name)) is some(question) {
+    @dialog = question
     return
   }
 

@@ -150,7 +150,7 @@ test "a patch opens as it was saved, with its challenge and its undo" {
   bo.press("sdaisy\r\ro{down}\r")
   bo.wait()
   expect bo.game.app.garden.patch == ann.game.app.garden.patch
-  expect bo.screen().contains("The border") and not bo.game.has_unsaved_work()
+  expect bo.screen().contains("The border") and bo.game.question_before(:quit) is none
 
   ann.press("u")
   bo.press("u")
@@ -191,6 +191,8 @@ test "a damaged file is explained, and the garden stays as it was" {
   )
   io.save("gardens/rose.json", damaged)
   ann.press("o\r")
+  expect ann.screen().contains(file_warning)
+  ann.press("y")
   ann.wait()
   expect ann.screen().contains(reason)
   ann.press("\r")

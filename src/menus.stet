@@ -34,7 +34,7 @@ pub fn show(edit game: Game) {
     none => {}
     some(:help) => notice_dialog(edit game, "How to play", help_text)
     some(:challenges(selected)) => challenge_dialog(edit game, selected)
-    some(:discard(action)) => discard_dialog(edit game, action)
+    some(:discard(action, has_file_changed)) => discard_dialog(edit game, action, has_file_changed)
     some(:save(name)) => save_dialog(edit game, name)
     some(:overwrite(name)) => overwrite_dialog(edit game, name)
     some(:open(names, selected)) => open_dialog(edit game, names, selected)
@@ -92,10 +92,11 @@ fn challenge_label(choice: Challenge?) -> Text {
   "{challenge.title.pad_end(18)}{flowers.pad_end(14)}par {challenge.par}"
 }
 
-fn discard_dialog(edit game: Game, action: Action) {
+fn discard_dialog(edit game: Game, action: Action, has_file_changed: Bool) {
   dialog(edit game, "This patch isn't saved", "y discard it  n keep it", (edit current) => {
+    if has_file_changed { ui.text("Its file is gone or has changed.") }
     ui.text(if action is :quit { "Quit anyway?" } else { "Leave it for another?" })
-    if ui.is_pressed(:char('y')) { current.perform(action) }
+    if ui.is_pressed(:char('y')) { current.perform(action, is_confirmed: true) }
     if ui.is_pressed(:char('n')) { current.dialog = none }
   })
 }
