@@ -12,7 +12,7 @@ pub const max_tiles_per_tick = 2500
 
 // A patch about triples with each choice, so a late one could fill the computer's memory. Growth
 // stops to ask each time that it has laid this many more tiles.
-const tiles_between_pauses = 1_000_000
+pub const tiles_between_pauses = 1_000_000
 
 // Running takes about this many strides to go around the rim.
 const strides_per_lap = 16

@@ -1,7 +1,7 @@
 // What surrounds the play: which garden is open, whether it's saved, and which dialog is showing.
 import io
 import json
-import ./app { App, max_tiles_per_tick }
+import ./app { App, max_tiles_per_tick, tiles_between_pauses }
 import ./challenge { Challenge }
 import ./record { IllegalChoice, Record, Replay }
 import ./shelf
@@ -34,6 +34,8 @@ pub type Game {
   pub readonly saved: Saved? = none,
   pub readonly opening: Opening? = none,
   pub readonly has_quit: Bool = false,
+  // For an opening. Only tests change it.
+  tiles_between_pauses: Size = tiles_between_pauses,
 }
 
 pub fn Game.new(take folder: Path) -> Game { Game { folder, app: App.new() } }
@@ -175,6 +177,8 @@ fn Game.start_opening(edit self, name: Str, is_confirmed: Bool) {
     loaded == name and @opening?.replay.record == record
   }
 
+  claim identical(@opening, old @opening) or @opening?.replay.pause_at == @tiles_between_pauses
+
   record = shelf.load(@folder, name) catch e {
     @dialog = not_opened(match e {
       io.Error(error) => error.unquoted()
@@ -184,7 +188,7 @@ fn Game.start_opening(edit self, name: Str, is_confirmed: Bool) {
     return
   }
 
-  @opening = Opening { name, replay: Replay.new(record), is_confirmed }
+  @opening = Opening { name, replay: Replay.new(record, @tiles_between_pauses), is_confirmed }
 }
 
 pub fn Game.continue_opening(edit self) {
@@ -193,7 +197,10 @@ pub fn Game.continue_opening(edit self) {
     or (old @opening is some(opening) and @is_saved() and @saved?.record == opening.replay.record)
   claim @opening is none or @opening?.replay.record == (old @opening)?.replay.record
 
-  // And only if it's safe to leave even now, or the player has said yes.
+  // Time alone never takes an opening past a pause.
+  claim @opening is none or @opening?.replay.pause_at == (old @opening)?.replay.pause_at
+
+  // The present patch gives way only if it's safe to leave even now, or the player has said yes.
   claim identical(@app, old @app) or (old @opening)?.is_confirmed == true or (old self).is_safe()
 
   var opening = @opening.take() else return

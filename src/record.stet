@@ -32,12 +32,21 @@ pub fn Record.decode(bytes: [u8]) -> Record {
 }
 
 // Grows a garden from a record, a little at a time, since a large one takes a while.
-pub type Replay { pub readonly record: Record, pub readonly garden: Garden }
+pub type Replay {
+  pub readonly record: Record,
+  pub readonly garden: Garden,
+  pub readonly tiles_between_pauses: Size,
+  // It waits for the player once this many tiles have grown back.
+  pub readonly pause_at: Size,
+}
+  claim @garden.patch.tiles.size <= @pause_at
   // The garden has the record's first choices, and no others.
   claim @garden.turns.size <= @record.choices.size
     and every i in 0..@garden.turns.size { @garden.turns[i].choice == @record.choices[i] }
 
-pub fn Replay.new(take record: Record) -> Replay { Replay { record, garden: Garden.new() } }
+pub fn Replay.new(take record: Record, tiles_between_pauses: Size) -> Replay {
+  Replay { record, garden: Garden.new(), tiles_between_pauses, pause_at: tiles_between_pauses }
+}
 
 // The last choice's tiles are left to grow on the screen, where the player can pause or undo them.
 pub fn Replay.is_done(self) -> Bool { @garden.turns.size == @record.choices.size }

@@ -2,7 +2,7 @@ import ./helpers { Move, dead_end, garden_after, grow_fully }
 import ./plane { Golden }
 
 fn regrown(bytes: [u8]) -> Garden {
-  var replay = Replay.new(Record.decode(bytes))
+  var replay = Replay.new(Record.decode(bytes), 1_000_000)
   while not replay.is_done() { replay.advance(7) }
 
   var garden = replay.into_garden()
