@@ -1,9 +1,7 @@
 # Notes
 
 ## Open questions about the spec
-- **Should opening pause as growth does?** Only the last choice's tiles pause. The earlier ones grow
-  back without a stop, however many millions there are, until Esc gives up. A damaged file isn't
-  refused until they've grown as far as its bad choice.
+None.
 
 ## Rules that must always hold
 1. Tile corners are exact, so the pattern never drifts.
@@ -15,6 +13,7 @@
 6. A saved patch opens as it was, and no patch is replaced without asking me.
 7. A challenge is won only when all of its target is covered, and its par can be reached.
 8. I'm asked before I quit or leave a patch that its file doesn't hold.
+9. Opening pauses at each million tiles, and giving up changes nothing.
 
 ## Other rules
 - A garden starts empty, and its first tile counts as a choice.
@@ -32,6 +31,8 @@
 - A save is the file NAME.json, which holds the challenge and the choices. Opening grows the tiles
   again, so a patch that was saved in mid-growth carries on growing. A file with an illegal choice is
   refused, and the present patch stays.
+- Opening pauses each time another million tiles have grown back, and shows the count. Enter carries
+  on, and Esc gives up. The last choice's tiles aren't counted: they grow and pause in the garden.
 - Saves are listed by their files' names, with capitals first. One that's a link can't be replaced,
   or opened if it leads out of the folder.
 - Quitting, starting a challenge or opening a patch asks first if the present one isn't saved. It's

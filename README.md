@@ -28,6 +28,8 @@ way round. When you're close enough to see outlines, chosen tiles are numbered, 
 forced. For a first win, press `c`, Enter, Space and Enter, let the tiles settle, and press Enter
 again.
 
+Growth pauses after each million tiles, and so does opening a saved patch. Enter carries on.
+
 ## What's proved
 A tile is *legal* if it overlaps no other, and each of its corners can still be closed as one of the
 eight corners of a Penrose floor. src/rules.stet says that on a plain list of tiles.
@@ -73,3 +75,9 @@ These proofs are about calls that return, so they don't rule out a panic.
 - Each par can be reached, and no shorter sequence of choices wins. Every one of those is tried.
 - The screen and the keys. The picture is read back for each tile's fill, outline, arrows and number,
   and the heading for its count of flowers.
+
+slow/millions.stet grows and opens millions of tiles in the built program. It takes over a minute, so
+the gate leaves it out. To run it in an empty folder:
+
+    stet build && stet build slow/millions.stet -o tmp/millions
+    (top=$PWD; cd "$(mktemp -d)" && PROGRAM=$top/tmp/main $top/tmp/millions)

@@ -23,7 +23,10 @@ fn main() {
   second.press("o\r", "Leave it for another?")
   second.press("y", "Paused after 1,000,000 tiles")
   second.press("\r", "Paused after 2,000,000 tiles")
-  second.press("\x1b", "Choice 3 forced")
+
+  // A key that came straight after Esc would be read as Alt and that key.
+  second.press("\x1b", "3 choices, 50 tiles")
+  second.wait_for("Opening huge", is_shown: false)
   second.press("q", "Quit anyway?")
   second.wait_for("3 choices, 50 tiles")
   second.quit("y")

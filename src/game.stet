@@ -225,6 +225,10 @@ pub fn Game.continue_opening(edit self) {
   @app = App.new(record.challenge, opening.replay.into_garden())
 }
 
+pub fn Game.resume_opening(edit self) {
+  if edit @opening is some(opening) { opening.replay.carry_on() }
+}
+
 pub fn Game.cancel_opening(edit self) { @opening = none }
 
 fn not_opened(reason: Str) -> Dialog { :notice("The patch wasn't opened", reason) }

@@ -170,6 +170,73 @@ test "opening asks before it discards a patch, and can be stopped" {
   expect ann.screen() == before
 }
 
+// She has 3 unsaved choices, and has agreed to open the walk's first 6, which make 298 tiles. A
+// damaged file has a copy of its first choice after those.
+fn player_who_is_opening(between: Size, is_damaged: Bool) -> Player {
+  var ann = Player.new(), bo = Player.new()
+  bo.walk_to(6)
+  var record = bo.game.record()
+  if is_damaged { record.choices.push(record.choices[0]) }
+  shelf.save_new("gardens", "large", record)
+  ann.game.tiles_between_pauses = between
+  ann.walk_to(3)
+  ann.press("o\ry")
+  ann
+}
+
+// Lets the screen's timers run.
+fn watch(edit ann: Player) -> Text {
+  for _ in 0..3 {
+    ann.session.advance(1s)
+    _ = ann.frame()
+  }
+
+  ann.screen()
+}
+
+test "opening pauses again and again, and giving up changes nothing" {
+  var ann = player_who_is_opening(100, is_damaged: true)
+  before = copy ann.game.app
+
+  // An Enter that comes early doesn't skip a pause.
+  ann.press("\r")
+  expect watch(edit ann).contains("Paused after 100 tiles")
+  ann.press("\r\r")
+  expect watch(edit ann).contains("Paused after 200 tiles")
+  ann.press(each("\x1b", "{ctrl_c}n"))
+  expect watch(edit ann).contains("3 choices, 50 tiles") and ann.game.opening is none
+  expect ann.game.app.garden.patch == before.garden.patch and ann.game.saved is none
+  ann.press("q")
+  expect ann.screen().contains("Quit anyway?")
+}
+
+test "an opening that's carried on through every pause ends as it would with none" {
+  (between, is_damaged) = (each(49, 50, 51, 149), each(false, true))
+  var ann = player_who_is_opening(between, is_damaged), pauses = 0
+  ann.wait()
+  while ann.game.opening is not none {
+    pauses += 1
+    expect ann.screen().contains("Paused after {pauses * between} tiles")
+    ann.press("\r")
+    ann.wait()
+  }
+
+  if is_damaged {
+    expect ann.screen().contains("Its choice 7 breaks the rules.") and pauses == 298 / between
+  } else {
+    // The last choice's tiles grow in the garden.
+    expect ann.screen().contains("6 choices, 298 tiles")
+    expect pauses == ann.game.app.garden.turns[5].first_tile / between
+  }
+}
+
+test "an opening's pauses are a million tiles apart" {
+  var ann = player_who_saved_rose()
+  ann.press("o\r")
+  replay = ann.game.opening?.replay else panic("it's opening")
+  expect replay.pause_at == 1_000_000 and replay.tiles_between_pauses == 1_000_000
+}
+
 test "while a patch is opening, no key changes the one that it will replace" {
   var ann = player_after(3)
   ann.press("srose\r\ro\r")

@@ -130,11 +130,19 @@ fn open_dialog(edit game: Game, names: [Text], selected: Size) {
 fn opening_dialog(edit game: Game) {
   opening = game.opening else return
   title = "Opening {opening.name}"
-  progress = "{opening.replay.garden.patch.tiles.size.with_commas()} tiles have grown back."
+  count = opening.replay.garden.patch.tiles.size.with_commas()
+  is_paused = opening.replay.is_paused()
   ui.dialog("opening", title, () => {
-    ui.label(progress)
-    hint("Esc stop")
+    if is_paused {
+      ui.label("Paused after {count} tiles.")
+      hint("Enter carry on  Esc stop")
+      if ui.is_pressed(:enter) { game.resume_opening() }
+    } else {
+      ui.label("{count} tiles have grown back.")
+      hint("Esc stop")
+      if ui.every("replay", 1ms) { game.continue_opening() }
+    }
+
     if ui.is_pressed(:escape) { game.cancel_opening() }
-    if ui.every("replay", 1ms) { game.continue_opening() }
   })
 }

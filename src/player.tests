@@ -29,9 +29,9 @@ pub fn Player.press(edit self, keys: Str) {
   _ = @frame()
 }
 
-// Lets a patch finish opening and growing, without drawing each step.
+// Lets a patch open and grow until it has finished or paused, without drawing each step.
 pub fn Player.wait(edit self) {
-  while @game.opening is not none { @game.continue_opening() }
+  while @game.opening?.replay.is_paused() == false { @game.continue_opening() }
   while @game.app.is_growing() { @game.app.tick() }
 }
 

@@ -51,10 +51,22 @@ pub fn Replay.new(take record: Record, tiles_between_pauses: Size) -> Replay {
 // The last choice's tiles are left to grow on the screen, where the player can pause or undo them.
 pub fn Replay.is_done(self) -> Bool { @garden.turns.size == @record.choices.size }
 
+pub fn Replay.is_paused(self) -> Bool { @garden.patch.tiles.size == @pause_at }
+
+pub fn Replay.carry_on(edit self) {
+  // Only a pause that has been reached is put off, and only as far as the next one.
+  claim identical(self, Replay { ..old self, pause_at: @pause_at })
+  claim @pause_at
+    == old @pause_at
+      + if @garden.patch.tiles.size == old @pause_at { @tiles_between_pauses } else { 0 }
+
+  if @is_paused() { @pause_at += @tiles_between_pauses }
+}
+
 // Choices are numbered from 1.
 pub data IllegalChoice { number: Size }
 
-// Each step lays at most one tile.
+// Each step lays at most one tile. It stops short at a pause.
 pub fn Replay.advance(edit self, steps: Size) {
   // A record is refused only at a choice that couldn't be made, once the earlier tiles have grown.
   claim if fails {
@@ -64,6 +76,7 @@ pub fn Replay.advance(edit self, steps: Size) {
   }
 
   for _ in 0..steps {
+    if @is_paused() { return }
     made = @garden.turns.size
     choice = @record.choices.get(made) else return
     if @garden.state is :growing(_) {

@@ -2,8 +2,11 @@ import ./helpers { Move, dead_end, garden_after, grow_fully }
 import ./plane { Golden }
 
 fn regrown(bytes: [u8]) -> Garden {
-  var replay = Replay.new(Record.decode(bytes), 1_000_000)
-  while not replay.is_done() { replay.advance(7) }
+  var replay = Replay.new(Record.decode(bytes), 10)
+  while not replay.is_done() {
+    replay.advance(7)
+    replay.carry_on()
+  }
 
   var garden = replay.into_garden()
   grow_fully(edit garden)
