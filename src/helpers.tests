@@ -1,4 +1,5 @@
-// Ways to grow a garden in a test.
+// Ways to grow a garden in a test, and to see its colors.
+import extra/tui { Color }
 import ./garden { Choice, Garden }
 import ./tile { Shape }
 
@@ -36,3 +37,16 @@ pub const dead_end = [
   Move { place: 13, shape: :thin },
   Move { place: 3, shape: :thin },
 ]
+
+// The number that a terminal with 256 colors is sent for this color.
+pub fn among_256(color: Color) -> u8 {
+  var pane = tui.Pane.new(1, 1, 0)
+  _ = pane.push(
+    tui.format_runs([tui.Run { text: "x", style: tui.Style { color } }], :ansi256).bytes
+  )
+  :numbered(number) = pane.frame(0).runs()[0][0].style.color else panic("it's sent as a number")
+  number
+}
+
+// Those from 16 to 231 are a cube of six levels of red, green and blue, with gray on its diagonal.
+pub fn is_colorful(number: u8) -> Bool { 16 <= number <= 231 and (number - 16) % 43 != 0 }

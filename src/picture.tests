@@ -2,8 +2,9 @@
 import math
 import extra/tui { Style }
 import ./camera { Bounds }
-import ./helpers { Move, dead_end, play }
+import ./helpers { Move, among_256, dead_end, is_colorful, play }
 import ./plane { origin }
+import ./player { Player }
 import ./tile { Corner }
 
 // `owners` has the choice that brought each tile, as noted while the choices were made.
@@ -47,6 +48,13 @@ fn Photo.at(self, spot: Spot) -> Look {
   @rows[row.floor().to_int_clamped(0, 1000)][column.floor().to_int_clamped(0, 1000)]
 }
 
+// A chosen tile's number hides its center, so this looks along its longer diagonal.
+fn Photo.fill_of(self, laid: Tile) -> Color {
+  far_corner: Corner = if laid.shape is :thick { :head } else { :left }
+  inside = laid.center().halfway_to(laid.center().halfway_to(laid.corner(far_corner).spot()))
+  @at(inside).style.background
+}
+
 test "neighboring choices differ in color, and the colors repeat after ten" {
   colors = List.filled_by(20, turn => color_of(turn))
   expect colors[..10].all(color => colors.count(other => other == color) == 2)
@@ -57,12 +65,22 @@ test "each tile is filled with the color of the choice that brought it" {
   Planting { garden, owners } = plant(dead_end[..3])
   photo = photo_of(garden, 16.0)
   for index, laid in garden.patch.tiles {
-    // A chosen tile's number hides its center, so look along its longer diagonal.
-    far_corner: Corner = if laid.shape is :thick { :head } else { :left }
-    inside = laid.center().halfway_to(laid.center().halfway_to(laid.corner(far_corner).spot()))
-    expect photo.at(inside).style.background
-      == color_of(owners[index], brightness(laid.shape, true))
+    expect photo.fill_of(laid) == color_of(owners[index], brightness(laid.shape, true))
   }
+}
+
+test "with 256 colors, the walk's first six choices have six outlines and six thick fills" {
+  var ann = Player.new((120, 40)), fills = Set<u8>(), outlines = Set<u8>()
+  ann.walk_to(6)
+  garden = ann.game.app.garden
+  photo = photo_of(garden, 16.0)
+  for laid in garden.patch.tiles {
+    if laid.shape is :thick { fills.add(among_256(photo.fill_of(laid))) }
+    for side in laid.sides() { outlines.add(among_256(photo.at(side.middle()).style.color)) }
+  }
+
+  expect outlines.size == 6 and outlines.all(number => is_colorful(number))
+  expect fills.size == 6 and fills.all(number => is_colorful(number))
 }
 
 test "without outlines, each half of a cell has the color of the tile that it's on" {

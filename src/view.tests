@@ -1,4 +1,4 @@
-import ./helpers { dead_end }
+import ./helpers { among_256, dead_end, is_colorful }
 import ./player { Player, down, left, right, up }
 
 test "forced tiles appear one by one" {
@@ -42,6 +42,22 @@ test "each choice's tiles have its color" {
   colors = ann.frame().runs().flat_map(row => row.map(run => run.style.color))
   expect colors.has(picture.color_of(0)) and colors.has(picture.color_of(1))
   expect not colors.has(picture.color_of(2))
+}
+
+// As a terminal with 256 colors shows them.
+fn legend_colors(edit ann: Player) -> List<u8> {
+  rows = ann.frame().runs().flat_map(row => row.filter(run => run.text.starts_with("█ ")))
+  rows.map(run => among_256(run.style.color))
+}
+
+test "with 256 colors, the walk's first ten choices have ten colors in the legend" {
+  set_time_limit(120s)
+  var ann = Player.new((120, 40))
+  ann.walk_to(5)
+  earlier = legend_colors(edit ann)
+  ann.walk_to(10)
+  colors = earlier + legend_colors(edit ann)
+  expect colors.size == 10 and Set.of(colors).size == 10 and colors.all(n => is_colorful(n))
 }
 
 test "the offered tile shows its marks" {
