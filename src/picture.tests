@@ -61,6 +61,35 @@ test "neighboring choices differ in color, and the colors repeat after ten" {
   expect colors[10..] == colors[..10]
 }
 
+// Every color that has to say which choice this is: in the legend and the outlines, in a distant
+// view's blocks, and in a thick tile's fill.
+fn telling_colors(turn: Size) -> List<Color> {
+  [
+    color_of(turn),
+    color_of(turn, brightness(:thick, false)),
+    color_of(turn, brightness(:thin, false)),
+    color_of(turn, brightness(:thick, true)),
+  ]
+}
+
+test "no two of ten choices in a row share a color, in full color or among 256" {
+  for turn in 0..10 {
+    for later in turn + 1..turn + 10 {
+      for color in telling_colors(turn) {
+        for other in telling_colors(later) {
+          expect color != other and among_256(color) != among_256(other)
+        }
+      }
+    }
+  }
+}
+
+test "no choice's color is gray, in full color or among 256" {
+  color = each(telling_colors(each(0..10)))
+  expect is_colorful(among_256(color))
+  expect color is :rgb(r, g, b) and max(r, max(g, b)) - min(r, min(g, b)) >= 40
+}
+
 test "each tile is filled with the color of the choice that brought it" {
   Planting { garden, owners } = plant(dead_end[..3])
   photo = photo_of(garden, 16.0)
