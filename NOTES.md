@@ -14,6 +14,7 @@ None.
 7. A challenge is won only when all of its target is covered, and its par can be reached.
 8. I'm asked before I quit or leave a patch that its file doesn't hold.
 9. Opening pauses at each million tiles, and giving up changes nothing.
+10. Ten choices in a row have ten different colors.
 
 ## Other rules
 - A garden starts empty, and its first tile counts as a choice.
@@ -27,7 +28,9 @@ None.
 - A flower on a tile's outline is covered. A win waits for the tiles to settle, and a dead end wins
   nothing, whatever it covers.
 - A choice that's undone doesn't count against par. Wins aren't kept, except in a saved patch.
-- The colors repeat after ten choices.
+- The colors repeat after ten choices. With full color or 256 colors, no two of ten share one in the
+  legend, the outlines, a distant view's blocks or a thick tile's fill, and none of those is gray. A
+  thin tile's fill, behind its outline, may be.
 - A save is the file NAME.json, which holds the challenge and the choices. Opening grows the tiles
   again, so a patch that was saved in mid-growth carries on growing. A file with an illegal choice is
   refused, and the present patch stays.

@@ -9,7 +9,7 @@ flowers with few choices.
     tmp/main            # saves patches in the folder gardens
     tmp/main my-beds    # or in another
 
-It looks best in a terminal with full color, of 80 by 24 or larger.
+It looks best in a terminal with full color or 256 colors, of 80 by 24 or larger.
 
 | Key | What it does |
 |-|-|

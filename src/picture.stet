@@ -17,31 +17,35 @@ const rose: Color = :rgb(175, 0, 95)
 const red: Color = :rgb(215, 0, 0)
 
 // One for each choice. Neighbors in the list are far apart in hue, since their tiles will touch.
-const hues: [(Int, Int, Int); 10] = [
-  (245, 190, 70),
-  (80, 170, 240),
-  (240, 115, 105),
-  (110, 205, 115),
-  (185, 140, 245),
-  (245, 150, 70),
-  (75, 205, 200),
-  (240, 135, 195),
-  (190, 215, 85),
-  (130, 145, 250),
-]
-
-// A choice's color, at some percentage of its full brightness.
-pub fn color_of(turn: Size, percent: Int = 100) -> Color {
-  (r, g, b) = hues[turn % hues.size]
-  :rgb(u8(r * percent / 100), u8(g * percent / 100), u8(b * percent / 100))
+// A terminal with 256 colors shows the nearest that it has, and it has few dark ones. So the first
+// three shades are each picked to be nearest to a color of their own, which isn't gray.
+table Hue | bright: Color       | medium: Color      | dim: Color        | dark: Color {
+  amber   | :rgb(245, 200, 70)  | :rgb(161, 132, 40) | :rgb(98, 78, 20)  | :rgb(53, 41, 15)
+  blue    | :rgb(80, 170, 240)  | :rgb(40, 110, 162) | :rgb(20, 72, 118) | :rgb(17, 37, 52)
+  coral   | :rgb(240, 110, 105) | :rgb(160, 72, 69)  | :rgb(95, 28, 26)  | :rgb(52, 25, 23)
+  green   | :rgb(110, 205, 110) | :rgb(72, 156, 75)  | :rgb(24, 86, 26)  | :rgb(24, 45, 25)
+  violet  | :rgb(185, 140, 245) | :rgb(122, 92, 161) | :rgb(72, 34, 118) | :rgb(40, 30, 53)
+  orange  | :rgb(245, 145, 45)  | :rgb(161, 95, 30)  | :rgb(118, 62, 15) | :rgb(53, 33, 15)
+  teal    | :rgb(75, 205, 200)  | :rgb(42, 135, 132) | :rgb(15, 80, 80)  | :rgb(16, 45, 44)
+  pink    | :rgb(240, 135, 195) | :rgb(158, 89, 128) | :rgb(95, 28, 74)  | :rgb(52, 29, 42)
+  lime    | :rgb(190, 215, 85)  | :rgb(125, 141, 42) | :rgb(78, 116, 20) | :rgb(41, 47, 18)
+  indigo  | :rgb(130, 145, 250) | :rgb(85, 95, 165)  | :rgb(30, 36, 110) | :rgb(28, 31, 55)
 }
 
+fn hue_of(turn: Size) -> Hue { Hue.all[turn % Hue.all.size] }
+
+// A choice's color in the legend and the outlines.
+pub fn color_of(turn: Size) -> Color { hue_of(turn).bright }
+
 // Tiles are dim behind their outlines, since a cell is too coarse to show a diamond's shape.
-table brightness(shape: Shape, has_outlines: Bool) -> Int {
-  :thick | true  => 38
-  :thin  | true  => 22
-  :thick | false => 100
-  :thin  | false => 66
+fn fill_of(turn: Size, shape: Shape, has_outlines: Bool) -> Color {
+  hue = hue_of(turn)
+  match (shape, has_outlines) {
+    (:thick, true) => hue.dim
+    (:thin, true) => hue.dark
+    (:thick, false) => hue.bright
+    (:thin, false) => hue.medium
+  }
 }
 
 // `pending` is the tile that the cursor offers.
@@ -76,7 +80,7 @@ fn color_at(garden: Garden, spot: Spot, has_outlines: Bool) -> Color {
   tiles = garden.patch.tiles
   index = garden.patch.tiles_near(spot, 0.0).first_where(index => holds(tiles[index], spot))
     else return soil
-  color_of(garden.turn_of(index), brightness(tiles[index].shape, has_outlines))
+  fill_of(garden.turn_of(index), tiles[index].shape, has_outlines)
 }
 
 // The latest tiles go first, so that each choice's patch keeps its whole border. A chosen tile is

@@ -49,7 +49,7 @@ fn Photo.at(self, spot: Spot) -> Look {
 }
 
 // A chosen tile's number hides its center, so this looks along its longer diagonal.
-fn Photo.fill_of(self, laid: Tile) -> Color {
+fn Photo.color_behind(self, laid: Tile) -> Color {
   far_corner: Corner = if laid.shape is :thick { :head } else { :left }
   inside = laid.center().halfway_to(laid.center().halfway_to(laid.corner(far_corner).spot()))
   @at(inside).style.background
@@ -66,9 +66,9 @@ test "neighboring choices differ in color, and the colors repeat after ten" {
 fn telling_colors(turn: Size) -> List<Color> {
   [
     color_of(turn),
-    color_of(turn, brightness(:thick, false)),
-    color_of(turn, brightness(:thin, false)),
-    color_of(turn, brightness(:thick, true)),
+    fill_of(turn, :thick, false),
+    fill_of(turn, :thin, false),
+    fill_of(turn, :thick, true),
   ]
 }
 
@@ -94,7 +94,7 @@ test "each tile is filled with the color of the choice that brought it" {
   Planting { garden, owners } = plant(dead_end[..3])
   photo = photo_of(garden, 16.0)
   for index, laid in garden.patch.tiles {
-    expect photo.fill_of(laid) == color_of(owners[index], brightness(laid.shape, true))
+    expect photo.color_behind(laid) == fill_of(owners[index], laid.shape, true)
   }
 }
 
@@ -104,7 +104,7 @@ test "with 256 colors, the walk's first six choices have six outlines and six th
   garden = ann.game.app.garden
   photo = photo_of(garden, 16.0)
   for laid in garden.patch.tiles {
-    if laid.shape is :thick { fills.add(among_256(photo.fill_of(laid))) }
+    if laid.shape is :thick { fills.add(among_256(photo.color_behind(laid))) }
     for side in laid.sides() { outlines.add(among_256(photo.at(side.middle()).style.color)) }
   }
 
@@ -127,8 +127,7 @@ test "without outlines, each half of a cell has the color of the tile that it's 
         }
 
         if garden.patch.tiles.find_where(laid => is_inside(laid, spot, 1e-4)) is some(index) {
-          expect shown
-            == color_of(owners[index], brightness(garden.patch.tiles[index].shape, false))
+          expect shown == fill_of(owners[index], garden.patch.tiles[index].shape, false)
           seen.add(owners[index])
         } else if not garden.patch.tiles.any(laid => is_inside(laid, spot, -1e-4)) {
           expect shown == soil
