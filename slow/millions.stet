@@ -10,6 +10,10 @@ fn main() {
   first.wait_for("12 choices, 791,437 tiles")
   first.press("\x1b[A\x1b[A\r", "Paused after 1,000,000 tiles")
   first.wait_for("13 choices, 1,791,438 tiles")
+  if not first.text().lines().any(line => line.contains("│█ 13 ") and line.contains("1,000,000")) {
+    panic("the legend doesn't have the whole count in {first.text()}")
+  }
+
   first.press("shuge\r", "The patch is saved")
   first.quit("\rq")
 

@@ -23,12 +23,14 @@ pub fn Window.open() -> Window {
   window
 }
 
+pub fn Window.text(self) -> Text { @screen.frame(0).text() }
+
 // Waits until the screen shows the text, or until it doesn't.
 pub fn Window.wait_for(edit self, text: Str, is_shown: Bool = true) {
   terminal = Exec.stream(@child, :input) else panic("it has no terminal")
-  while @screen.frame(0).text().contains(text) != is_shown {
+  while @text().contains(text) != is_shown {
     output = tasks.limit_waits(60s, () => terminal.next()) catch _ { none }
-    _ = @screen.push(output else panic("it stopped at {@screen.frame(0).text()}, awaiting {text}"))
+    _ = @screen.push(output else panic("it stopped at {@text()}, awaiting {text}"))
   }
 }
 
