@@ -4,6 +4,7 @@ import extra/tui { Color, Frame, Style }
 import ./app { App }
 import ./camera { Camera }
 import ./picture
+import ./tile { Shape }
 
 const tick = 33ms
 const close_up_scale = 9.0
@@ -123,12 +124,14 @@ fn legend(app: App) {
   turns = app.garden.turns
   ui.panel("Choices", height: :fixed(legend_rows + 2), () => {
     for index in max(turns.size - legend_rows, 0)..turns.size {
-      number = "{index + 1}".pad_start(2)
-      forced = (app.garden.tiles_brought_by(index) - 1).with_commas()
-      ui.label(
-        "█ {number} {turns[index].choice.shape.name.pad_end(5)} forced {forced}",
-        style: Style { color: picture.color_of(index) },
-      )
+      forced = app.garden.tiles_brought_by(index) - 1
+      ui.label(legend_row(index + 1, turns[index].choice.shape, forced), style: Style {
+        color: picture.color_of(index),
+      })
     }
   })
+}
+
+fn legend_row(number: Size, shape: Shape, forced: Size) -> Text {
+  "█ {"{number}".pad_start(2)} {shape.name.pad_end(5)} forced {forced.with_commas()}"
 }

@@ -1,3 +1,4 @@
+import extra/tui
 import ./helpers { among_256, dead_end, is_colorful }
 import ./player { Player, down, left, right, up }
 
@@ -89,6 +90,18 @@ test "the legend says what each choice forced" {
   forced = ann.game.app.garden.patch.tiles.size - 4
   expect ann.screen().contains("1 thin  forced 2 ")
     and ann.screen().contains("2 thick forced {forced} ")
+}
+
+test "at 80 by 24, the legend has room for every count below a billion" {
+  var ann = Player.new((80, 24))
+  ann.walk_to(1)
+  (_, some(rest)) = ann.screen().cut_text("│█") else panic("the legend has a row")
+  room = tui.display_width("█{rest.cut_text("│").0}")
+
+  // The largest count of each length.
+  forced = Int(10).pow(each(1..=9)) - 1
+  row = legend_row(each(1, 13, 999), each(Shape.all), forced)
+  expect row.contains(forced.with_commas()) and tui.display_width(row) <= room
 }
 
 test "zooming follows the cursor, and steps back to the whole patch" {
