@@ -31,6 +31,8 @@ None.
 - The colors repeat after ten choices. With full color or 256 colors, no two of ten share one in the
   legend, the outlines, a distant view's blocks or a thick tile's fill, and none of those is gray. A
   thin tile's fill, behind its outline, may be.
+- A legend row such as "13 thin  +1,000,000" gives a choice, its shape and how many tiles it forced.
+  At 80 by 24, every count below a billion is shown whole.
 - A save is the file NAME.json, which holds the challenge and the choices. Opening grows the tiles
   again, so a patch that was saved in mid-growth carries on growing. A file with an illegal choice is
   refused, and the present patch stays.

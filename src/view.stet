@@ -132,6 +132,7 @@ fn legend(app: App) {
   })
 }
 
+// At 80 columns there are 25 for this, and a count below a billion can take 11.
 fn legend_row(number: Size, shape: Shape, forced: Size) -> Text {
-  "█ {"{number}".pad_start(2)} {shape.name.pad_end(5)} forced {forced.with_commas()}"
+  "█ {"{number}".pad_start(2)} {shape.name.pad_end(5)} +{forced.with_commas()}"
 }

@@ -88,8 +88,7 @@ test "the legend says what each choice forced" {
   var ann = Player.new()
   ann.play(dead_end[..2])
   forced = ann.game.app.garden.patch.tiles.size - 4
-  expect ann.screen().contains("1 thin  forced 2 ")
-    and ann.screen().contains("2 thick forced {forced} ")
+  expect ann.screen().contains("1 thin  +2 ") and ann.screen().contains("2 thick +{forced} ")
 }
 
 test "at 80 by 24, the legend has room for every count below a billion" {
