@@ -125,6 +125,36 @@ test "a blank name isn't taken" {
   expect ann.screen().contains("Save the patch as") and Fs.files.is_empty()
 }
 
+const has_slash = "A name can't have a slash in it."
+const is_too_long = "That name is too long."
+
+test "a name with a slash is explained, and can be corrected" {
+  var ann = Player.new()
+  ann.walk_to(2)
+  ann.press("sa/b\r")
+  expect ann.screen().contains(has_slash) and ann.screen().contains("a/b")
+  expect Fs.files.is_empty() and not Fs.is_folder("gardens")
+  ann.press("\x7f\x7f")
+  expect not ann.screen().contains(has_slash)
+  ann.press("b\r")
+  expect ann.screen().contains("The patch is saved as ab.") and saved_choices("ab") == 2
+}
+
+test "a name of 300 letters is too long, and one of 100 saves" {
+  var ann = Player.new((40, 12))
+  ann.walk_to(2)
+  ann.press("s{"a".repeat(300)}\r")
+  expect ann.screen().contains(is_too_long) and Fs.files.is_empty() and not Fs.is_folder("gardens")
+  if each(false, true) {
+    ann.press("\x1b")
+    ann.press("q")
+    expect ann.screen().contains("Quit anyway?")
+  } else {
+    ann.press("{"\x7f".repeat(200)}\r")
+    expect saved_choices("a".repeat(100)) == 2
+  }
+}
+
 test "a name can't lead out of the folder" {
   var ann = player_after(1)
   ann.press("s{each("../rose", "/rose", "a/b")}\r")
