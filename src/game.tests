@@ -155,6 +155,40 @@ test "a name of 300 letters is too long, and one of 100 saves" {
   }
 }
 
+// Pastes the name into the dialog and presses Enter. The disk itself says which names can be saved.
+fn try_name(pasted: Str) {
+  var ann = player_after(1)
+  ann.press("s\x1b[200~{pasted}\x1b[201~")
+  some(:save(typed)) = copy ann.game.dialog else panic("she's typing")
+  name = typed.trim()
+  if name.is_empty() { return }
+
+  io.make_folders("elsewhere")
+  is_possible = {
+    io.save("elsewhere/{name}.json", "")
+    true
+  } catch _ {
+    false
+  }
+
+  ann.press("\r")
+  if is_possible {
+    expect shelf.names("gardens") == [name] and ann.game.saved?.name == name
+  } else {
+    expect ann.screen().contains(if name.contains("/") { has_slash } else { is_too_long })
+    expect ann.game.dialog is some(:save(kept)) and kept == typed
+    expect Fs.files.is_empty() and ann.game.saved is none
+  }
+}
+
+test "any name either saves, or is explained and left to correct" (name: Text) { try_name(name) }
+
+test "so does a name that's odd, or close to the disk's limit" {
+  piece = each("a", "é", "花", "🌹", ".", "\\", "a/", "a\0", "a\t")
+  count = each(1, 2, 250 / piece.size, 250 / piece.size + 1, 251, 5000)
+  try_name(each("", " ") + piece.repeat(count))
+}
+
 test "a name can't lead out of the folder" {
   var ann = player_after(1)
   ann.press("s{each("../rose", "/rose", "a/b")}\r")
