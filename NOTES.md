@@ -36,6 +36,9 @@ None.
 - A save is the file NAME.json, which holds the challenge and the choices. Opening grows the tiles
   again, so a patch that was saved in mid-growth carries on growing. A file with an illegal choice is
   refused, and the present patch stays.
+- A name is refused if it has a slash or a pasted null character, or is too long: over 250 characters,
+  or over 250 bytes on a disk that counts those. The dialog says which, and keeps what was typed.
+  Nothing is written, but a missing folder is made, empty, before its disk can count a name's bytes.
 - Opening pauses each time another million tiles have grown back, and shows the count. Enter carries
   on, and Esc gives up. The last choice's tiles aren't counted: they grow and pause in the garden.
 - Saves are listed by their files' names, with capitals first. One that's a link can't be replaced,

@@ -4,14 +4,15 @@ import json
 import ./app { App, max_tiles_per_tick, tiles_between_pauses }
 import ./challenge { Challenge }
 import ./record { IllegalChoice, Record, Replay }
-import ./shelf
+import ./shelf { BadName }
 
 pub type Dialog =
   | help
   | challenges(selected: Size)
   // Asks before an action that would lose the patch.
   | discard(Action, has_file_changed: Bool)
-  | save(name: Text)
+  // `problem` is why that name has just been refused.
+  | save(name: Text, problem: BadName?)
   | overwrite(name: Text)
   | open(names: List<Text>, selected: Size)
   | notice(title: Text, message: Text)
@@ -117,19 +118,24 @@ pub fn Game.perform(edit self, action: Action, is_confirmed: Bool) {
   }
 }
 
-// Asks first if the name is taken.
-pub fn Game.save(edit self, name: Str) {
+// Asks first if the name is taken, and leaves a bad one as it was typed, to be corrected.
+pub fn Game.save(edit self, typed: Str) {
   claim never uses files except [io.make_folders, io.save_new]
 
   // A patch counts as saved only once it has been written.
   claim identical(@app, old @app)
   claim @saved == old @saved
     or (@is_saved() and any shelf.save_new(_, written, record) returned _ {
-      written == name and record.describes(@app.garden, @app.challenge)
+      written == typed.trim() and record.describes(@app.garden, @app.challenge)
     })
 
+  name = typed.trim()
   shelf.save_new(@folder, name, @record()) catch e {
-    @dialog = if e.reason is :exists { :overwrite(name) } else { not_saved(e) }
+    @dialog = match e {
+      BadName(problem) => :save(typed, problem)
+      io.Error(error) => if error.reason is :exists { :overwrite(name) } else { not_saved(error) }
+    }
+
     return
   }
 

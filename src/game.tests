@@ -159,7 +159,7 @@ test "a name of 300 letters is too long, and one of 100 saves" {
 fn try_name(pasted: Str) {
   var ann = player_after(1)
   ann.press("s\x1b[200~{pasted}\x1b[201~")
-  some(:save(typed)) = copy ann.game.dialog else panic("she's typing")
+  some(:save(typed, _)) = copy ann.game.dialog else panic("she's typing")
   name = typed.trim()
   if name.is_empty() { return }
 
@@ -175,8 +175,9 @@ fn try_name(pasted: Str) {
   if is_possible {
     expect shelf.names("gardens") == [name] and ann.game.saved?.name == name
   } else {
-    expect ann.screen().contains(if name.contains("/") { has_slash } else { is_too_long })
-    expect ann.game.dialog is some(:save(kept)) and kept == typed
+    unless_slash = if name.contains("\0") { "can't have a null character" } else { is_too_long }
+    expect ann.screen().contains(if name.contains("/") { has_slash } else { unless_slash })
+    expect ann.game.dialog is some(:save(kept, _)) and kept == typed
     expect Fs.files.is_empty() and ann.game.saved is none
   }
 }
@@ -192,7 +193,7 @@ test "so does a name that's odd, or close to the disk's limit" {
 test "a name can't lead out of the folder" {
   var ann = player_after(1)
   ann.press("s{each("../rose", "/rose", "a/b")}\r")
-  expect ann.screen().contains("The patch wasn't saved") and Fs.files.is_empty()
+  expect ann.screen().contains(has_slash) and Fs.files.is_empty()
 }
 
 test "a failed save says so, keeps the old file, and doesn't count as saved" {
@@ -338,7 +339,9 @@ test "with nothing saved, opening says so" {
 }
 
 // The keys that lead to each screen, from an unsaved patch that was once saved as rose.
-const screens: List<Text> = ["", " \r", "?", "c", "c\r", "q", "s", "s\r", "o", "o\r", "o\ry"]
+const screens: List<Text> = [
+  "", " \r", "?", "c", "c\r", "q", "s", "s\r", "s/\r", "o", "o\r", "o\ry",
+]
 
 // The terminal library has keys of its own, so this tries them all, and not just ours.
 test "no key on any screen ends the program with an unsaved patch, before she's been asked" {
@@ -371,7 +374,7 @@ test "on any screen, Ctrl-C gives way to the question, and a no goes back to the
 test "every dialog outlasts a window that's too small for it" {
   var ann = player_after(2)
   ann.press("srose\r\ru")
-  ann.press(each("?", "c", "q", "s", "s\r", "o", "o\ry"))
+  ann.press(each("?", "c", "q", "s", "s\r", "s/\r", "o", "o\ry"))
   before = ann.screen()
   ann.session.resize((each(0, 1, 7), each(0, 1, 5)))
   _ = ann.frame()

@@ -3,6 +3,7 @@ import extra/term_ui as ui
 import extra/tui { Style }
 import ./challenge { Challenge }
 import ./game { Action, Game }
+import ./shelf { BadName }
 import ./view
 
 const help_text = """
@@ -26,7 +27,7 @@ pub fn show(edit game: Game) {
   hint("←→ walk  Space shape  Enter lay  u undo  c challenges  s save  ? help  q quit")
   if ui.is_pressed(:char('?')) { game.dialog = :help }
   if ui.is_pressed(:char('c')) { game.dialog = :challenges(next_challenge_row(game)) }
-  if ui.is_pressed(:char('s')) { game.dialog = :save(game.saved?.name else "") }
+  if ui.is_pressed(:char('s')) { game.dialog = :save(game.saved?.name else "", none) }
   if ui.is_pressed(:char('o')) { game.list_saved() }
   if ui.is_pressed(:char('q')) { game.request(:quit) }
 
@@ -35,7 +36,7 @@ pub fn show(edit game: Game) {
     some(:help) => notice_dialog(edit game, "How to play", help_text)
     some(:challenges(selected)) => challenge_dialog(edit game, selected)
     some(:discard(action, has_file_changed)) => discard_dialog(edit game, action, has_file_changed)
-    some(:save(name)) => save_dialog(edit game, name)
+    some(:save(name, problem)) => save_dialog(edit game, name, problem)
     some(:overwrite(name)) => overwrite_dialog(edit game, name)
     some(:open(names, selected)) => open_dialog(edit game, names, selected)
     some(:notice(title, message)) => notice_dialog(edit game, title, message)
@@ -101,12 +102,13 @@ fn discard_dialog(edit game: Game, action: Action, has_file_changed: Bool) {
   })
 }
 
-fn save_dialog(edit game: Game, typed: Str) {
+fn save_dialog(edit game: Game, typed: Str, problem: BadName?) {
   dialog(edit game, "Save the patch as", "Enter save  Esc back", (edit current) => {
     var name: Text = typed
     is_entered = ui.text_input("name", edit name, placeholder: "a name")
-    current.dialog = :save(name)
-    if is_entered and not name.is_blank() { current.save(name.trim()) }
+    if problem is some(refused) { ui.text(refused.message, style: Style { color: :red }) }
+    if name != typed { current.dialog = :save(name, none) }
+    if is_entered and not name.is_blank() { current.save(name) }
   })
 }
 
@@ -114,7 +116,7 @@ fn overwrite_dialog(edit game: Game, name: Str) {
   dialog(edit game, "That name is taken", "y replace it  n choose another name", (edit current) => {
     ui.text("Replace the patch that's saved as {name}?")
     if ui.is_pressed(:char('y')) { current.overwrite(name) }
-    if ui.is_pressed(:char('n')) { current.dialog = :save(name) }
+    if ui.is_pressed(:char('n')) { current.dialog = :save(name, none) }
   })
 }
 

@@ -2,14 +2,31 @@
 import io
 import ./record { Record }
 
-// Fails with `exists` if the name is taken.
+// The longest name of a file. Some disks count its bytes, and others its characters.
+const max_file_name = 255
+
+pub table BadName | message: Str {
+  has_slash       | "A name can't have a slash in it."
+  has_null        | "A name can't have a null character in it."
+  too_long        | "That name is too long."
+}
+
+// Fails with a BadName, or with `exists` if the name is taken.
 pub fn save_new(folder: Path, name: Str, record: Record) {
   claim if succeeds {
     any io.save_new(_, written) returned _ { written == record.encode().bytes }
   }
 
+  file = "{name}.json"
+  if file.contains("/") { fail BadName.has_slash }
+  if file.contains("\0") { fail BadName.has_null }
+  if file.char_count() > max_file_name { fail BadName.too_long }
+
   io.make_folders(folder)
-  io.save_new("{folder}/{name}.json", record.encode())
+  io.save_new("{folder}/{file}", record.encode()) catch e {
+    if e.reason is :invalid and file.size > max_file_name { fail BadName.too_long }
+    fail e
+  }
 }
 
 pub fn overwrite(folder: Path, name: Str, record: Record) {
