@@ -235,6 +235,10 @@ pub fn Game.resume_opening(edit self) {
   if edit @opening is some(opening) { opening.replay.carry_on() }
 }
 
-pub fn Game.cancel_opening(edit self) { @opening = none }
+pub fn Game.cancel_opening(edit self) {
+  claim identical(self, Game { ..old self, opening: none })
+
+  @opening = none
+}
 
 fn not_opened(reason: Str) -> Dialog { :notice("The patch wasn't opened", reason) }
