@@ -50,13 +50,18 @@ eight corners of a Penrose floor. src/rules.stet says that on a plain list of ti
 - A challenge is won just when the tiles have settled and each flower is on one of them. The test of
   whether a given tile covers a point is only tested.
 - A request to quit, start a challenge or open a patch only brings up a question, unless the garden
-  is empty or has the very challenge and choices that were last saved or opened. A new garden starts
-  unsaved. Only the dialog about a name that's taken can replace a file. That the keys make these
-  requests, and that the dialogs wait for a yes, is only tested.
+  is empty or its file has just been read, and has its very challenge and choices. So does Ctrl-C,
+  unless "Quit anyway?" is already showing. Without a yes, an opening checks that again before it takes
+  the patch's place. A new garden starts unsaved. Only the dialog about a name that's taken can
+  replace a file. That the keys make these requests, that the dialogs wait for a yes, and what they
+  say of the file, is only tested.
 - Saving marks a patch as saved only once its challenge and choices have been written to a file, and
   what was written reads back unchanged. That a name leads to the right file is only tested.
 - A patch that's growing back makes the saved choices in order, and no others. It refuses a choice
   only if that isn't on the rim, and takes the present patch's place only once it has made them all.
+- It never grows past its next pause. Carrying on moves a pause by one interval, and only once it's
+  been reached. Giving up changes nothing else. That the interval is a million tiles, and that only
+  Enter carries on, is only tested.
 
 These proofs are about calls that return, so they don't rule out a panic.
 
@@ -75,6 +80,10 @@ These proofs are about calls that return, so they don't rule out a panic.
 - Each par can be reached, and no shorter sequence of choices wins. Every one of those is tried.
 - The screen and the keys. The picture is read back for each tile's fill, outline, arrows and number,
   and the heading for its count of flowers.
+- Ten choices in a row have different colors, and none is gray, in full color and with 256. Every
+  pair is tried.
+- The legend has room for every count below a billion, at 80 by 24.
+- A name saves just when the disk allows it, and a bad one is explained and left to correct.
 
 slow/millions.stet grows and opens millions of tiles in the built program. It takes over a minute, so
 the gate leaves it out. To run it in an empty folder:
