@@ -15,6 +15,9 @@ None.
 8. I'm asked before I quit or leave a patch that its file doesn't hold.
 9. Opening pauses at each million tiles, and giving up changes nothing.
 10. Ten choices in a row have ten different colors.
+11. A finished preview shows exactly the tiles that Enter then brings.
+12. Looking ahead, by preview or hint, never changes my patch.
+13. Following the hints always wins at par, and they never have me undo more than I must.
 
 ## Other rules
 - A garden starts empty, and its first tile counts as a choice.
@@ -25,14 +28,37 @@ None.
 - A patch has no size limit, but it about triples with each choice. So growth pauses after each
   million tiles that a choice forces, until Enter carries on or `u` undoes the choice.
 - No tile can be chosen while tiles are growing, but undo and save still work.
+- `f` only hurries tiles that are growing. It lays nothing, and doesn't end a pause.
 - A flower on a tile's outline is covered. A win waits for the tiles to settle, and a dead end wins
   nothing, whatever it covers.
 - A choice that's undone doesn't count against par. Wins aren't kept, except in a saved patch.
 - The colors repeat after ten choices. With full color or 256 colors, no two of ten share one in the
-  legend, the outlines, a distant view's blocks or a thick tile's fill, and none of those is gray. A
-  thin tile's fill, behind its outline, may be.
+  legend, the outlines, a distant view's blocks or the fills, and none of those is gray. Behind
+  outlines, a thin tile's fill is darker than a thick one's, but with 256 colors they're the same.
 - A legend row such as "13 thin  +1,000,000" gives a choice, its shape and how many tiles it forced.
   At 80 by 24, every count below a billion is shown whole.
+- At 80 by 24, the two key lines and the help each name every key of the garden.
+- The preview starts off, stays as set through new gardens and openings, and isn't saved. Once the
+  tiles have settled, both pictures show in gray what the offered tile would force. The heading, the
+  legend, the flowers, wins, undo, saves and the question about an unsaved patch all ignore those tiles.
+- The preview's line counts the forced tiles, without the offered one. In a challenge it says how many
+  flowers would be covered in all, or "and win", even over par. For a dead end it says only that, and
+  the tiles up to the dead end show, with a gray ✗. That choice may still be laid.
+- The preview looks as far as 20,000 forced tiles. If there's one more, it shows those, and promises no
+  flowers or win. Keys never wait for it. Until it's ready the line says "Looking ahead…", and no gray
+  tiles show.
+- The whole view widens to hold each preview. It narrows again only when the patch changes, or on `0`
+  or `p`, and then still holds the present preview.
+- If par is in reach, counting the choices already made, a hint offers a choice that keeps it so, and
+  says how many are to go, with that one. It keeps the present offer if that will do. Otherwise it takes
+  the first edge, from the cursor's and going as → does, and thick before thin.
+- If par is out of reach, a hint moves nothing, and gives the fewest undos that will do. Going back to
+  a win at par counts as reaching it.
+- In a free garden, `h` always says "Hints are for challenges." Otherwise it does nothing after a win at
+  par, or while growth is running or paused. Hints don't count against par.
+- A hint comes within five seconds. Meanwhile the line says "Thinking…", and any key but `h` abandons
+  it and does its usual job. Its words stay until the next key, even one that has no job.
+- The status line has a hint's words first, or else a win's verdict, or else the preview's line.
 - A save is the file NAME.json, which holds the challenge and the choices. Opening grows the tiles
   again, so a patch that was saved in mid-growth carries on growing. A file with an illegal choice is
   refused, and the present patch stays.
