@@ -18,18 +18,19 @@ const red: Color = :rgb(215, 0, 0)
 
 // One for each choice. Neighbors in the list are far apart in hue, since their tiles will touch.
 // A terminal with 256 colors shows the nearest that it has, and it has few dark ones. So the first
-// three shades are each picked to be nearest to a color of their own, which isn't gray.
+// three shades are each picked to be nearest to a color of their own, which isn't gray. The last
+// is about as dark as it can be while it's nearest to the same color as the third.
 table Hue | bright: Color       | medium: Color      | dim: Color        | dark: Color {
-  amber   | :rgb(245, 200, 70)  | :rgb(161, 132, 40) | :rgb(98, 78, 20)  | :rgb(53, 41, 15)
-  blue    | :rgb(80, 170, 240)  | :rgb(40, 110, 162) | :rgb(20, 72, 118) | :rgb(17, 37, 52)
-  coral   | :rgb(240, 110, 105) | :rgb(160, 72, 69)  | :rgb(95, 28, 26)  | :rgb(52, 25, 23)
-  green   | :rgb(110, 205, 110) | :rgb(72, 156, 75)  | :rgb(24, 86, 26)  | :rgb(24, 45, 25)
-  violet  | :rgb(185, 140, 245) | :rgb(122, 92, 161) | :rgb(72, 34, 118) | :rgb(40, 30, 53)
-  orange  | :rgb(245, 145, 45)  | :rgb(161, 95, 30)  | :rgb(118, 62, 15) | :rgb(53, 33, 15)
-  teal    | :rgb(75, 205, 200)  | :rgb(42, 135, 132) | :rgb(15, 80, 80)  | :rgb(16, 45, 44)
-  pink    | :rgb(240, 135, 195) | :rgb(158, 89, 128) | :rgb(95, 28, 74)  | :rgb(52, 29, 42)
-  lime    | :rgb(190, 215, 85)  | :rgb(125, 141, 42) | :rgb(78, 116, 20) | :rgb(41, 47, 18)
-  indigo  | :rgb(130, 145, 250) | :rgb(85, 95, 165)  | :rgb(30, 36, 110) | :rgb(28, 31, 55)
+  amber   | :rgb(245, 200, 70)  | :rgb(161, 132, 40) | :rgb(98, 78, 20)  | :rgb(72, 52, 0)
+  blue    | :rgb(80, 170, 240)  | :rgb(40, 110, 162) | :rgb(20, 72, 118) | :rgb(0, 50, 116)
+  coral   | :rgb(240, 110, 105) | :rgb(160, 72, 69)  | :rgb(95, 28, 26)  | :rgb(62, 4, 4)
+  green   | :rgb(110, 205, 110) | :rgb(72, 156, 75)  | :rgb(24, 86, 26)  | :rgb(4, 60, 5)
+  violet  | :rgb(185, 140, 245) | :rgb(122, 92, 161) | :rgb(72, 34, 118) | :rgb(50, 0, 116)
+  orange  | :rgb(245, 145, 45)  | :rgb(161, 95, 30)  | :rgb(118, 62, 15) | :rgb(116, 48, 0)
+  teal    | :rgb(75, 205, 200)  | :rgb(42, 135, 132) | :rgb(15, 80, 80)  | :rgb(0, 62, 62)
+  pink    | :rgb(240, 135, 195) | :rgb(158, 89, 128) | :rgb(95, 28, 74)  | :rgb(72, 0, 50)
+  lime    | :rgb(190, 215, 85)  | :rgb(125, 141, 42) | :rgb(78, 116, 20) | :rgb(56, 116, 0)
+  indigo  | :rgb(130, 145, 250) | :rgb(85, 95, 165)  | :rgb(30, 36, 110) | :rgb(3, 4, 62)
 }
 
 fn hue_of(turn: Size) -> Hue { Hue.all[turn % Hue.all.size] }

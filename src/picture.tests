@@ -62,13 +62,14 @@ test "neighboring choices differ in color, and the colors repeat after ten" {
 }
 
 // Every color that has to say which choice this is: in the legend and the outlines, in a distant
-// view's blocks, and in a thick tile's fill.
+// view's blocks, and in the fills behind outlines.
 fn telling_colors(turn: Size) -> List<Color> {
   [
     color_of(turn),
     fill_of(turn, :thick, false),
     fill_of(turn, :thin, false),
     fill_of(turn, :thick, true),
+    fill_of(turn, :thin, true),
   ]
 }
 
@@ -90,6 +91,12 @@ test "no choice's color is gray, in full color or among 256" {
   expect color is :rgb(r, g, b) and max(r, max(g, b)) - min(r, min(g, b)) >= 40
 }
 
+test "behind outlines, a thin tile has its own shade, or with 256 colors the thick tiles'" {
+  turn = each(0..10)
+  (thick, thin) = (fill_of(turn, :thick, true), fill_of(turn, :thin, true))
+  expect thick != thin and among_256(thick) == among_256(thin)
+}
+
 test "each tile is filled with the color of the choice that brought it" {
   Planting { garden, owners } = plant(dead_end[..3])
   photo = photo_of(garden, 16.0)
@@ -98,13 +105,13 @@ test "each tile is filled with the color of the choice that brought it" {
   }
 }
 
-test "with 256 colors, the walk's first six choices have six outlines and six thick fills" {
+test "with 256 colors, the walk's first six choices have six outlines and six fills, none gray" {
   var ann = Player.new((120, 40)), fills = Set<u8>(), outlines = Set<u8>()
   ann.walk_to(6)
   garden = ann.game.app.garden
   photo = photo_of(garden, 16.0)
   for laid in garden.patch.tiles {
-    if laid.shape is :thick { fills.add(among_256(photo.color_behind(laid))) }
+    fills.add(among_256(photo.color_behind(laid)))
     for side in laid.sides() { outlines.add(among_256(photo.at(side.middle()).style.color)) }
   }
 
