@@ -16,6 +16,7 @@ It looks best in a terminal with full color or 256 colors, of 80 by 24 or larger
 | ← → | Walk the cursor around the patch. ↑ and ↓ run |
 | Space | Offer the other shape, thick or thin |
 | Enter | Lay the offered tile, or hurry the ones that it forces |
+| f | Hurry those tiles, and never lay one |
 | u | Undo the last choice, and all that it forced |
 | + - 0 | Zoom in, zoom out, show the whole patch |
 | c | Start a challenge, or a new free garden |

@@ -76,7 +76,13 @@ pub fn App.flip_shape(edit self) {
 pub fn App.proceed(edit self) {
   if @pending() is some(choice) { return @lay(choice) }
   if @is_paused() { @allow_more_growth() }
-  @pace = :hurried
+  @hurry()
+}
+
+pub fn App.hurry(edit self) {
+  claim identical(self, App { ..old self, pace: @pace })
+
+  if @is_growing() { @pace = :hurried }
 }
 
 fn App.allow_more_growth(edit self) { @pause_at = @garden.patch.tiles.size + tiles_between_pauses }

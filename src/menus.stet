@@ -13,6 +13,7 @@ const help_text = """
   ↑ ↓     run around it
   Space   offer the other shape, thick or thin
   Enter   lay the tile, or hurry the ones that it forces
+  f       hurry those tiles, and never lay one
   u       undo the last choice, and all that it forced
   + - 0   zoom in, zoom out, show the whole patch
   c       start a challenge, or a new free garden

@@ -34,6 +34,7 @@ fn handle_keys(edit app: App) {
   if ui.is_pressed(:up) { app.run(1) }
   if ui.is_pressed(:char(' ')) { app.flip_shape() }
   if ui.is_pressed(:enter) { app.proceed() }
+  if ui.is_pressed(:char('f')) { app.hurry() }
   if ui.is_pressed(:char('u')) { app.undo() }
 }
 
@@ -86,7 +87,7 @@ fn status(app: App) -> Text {
   match garden.state {
     :growing(_) if app.is_paused() =>
       "Paused after {tile_count(forced)}. Enter grows more, and u undoes them."
-    :growing(_) => "Choice {number} has forced {tile_count(forced)} so far. Enter hurries it."
+    :growing(_) => "Choice {number} has forced {tile_count(forced)} so far. Press f to hurry it."
     :stuck(_) => "Dead end: nothing fits at the ✗. Press u to undo choice {number}."
     :settled(_) if forced == 0 => "Choice {number} forced nothing. {offer}"
     :settled(_) => "Choice {number} forced {tile_count(forced)}. {offer}"
