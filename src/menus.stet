@@ -18,6 +18,7 @@ const help_text = """
   + - 0   zoom in, zoom out, show the whole patch
   c       start a challenge, or a new free garden
   s o     save the patch, or open a saved one
+  ?       show this help
   q       quit
   """
 
@@ -25,7 +26,8 @@ pub fn show(edit game: Game) {
   // A Ctrl-C that isn't taken here ends the program.
   ui.intercept_keys(event => event is :key(:char('c'), :ctrl) and not game.interrupt())
   view.show(edit game.app)
-  hint("←→ walk  Space shape  Enter lay  u undo  c challenges  s save  ? help  q quit")
+  key_line("← → walk  ↑ ↓ run  Space shape  Enter lay  f hurry  u undo")
+  key_line("+ - zoom  0 whole patch  c challenges  s save  o open  ? help  q quit")
   if ui.is_pressed(:char('?')) { game.dialog = :help }
   if ui.is_pressed(:char('c')) { game.dialog = :challenges(next_challenge_row(game)) }
   if ui.is_pressed(:char('s')) { game.dialog = :save(game.saved?.name else "", none) }
@@ -47,14 +49,14 @@ pub fn show(edit game: Game) {
   if game.has_quit { ui.quit() }
 }
 
-fn hint(keys: Str) { ui.label(keys, style: Style { dim: true }) }
+fn key_line(keys: Str) { ui.label(keys, style: Style { dim: true }) }
 
 // A dialog that Escape closes.
 fn dialog(edit game: Game, title: Str, keys: Str, content: fn(edit Game)) {
   ui.dialog(title, title, width: :fixed(62), () => {
     content(edit game)
     ui.label("")
-    hint(keys)
+    key_line(keys)
     if ui.is_pressed(:escape) { game.dialog = none }
   })
 }
@@ -138,11 +140,11 @@ fn opening_dialog(edit game: Game) {
   ui.dialog("opening", title, () => {
     if is_paused {
       ui.label("Paused after {count} tiles.")
-      hint("Enter carry on  Esc stop")
+      key_line("Enter carry on  Esc stop")
       if ui.is_pressed(:enter) { game.resume_opening() }
     } else {
       ui.label("{count} tiles have grown back.")
-      hint("Esc stop")
+      key_line("Esc stop")
       if ui.every("replay", 1ms) { game.continue_opening() }
     }
 

@@ -13,6 +13,29 @@ test "the help opens and closes, and keys don't reach the garden behind it" {
   expect ann.screen() == Player.new().screen()
 }
 
+const key_names: List<Text> = [
+  "← →", "↑ ↓", "Space", "Enter", "f", "u", "+", "-", "0", "c", "s", "o", "?", "q",
+]
+
+test "at 80 by 24, the key lines name every key, with nothing cut off" {
+  var ann = Player.new((80, 24))
+  lines = " {ann.screen().lines().last_items(2).join(" ")}"
+  expect key_names.all(name => lines.contains(" {name} ")) and not lines.contains("…")
+}
+
+test "at 80 by 24, the help names every key, with nothing cut off" {
+  var ann = Player.new((80, 24))
+  ann.press("?")
+  screen = ann.screen()
+  expect screen.contains("How to play") and screen.contains("Enter close")
+  expect not screen.contains("…")
+
+  // The dialog's first column has the keys.
+  rows = screen.lines().filter_map(line => line.cut_text("│").1)
+  named = " {rows.map(row => row.cut_text("  ").0).join(" ")} "
+  expect key_names.all(name => named.contains(" {name} "))
+}
+
 test "a challenge is won at par, and the menu then offers the next" {
   var ann = Player.new()
   ann.press("c\r")
