@@ -132,10 +132,15 @@ pub fn Garden.choose(edit self, choice: Choice) {
   proof rules.tile_fills_its_edge(choice.edge, choice.shape)
   proof new_turn_remembers(old @turns, old @patch.tiles, turn, chosen)
   prove remember_rims(@turns, @patch.tiles)
-  @state = :growing(Growth { unchecked: Deque.of(edges_around(chosen)), free: rim, is_stale: true })
+  @state = :growing(Growth.new(rim, chosen))
   proof if @state is :growing(growth) {
     starts_tracking(old @patch.tiles, (old self).rim(), choice.edge, chosen, growth)
   }
+}
+
+// For a tile that has just been chosen on this rim.
+pub fn Growth.new(take rim: List<Edge>, chosen: Tile) -> Growth {
+  Growth { unchecked: Deque.of(edges_around(chosen)), free: rim, is_stale: true }
 }
 
 fn edges_around(tile: Tile) -> List<Edge> {
@@ -163,7 +168,7 @@ pub fn Garden.grow(edit self) {
     :forced(gap, forced) => {
       spec before = growth
       @patch.lay(forced)
-      growth.add(edges_around(forced))
+      growth.add_edges_around(forced)
       proof still_tracks(old @patch.tiles, gap, forced, before, growth)
       proof earlier_rims_stay(@turns, old @patch.tiles, @patch.tiles, old @patch.tiles.size)
     }
@@ -176,31 +181,34 @@ pub fn Garden.grow(edit self) {
   }
 }
 
-fn Growth.add(edit self, edges: [Edge]) {
-  claim @is_stale and every edge: Edge { @has(edge) == ((old self).has(edge) or edges.has(edge)) }
+pub fn Growth.add_edges_around(edit self, laid: Tile) {
+  claim @is_stale and every edge: Edge {
+    @has(edge) == ((old self).has(edge) or rules.is_beside(laid, edge))
+  }
 
-  for edge in edges { @unchecked.push_back(edge) }
+  for edge in edges_around(laid) { @unchecked.push_back(edge) }
 
   @is_stale = true
 }
 
-type Finding = forced(Edge, Tile) | impossible(Edge) | all_free
+pub type Finding = forced(Edge, Tile) | impossible(Edge) | all_free
 
 // A new tile can force one on an edge that it doesn't touch, so the free edges are all checked
-// again until a whole round finds nothing.
-fn Growth.next(edit self, patch: Patch) -> Finding {
-  proved require @tracks(patch.tiles)
+// again until a whole round finds nothing. The `extra` tiles count as if they were in the patch.
+pub fn Growth.next(edit self, patch: Patch, extra: Patch = Patch.new()) -> Finding {
+  spec tiles = patch.tiles + extra.tiles
+  proved require @tracks(tiles)
   claim match result {
-    :forced(gap, tile) => rules.is_open(patch.tiles, gap)
-      and rules.forces(patch.tiles, gap, tile)
-      and @touches(patch.tiles)
-      and @has_gaps_besides(patch.tiles, gap)
-    :impossible(gap) => rules.is_open(patch.tiles, gap) and rules.allows_neither(patch.tiles, gap)
-    :all_free => is_rim(patch.tiles, @free)
+    :forced(gap, tile) => rules.is_open(tiles, gap)
+      and rules.forces(tiles, gap, tile)
+      and @touches(tiles)
+      and @has_gaps_besides(tiles, gap)
+    :impossible(gap) => rules.is_open(tiles, gap) and rules.allows_neither(tiles, gap)
+    :all_free => is_rim(tiles, @free)
   }
 
   loop {
-    invariant @tracks(patch.tiles)
+    invariant @tracks(tiles)
 
     edge = @unchecked.pop_front() else {
       if not @is_stale { return :all_free }
@@ -209,7 +217,7 @@ fn Growth.next(edit self, patch: Patch) -> Finding {
       continue
     }
 
-    match patch.gap_at(edge) {
+    match patch.gap_at(edge, extra) {
       :covered => {}
       :free => @free.push(edge)
       :forced(forced) => return :forced(edge, forced)

@@ -73,6 +73,26 @@ test "scattered tiles fit just when the model allows, also after some are lifted
   expect overlaps > 10
 }
 
+test "a gap is the same, however the tiles are split between a patch and its extra ones" (
+  seed: u16,
+) {
+  var rng = random.new(seed), whole = Patch.new(), halves = [Patch.new(), Patch.new()]
+  for _ in 0..60 {
+    edge = Edge {
+      start: random_point(edit rng, origin),
+      direction: turned(0, rng.below(10)),
+      mark: tile.Mark.all[rng.below(4)],
+    }
+
+    expect halves[0].gap_at(edge, extra: halves[1]) == whole.gap_at(edge)
+    offered = edge.tile(Shape.all[rng.below(2)])
+    if whole.fits(offered) {
+      whole.lay(offered)
+      halves[rng.below(2)].lay(offered)
+    }
+  }
+}
+
 // Makes the choice, and checks each tile that grows against the tiles that were there before it.
 fn play_and_check(edit garden: Garden, move: Move) {
   garden.choose(choice_for(garden, move))

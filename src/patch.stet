@@ -161,15 +161,37 @@ fn Patch.any_tile_around(self, home: Square, is_wanted: fn(Tile) -> Bool) -> Boo
   false
 }
 
-pub fn Patch.gap_at(self, edge: Edge) -> Gap {
-  claim (result is :covered) == rules.is_covered(@tiles, edge)
-  claim if result is :forced(tile) { rules.forces(@tiles, edge, tile) }
-  claim if result is :free { rules.allows_both(@tiles, edge) }
-  claim if result is :impossible { rules.allows_neither(@tiles, edge) }
+// Returns whether the tile would fit if the `extra` tiles were in the patch too.
+fn Patch.fits_with(self, extra: Patch, tile: Tile) -> Bool {
+  claim result == rules.is_legal(@tiles + extra.tiles, tile)
+  claim tile.head.is_on_floor()
 
-  if @is_covered(edge) { return :covered }
+  if extra.tiles.is_empty() { return @fits(tile) }
+  if not tile.head.is_on_floor() { panic("no patch reaches the end of the floor") }
+  Corner.all.all(corner => @accepts_with(extra, tile, corner))
+    and @has_room_for(tile)
+    and extra.has_room_for(tile)
+}
+
+// A point can have wedges from both patches, which have to close one ring together.
+fn Patch.accepts_with(self, extra: Patch, tile: Tile, corner: Corner) -> Bool {
+  side = tile.side(corner)
+  around = @ring_at(side.start).joined(extra.ring_at(side.start))
+  around.accepts(side.direction, Wedge { shape: tile.shape, corner })
+}
+
+fn Patch.ring_at(self, point: Point) -> Ring { @rings.get(point) else Ring.new() }
+
+// The `extra` tiles count as if they were in the patch.
+pub fn Patch.gap_at(self, edge: Edge, extra: Patch = Patch.new()) -> Gap {
+  claim (result is :covered) == rules.is_covered(@tiles + extra.tiles, edge)
+  claim if result is :forced(tile) { rules.forces(@tiles + extra.tiles, edge, tile) }
+  claim if result is :free { rules.allows_both(@tiles + extra.tiles, edge) }
+  claim if result is :impossible { rules.allows_neither(@tiles + extra.tiles, edge) }
+
+  if @is_covered(edge) or extra.is_covered(edge) { return :covered }
   (thick, thin) = (edge.tile(:thick), edge.tile(:thin))
-  (thick_fits, thin_fits) = (@fits(thick), @fits(thin))
+  (thick_fits, thin_fits) = (@fits_with(extra, thick), @fits_with(extra, thin))
   proof rules.tile_fills_its_edge(edge, :thick)
   proof rules.tile_fills_its_edge(edge, :thin)
   match (thick_fits, thin_fits) {

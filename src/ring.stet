@@ -51,6 +51,16 @@ pub fn Ring.add(edit self, direction: Direction, wedge: Wedge) { @wedges[directi
 
 pub fn Ring.remove(edit self, direction: Direction) { @wedges[direction] = none }
 
+// Has the wedges of both rings.
+pub fn Ring.joined(self, other: Ring) -> Ring {
+  var both = self
+  for direction, wedge in other.wedges {
+    if wedge is not none { both.wedges[direction] = wedge }
+  }
+
+  both
+}
+
 // Returns whether there's room for this wedge, and the ring could still be closed afterward.
 pub fn Ring.accepts(self, direction: Direction, wedge: Wedge) -> Bool {
   claim result
