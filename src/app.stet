@@ -3,6 +3,7 @@ import ./camera { Bounds, Camera }
 import ./challenge { Challenge }
 import ./garden { Choice, Garden }
 import ./plane { Point, Spot, origin }
+import ./preview { Preview }
 import ./tile { Shape }
 
 // Each tick lays this share of the patch's size, so that a small growth can be followed tile by
@@ -13,6 +14,9 @@ pub const max_tiles_per_tick = 2500
 // A patch about triples with each choice, so a late one could fill the computer's memory. Growth
 // stops to ask each time that it has laid this many more tiles.
 pub const tiles_between_pauses = 1_000_000
+
+// A key that comes while the program is looking ahead waits for this many tiles at most.
+const tiles_per_look = 500
 
 // Running takes about this many strides to go around the rim.
 const strides_per_lap = 16
@@ -35,10 +39,17 @@ pub type App {
   bounds: Bounds,
   // The main picture's scale while it follows the cursor, or none to show the whole patch.
   zoom: F64? = none,
+  pub readonly is_preview_on: Bool,
+  // Of the present offer. Whatever changes the offer or the patch has to drop it.
+  preview: Preview? = none,
 }
 
-pub fn App.new(challenge: Challenge? = none, take garden: Garden = Garden.new()) -> App {
-  var app = App { garden, challenge, bounds: Bounds.around(origin.spot()) }
+pub fn App.new(
+  challenge: Challenge? = none,
+  take garden: Garden = Garden.new(),
+  is_preview_on: Bool = false,
+) -> App {
+  var app = App { garden, challenge, is_preview_on, bounds: Bounds.around(origin.spot()) }
   app.measure_bounds()
   app.allow_more_growth()
   app
@@ -60,7 +71,7 @@ pub fn App.is_paused(self) -> Bool {
 // Moves the cursor clockwise by this many edges.
 pub fn App.walk(edit self, edges: Int) {
   size = @garden.rim().size
-  if size > 0 { @cursor = (@cursor + edges).floor_mod(size) }
+  if size > 0 { @offer((@cursor + edges).floor_mod(size), @shape) }
 }
 
 pub fn App.run(edit self, strides: Int) {
@@ -68,7 +79,12 @@ pub fn App.run(edit self, strides: Int) {
 }
 
 pub fn App.flip_shape(edit self) {
-  @shape = if @shape is :thick { :thin } else { :thick }
+  @offer(@cursor, if @shape is :thick { :thin } else { :thick })
+}
+
+fn App.offer(edit self, cursor: Size, shape: Shape) {
+  if cursor != @cursor or shape != @shape { @preview = none }
+  (@cursor, @shape) = (cursor, shape)
 }
 
 // Lays the offered tile. While tiles are growing, it hurries them along instead, since there's no
@@ -89,6 +105,7 @@ fn App.allow_more_growth(edit self) { @pause_at = @garden.patch.tiles.size + til
 
 fn App.lay(edit self, choice: Choice) {
   count = @garden.patch.tiles.size
+  @preview = none
   @garden.choose(choice) catch _ { panic("the cursor is on the rim") }
   @include_tiles_from(count)
   @pace = :steady
@@ -108,9 +125,32 @@ pub fn App.tick(edit self) {
 // The cursor goes back to the choice that was undone.
 pub fn App.undo(edit self) {
   undone = @garden.undo() else return
+  @preview = none
   @move_cursor_near(undone.edge.middle())
   @shape = undone.shape
   @measure_bounds()
+}
+
+pub fn App.toggle_preview(edit self) {
+  @is_preview_on = not @is_preview_on
+  @preview = none
+}
+
+pub fn App.finished_preview(self) -> read Preview? {
+  if @preview is some(ahead) and ahead.is_finished() { ahead } else { none }
+}
+
+pub fn App.is_looking_ahead(self) -> Bool {
+  @is_preview_on and @pending() is not none and @finished_preview() is none
+}
+
+// Works out the next few tiles of the preview.
+pub fn App.look_ahead(edit self) {
+  if not @is_looking_ahead() { return }
+  choice = @pending() else return
+  var ahead = @preview.take() else Preview.new(@garden, choice)
+  for _ in 0..tiles_per_look { ahead.grow(@garden.patch) }
+  @preview = ahead
 }
 
 fn App.measure_bounds(edit self) {

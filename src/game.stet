@@ -113,7 +113,8 @@ pub fn Game.perform(edit self, action: Action, is_confirmed: Bool) {
   @dialog = none
   match action {
     :quit => @has_quit = true
-    :start(challenge) => (@app, @saved) = (App.new(challenge), none)
+    :start(challenge) =>
+      (@app, @saved) = (App.new(challenge, is_preview_on: @app.is_preview_on), none)
     :open(name) => @start_opening(name, is_confirmed)
   }
 }
@@ -228,7 +229,7 @@ pub fn Game.continue_opening(edit self) {
 
   record = opening.replay.record
   @saved = Saved { name: opening.name, record }
-  @app = App.new(record.challenge, opening.replay.into_garden())
+  @app = App.new(record.challenge, opening.replay.into_garden(), @app.is_preview_on)
 }
 
 pub fn Game.resume_opening(edit self) {

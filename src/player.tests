@@ -1,6 +1,7 @@
 // Plays the program through its keys, with no terminal.
 import extra/term_ui as ui
 import extra/tui { Frame }
+import ./challenge { Challenge }
 import ./game { Game }
 import ./helpers { Move }
 import ./menus
@@ -29,10 +30,29 @@ pub fn Player.press(edit self, keys: Str) {
   _ = @frame()
 }
 
-// Lets a patch open and grow until it has finished or paused, without drawing each step.
+pub fn Player.status(edit self) -> Text {
+  lines = @screen().lines().map(line => copy line.trim())
+  lines[lines.size - 3]
+}
+
+// Lets a patch open and grow until it has finished or paused, and a preview arrive, without drawing
+// each step.
 pub fn Player.wait(edit self) {
   while @game.opening?.replay.is_paused() == false { @game.continue_opening() }
   while @game.app.is_growing() { @game.app.tick() }
+  while @game.app.is_looking_ahead() { @game.app.look_ahead() }
+}
+
+// Presses the keys, waits, and returns the status line.
+pub fn Player.status_after(edit self, keys: Str) -> Text {
+  @press(keys)
+  @wait()
+  @status()
+}
+
+// From an empty garden.
+pub fn Player.start(edit self, challenge: Challenge) {
+  @press("c{up.repeat(8)}{down.repeat(Int(challenge) + 1)}\r")
 }
 
 pub fn Player.play(edit self, moves: [Move]) {

@@ -4,6 +4,7 @@ import extra/tui { Color, Frame, Style }
 import ./app { App }
 import ./camera { Camera }
 import ./picture
+import ./preview { Preview }
 import ./tile { Shape }
 
 const tick = 33ms
@@ -25,6 +26,7 @@ pub fn show(edit app: App) {
   status_line(app)
   handle_keys(edit app)
   if app.is_growing() and ui.every("growth", tick) { app.tick() }
+  if app.is_looking_ahead() and ui.every("preview", 1ms) { app.look_ahead() }
 }
 
 fn handle_keys(edit app: App) {
@@ -36,6 +38,7 @@ fn handle_keys(edit app: App) {
   if ui.is_pressed(:enter) { app.proceed() }
   if ui.is_pressed(:char('f')) { app.hurry() }
   if ui.is_pressed(:char('u')) { app.undo() }
+  if ui.is_pressed(:char('p')) { app.toggle_preview() }
 }
 
 fn heading(app: App) {
@@ -75,6 +78,11 @@ fn tile_count(count: Size) -> Text {
 }
 
 fn status(app: App) -> Text {
+  if app.is_looking_ahead() { return "Looking ahead…" }
+  if app.finished_preview() is some(ahead) {
+    return "This {ahead.choice.shape.name} tile would {forecast(app, ahead)}."
+  }
+
   garden = app.garden
   number = garden.turns.size
   offer = "Enter lays a {app.shape.name} tile."
@@ -91,6 +99,22 @@ fn status(app: App) -> Text {
     :stuck(_) => "Dead end: nothing fits at the ✗. Press u to undo choice {number}."
     :settled(_) if forced == 0 => "Choice {number} forced nothing. {offer}"
     :settled(_) => "Choice {number} forced {tile_count(forced)}. {offer}"
+  }
+}
+
+fn forecast(app: App, ahead: Preview) -> Text {
+  count = ahead.forced().size
+  if ahead.outlook is :dead_end(_) { return "lead to a dead end" }
+  if ahead.outlook is :too_far { return "force more than {tile_count(count)}" }
+
+  forces = if count == 0 { "force nothing" } else { "force {tile_count(count)}" }
+  if app.challenge is none { return forces }
+  flowers = app.flowers()
+  covered = ahead.count_covered(app.garden.patch, flowers)
+  if covered == flowers.size {
+    "{forces} and win"
+  } else {
+    "{forces} and cover {covered} of {flowers.size}"
   }
 }
 
