@@ -1,6 +1,7 @@
 // Ways to grow a garden in a test, and to see its colors.
 import extra/tui { Color }
 import ./garden { Choice, Garden }
+import ./preview { Preview }
 import ./tile { Shape }
 
 // A choice by its distance around the rim.
@@ -30,6 +31,12 @@ pub fn garden_after(moves: [Move], enough_tiles: Size = 100) -> Garden {
   garden
 }
 
+pub fn preview_of(garden: Garden, choice: Choice, limit: Size = preview.max_forced) -> Preview {
+  var ahead = Preview.new(garden, choice, limit)
+  while not ahead.is_finished() { ahead.grow(garden.patch) }
+  ahead
+}
+
 // Four legal choices, of which the last forces a gap that nothing fits.
 pub const dead_end = [
   Move { place: 0, shape: :thin },
@@ -50,3 +57,8 @@ pub fn among_256(color: Color) -> u8 {
 
 // Those from 16 to 231 are a cube of six levels of red, green and blue, with gray on its diagonal.
 pub fn is_colorful(number: u8) -> Bool { 16 <= number <= 231 and (number - 16) % 43 != 0 }
+
+// Those from 232 are all gray. This leaves out the darkest, of which the soil is one.
+pub fn is_gray(color: Color) -> Bool {
+  color is :rgb(r, g, b) and r == g == b and among_256(color) >= 236
+}

@@ -3,7 +3,9 @@ import extra/tui { Color, Frame }
 import ./camera { Camera }
 import ./canvas { Canvas, soil }
 import ./garden { Choice, Garden }
+import ./patch { Patch }
 import ./plane { Direction, Point, Spot, turned }
+import ./preview { Preview }
 import ./tile { Edge, Shape, Tile }
 
 // The smallest scales at which there's room for outlines, and for marks.
@@ -15,6 +17,11 @@ const white: Color = :rgb(255, 255, 255)
 const pink: Color = :rgb(255, 135, 215)
 const rose: Color = :rgb(175, 0, 95)
 const red: Color = :rgb(215, 0, 0)
+
+// Only a preview is gray.
+const light_gray: Color = :rgb(158, 158, 158)
+const medium_gray: Color = :rgb(108, 108, 108)
+const dark_gray: Color = :rgb(68, 68, 68)
 
 // One for each choice. Neighbors in the list are far apart in hue, since their tiles will touch.
 // A terminal with 256 colors shows the nearest that it has, and it has few dark ones. So the first
@@ -49,12 +56,22 @@ fn fill_of(turn: Size, shape: Shape, has_outlines: Bool) -> Color {
   }
 }
 
-// `pending` is the tile that the cursor offers.
-pub fn draw(edit frame: Frame, camera: Camera, garden: Garden, pending: Choice?, flowers: [Point]) {
+// `pending` is the tile that the cursor offers, and `ahead` has what it would force.
+pub fn draw(
+  edit frame: Frame,
+  camera: Camera,
+  garden: Garden,
+  pending: Choice?,
+  ahead: Preview?,
+  flowers: [Point],
+) {
   var canvas = Canvas.new(camera)
   has_outlines = camera.scale >= outline_scale
-  canvas.fill(not has_outlines, spot => color_at(garden, spot, has_outlines))
-  if has_outlines { draw_outlines(edit canvas, garden) }
+  canvas.fill(not has_outlines, spot => color_at(garden, ahead, spot, has_outlines))
+  if has_outlines {
+    if ahead is some(previewed) { draw_preview_outlines(edit canvas, previewed) }
+    draw_outlines(edit canvas, garden)
+  }
 
   for flower in flowers {
     if garden.patch.covers(flower) {
@@ -74,14 +91,37 @@ pub fn draw(edit frame: Frame, camera: Camera, garden: Garden, pending: Choice?,
   }
 
   if garden.state is :stuck(edge) { canvas.write(edge.middle(), " ✗ ", white, background: red) }
+  if ahead?.outlook is some(:dead_end(edge)) {
+    canvas.write(edge.middle(), " ✗ ", light_gray, background: dark_gray)
+  }
+
   canvas.show(edit frame)
 }
 
-fn color_at(garden: Garden, spot: Spot, has_outlines: Bool) -> Color {
-  tiles = garden.patch.tiles
-  index = garden.patch.tiles_near(spot, 0.0).first_where(index => holds(tiles[index], spot))
-    else return soil
-  fill_of(garden.turn_of(index), tiles[index].shape, has_outlines)
+fn color_at(garden: Garden, ahead: Preview?, spot: Spot, has_outlines: Bool) -> Color {
+  if find_tile_at(garden.patch, spot) is some(index) {
+    return fill_of(garden.turn_of(index), garden.patch.tiles[index].shape, has_outlines)
+  }
+
+  // A preview's first tile is the offered one, which is drawn in white.
+  if not has_outlines
+      and ahead is some(previewed)
+      and find_tile_at(previewed.extra, spot) is some(index)
+      and index > 0 {
+    return if previewed.extra.tiles[index].shape is :thick { light_gray } else { medium_gray }
+  }
+
+  soil
+}
+
+fn find_tile_at(patch: Patch, spot: Spot) -> Size? {
+  patch.tiles_near(spot, 0.0).first_where(index => holds(patch.tiles[index], spot))
+}
+
+fn draw_preview_outlines(edit canvas: Canvas, ahead: Preview) {
+  for index in ahead.extra.tiles_near(canvas.camera.center, canvas.camera.reach()) {
+    if index > 0 { draw_tile(edit canvas, ahead.extra.tiles[index], light_gray) }
+  }
 }
 
 // The latest tiles go first, so that each choice's patch keeps its whole border. A chosen tile is

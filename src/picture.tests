@@ -2,7 +2,7 @@
 import math
 import extra/tui { Style }
 import ./camera { Bounds }
-import ./helpers { Move, among_256, dead_end, is_colorful, play }
+import ./helpers { Move, among_256, choice_for, dead_end, is_colorful, is_gray, play, preview_of }
 import ./plane { origin }
 import ./player { Player }
 import ./tile { Corner }
@@ -23,10 +23,16 @@ fn plant(moves: [Move]) -> Planting {
 data Look { symbol: Char, style: Style }
 data Photo { camera: Camera, rows: List<List<Look>> }
 
+// `blocks` has the symbols that ink that half of the cell.
+fn Look.color_of_half(self, blocks: Str) -> Color {
+  if blocks.char_list().has(@symbol) { @style.color } else { @style.background }
+}
+
 // Draws the whole garden at this scale.
-fn photo_of(garden: Garden, scale: F64, pending: Choice? = none) -> Photo {
+fn photo_of(garden: Garden, scale: F64, pending: Choice? = none, ahead: Preview? = none) -> Photo {
   var bounds = Bounds.around(origin.spot())
   for laid in garden.patch.tiles { bounds.include(laid.center()) }
+  for previewed in ahead?.forced() else [] { bounds.include(previewed.center()) }
   camera = Camera {
     center: bounds.low.halfway_to(bounds.high),
     scale,
@@ -35,7 +41,7 @@ fn photo_of(garden: Garden, scale: F64, pending: Choice? = none) -> Photo {
   }
 
   var frame = Frame.new((camera.columns, camera.rows))
-  draw(edit frame, camera, garden, pending, [])
+  draw(edit frame, camera, garden, pending, ahead, [])
   rows = frame.runs().map(runs => runs.flat_map(run => {
     run.text.char_list().map(symbol => Look { symbol, style: run.style })
   }))
@@ -127,12 +133,7 @@ test "without outlines, each half of a cell has the color of the tile that it's 
     for column, look in looks {
       for (down, blocks) in [(0.25, "█▀"), (0.75, "█▄")] {
         spot = photo.camera.spot_at(F64(column) + 0.5, F64(row) + down)
-        shown = if blocks.char_list().has(look.symbol) {
-          look.style.color
-        } else {
-          look.style.background
-        }
-
+        shown = look.color_of_half(blocks)
         if garden.patch.tiles.find_where(laid => is_inside(laid, spot, 1e-4)) is some(index) {
           expect shown == fill_of(owners[index], garden.patch.tiles[index].shape, false)
           seen.add(owners[index])
@@ -212,4 +213,66 @@ test "each edge of the offered tile shows its own arrow, whichever way it faces"
   edge = Edge { start: origin, direction: each(0..10), mark: :double_backward }
   choice = Choice { edge, shape: each(Shape.all) }
   expect_marks(photo_of(Garden.new(), 9.0, choice), edge.tile(choice.shape))
+}
+
+test "a preview's tiles have gray outlines and arrows, and nothing else is gray" {
+  garden = plant(dead_end[..2]).garden
+  choice = choice_for(garden, dead_end[2])
+  ahead = preview_of(garden, choice)
+  photo = photo_of(garden, 16.0, choice, ahead)
+  solid = Set.of(
+    (garden.patch.tiles + [choice.edge.tile(choice.shape)]).flat_map(laid => copy laid.sides()[..])
+  )
+  expect ahead.forced().size == 10
+  for forced in ahead.forced() {
+    expect_marks(photo, forced)
+    expect photo.color_behind(forced) == soil
+    for side in forced.sides() {
+      expect is_gray(photo.at(side.middle()).style.color) == not solid.has(side.reversed())
+    }
+  }
+
+  for row, looks in photo.rows {
+    for column, look in looks {
+      spot = photo.camera.spot_at(F64(column) + 0.5, F64(row) + 0.5)
+      if is_gray(look.style.color) {
+        expect ahead.forced().any(forced => is_inside(forced, spot, -0.1))
+      }
+    }
+  }
+}
+
+test "from a distance, a half of a cell is gray just when it's on a previewed tile" {
+  garden = plant(dead_end[..2]).garden
+  choice = choice_for(garden, Move { place: 3, shape: :thin })
+  ahead = preview_of(garden, choice)
+  photo = photo_of(garden, 2.0, choice, ahead)
+  var grays = 0
+  for row, looks in photo.rows {
+    for column, look in looks {
+      if look.symbol == '◆' { continue }
+      for (down, blocks) in [(0.25, "█▀"), (0.75, "█▄")] {
+        spot = photo.camera.spot_at(F64(column) + 0.5, F64(row) + down)
+        if ahead.forced().any(forced => is_inside(forced, spot, 1e-4)) {
+          expect is_gray(look.color_of_half(blocks))
+          grays += 1
+        } else if not ahead.forced().any(forced => is_inside(forced, spot, -1e-4)) {
+          expect not is_gray(look.color_of_half(blocks))
+        }
+      }
+    }
+  }
+
+  expect grays > ahead.forced().size
+}
+
+test "a dead end's cross is gray in the preview, and red in the same place once it's met" {
+  garden = plant(dead_end[..3]).garden
+  choice = choice_for(garden, dead_end[3])
+  photo = photo_of(garden, each(2.0, 16.0), choice, preview_of(garden, choice))
+  stuck = plant(dead_end).garden
+  :stuck(edge) = stuck.state else panic("it's a dead end")
+  cross = photo.at(edge.middle())
+  expect cross.symbol == '✗' and is_gray(cross.style.color) and is_gray(cross.style.background)
+  expect photo_of(stuck, 16.0).at(edge.middle()).style.background == red
 }

@@ -1,15 +1,9 @@
 import ./challenge { Challenge }
-import ./helpers { Move, choice_for, dead_end, garden_after, grow_fully }
+import ./helpers { Move, choice_for, dead_end, garden_after, grow_fully, preview_of }
 import ./tile { Shape }
 
-fn finished(garden: Garden, choice: Choice, limit: Size = max_forced) -> Preview {
-  var preview = Preview.new(garden, choice, limit)
-  while not preview.is_finished() { preview.grow(garden.patch) }
-  preview
-}
-
 fn expect_true_preview(before: Garden, choice: Choice) {
-  preview = finished(before, choice)
+  preview = preview_of(before, choice)
   var after = copy before
   after.choose(choice)
   grow_fully(edit after)
@@ -37,18 +31,18 @@ test "so has the preview of each choice on a rim, even one that leads to a dead 
     for shape in Shape.all { expect_true_preview(garden, Choice { edge, shape }) }
   }
 
-  expect finished(garden, choice_for(garden, dead_end[3])).outlook is :dead_end(_)
+  expect preview_of(garden, choice_for(garden, dead_end[3])).outlook is :dead_end(_)
 }
 
 test "a preview stops short only if there are more tiles than its limit" {
   made = each(2, 3)
   garden = garden_after(dead_end[..made])
   choice = choice_for(garden, dead_end[made])
-  whole = finished(garden, choice)
+  whole = preview_of(garden, choice)
   count = whole.forced().size
-  expect finished(garden, choice, count).outlook == whole.outlook
+  expect preview_of(garden, choice, count).outlook == whole.outlook
 
   limit = each(0, 1, count - 1)
-  short = finished(garden, choice, limit)
+  short = preview_of(garden, choice, limit)
   expect short.outlook is :too_far and short.forced() == whole.forced()[..limit]
 }

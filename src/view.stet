@@ -141,7 +141,7 @@ fn close_up(app: App) {
 }
 
 fn draw(edit frame: Frame, app: App, camera: Camera) {
-  picture.draw(edit frame, camera, app.garden, app.pending(), app.flowers())
+  picture.draw(edit frame, camera, app.garden, app.pending(), app.finished_preview(), app.flowers())
 }
 
 // The key to the colors, for the latest choices.

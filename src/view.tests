@@ -1,5 +1,5 @@
 import extra/tui
-import ./helpers { among_256, dead_end, is_colorful }
+import ./helpers { among_256, dead_end, is_colorful, is_gray }
 import ./player { Player, down, left, right, up }
 
 test "forced tiles appear one by one" {
@@ -181,4 +181,31 @@ test "a dead end is foreseen, promises no flowers, and can still be laid" {
   expect ann.screen().contains("3 choices, 42 tiles")
   expect ann.status_after("p{right.repeat(17)}") == "This thin tile would lead to a dead end."
   expect ann.status_after("\r").starts_with("Dead end")
+}
+
+// Counts the gray cells in the main picture, and in the close-up.
+fn gray_cells(edit ann: Player) -> (Size, Size) {
+  var counts = [0, 0]
+  for row in ann.frame().runs() {
+    var is_past_border = false
+    for run in row {
+      if run.text.contains("│") { is_past_border = true }
+      if is_gray(run.style.color) {
+        counts[if is_past_border { 1 } else { 0 }] += run.text.char_count()
+      }
+    }
+  }
+
+  (counts[0], counts[1])
+}
+
+test "both pictures show a preview in gray, but only while it's on and ready" {
+  var ann = Player.new()
+  _ = ann.status_after("p")
+  expect gray_cells(edit ann) == (0, 0)
+  _ = ann.status_after(" ")
+  (in_main, in_close_up) = gray_cells(edit ann)
+  expect in_main > 0 and in_close_up > 0
+  ann.press(each("p", "  ", "\r"))
+  expect gray_cells(edit ann) == (0, 0)
 }
