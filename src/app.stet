@@ -4,7 +4,7 @@ import ./challenge { Challenge }
 import ./garden { Choice, Garden }
 import ./plane { Point, Spot, origin }
 import ./preview { Preview }
-import ./tile { Shape }
+import ./tile { Shape, Tile }
 
 // Each tick lays this share of the patch's size, so that a small growth can be followed tile by
 // tile and a large one takes about as long. The cap keeps the keys responsive.
@@ -37,6 +37,8 @@ pub type App {
   pause_at: Size = 0,
   // Holds every tile and flower.
   bounds: Bounds,
+  // Holds earlier previews too, so that the whole view doesn't jump about as the cursor moves.
+  widened: Bounds? = none,
   // The main picture's scale while it follows the cursor, or none to show the whole patch.
   zoom: F64? = none,
   pub readonly is_preview_on: Bool,
@@ -105,7 +107,7 @@ fn App.allow_more_growth(edit self) { @pause_at = @garden.patch.tiles.size + til
 
 fn App.lay(edit self, choice: Choice) {
   count = @garden.patch.tiles.size
-  @preview = none
+  @forget_previews()
   @garden.choose(choice) catch _ { panic("the cursor is on the rim") }
   @include_tiles_from(count)
   @pace = :steady
@@ -125,7 +127,7 @@ pub fn App.tick(edit self) {
 // The cursor goes back to the choice that was undone.
 pub fn App.undo(edit self) {
   undone = @garden.undo() else return
-  @preview = none
+  @forget_previews()
   @move_cursor_near(undone.edge.middle())
   @shape = undone.shape
   @measure_bounds()
@@ -133,8 +135,10 @@ pub fn App.undo(edit self) {
 
 pub fn App.toggle_preview(edit self) {
   @is_preview_on = not @is_preview_on
-  @preview = none
+  @forget_previews()
 }
+
+fn App.forget_previews(edit self) { (@preview, @widened) = (none, none) }
 
 pub fn App.finished_preview(self) -> read Preview? {
   if @preview is some(ahead) and ahead.is_finished() { ahead } else { none }
@@ -151,7 +155,15 @@ pub fn App.look_ahead(edit self) {
   var ahead = @preview.take() else Preview.new(@garden, choice)
   for _ in 0..tiles_per_look { ahead.grow(@garden.patch) }
   @preview = ahead
+  @widen_for_preview()
 }
+
+fn App.widen_for_preview(edit self) {
+  ahead = @finished_preview() else return
+  @widened = holding(@whole_view(), ahead.forced())
+}
+
+fn App.whole_view(self) -> Bounds { @widened else @bounds }
 
 fn App.measure_bounds(edit self) {
   @bounds = Bounds.around(origin.spot())
@@ -160,9 +172,16 @@ fn App.measure_bounds(edit self) {
 }
 
 fn App.include_tiles_from(edit self, first: Size) {
-  for tile in @garden.patch.tiles[first..] {
-    for side in tile.sides() { @bounds.include(side.start.spot()) }
+  @bounds = holding(@bounds, @garden.patch.tiles[first..])
+}
+
+fn holding(bounds: Bounds, tiles: [Tile]) -> Bounds {
+  var wider = bounds
+  for tile in tiles {
+    for side in tile.sides() { wider.include(side.start.spot()) }
   }
+
+  wider
 }
 
 fn App.move_cursor_near(edit self, spot: Spot) {
@@ -180,7 +199,7 @@ pub fn App.focus(self) -> Spot {
 
 // The camera for a main picture of this size.
 pub fn App.camera(self, columns: Size, rows: Size) -> Camera {
-  whole = Camera.fitting(@bounds, columns, rows)
+  whole = Camera.fitting(@whole_view(), columns, rows)
   if @zoom is some(scale) and scale > whole.scale {
     Camera { ..whole, center: @focus(), scale }
   } else {
@@ -196,7 +215,14 @@ pub fn App.zoom_out(edit self, columns: Size, rows: Size) {
   scale = @camera(columns, rows).scale / zoom_step
 
   // The slack is for rounding, so that each step out undoes a step in.
-  @zoom = if scale > 1.01 * Camera.fitting(@bounds, columns, rows).scale { scale } else { none }
+  @zoom = if scale > 1.01 * Camera.fitting(@whole_view(), columns, rows).scale {
+    scale
+  } else {
+    none
+  }
 }
 
-pub fn App.show_whole(edit self) { @zoom = none }
+pub fn App.show_whole(edit self) {
+  (@zoom, @widened) = (none, none)
+  @widen_for_preview()
+}
