@@ -19,6 +19,7 @@ It looks best in a terminal with full color or 256 colors, of 80 by 24 or larger
 | f | Hurry those tiles, and never lay one |
 | u | Undo the last choice, and all that it forced |
 | p | Turn the preview on or off. It shows what the offered tile would force |
+| h | In a challenge, offer a tile that keeps par in reach, or say how many choices to undo |
 | + - 0 | Zoom in, zoom out, show the whole patch |
 | c | Start a challenge, or a new free garden |
 | s, o | Save the patch, open a saved one |

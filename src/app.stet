@@ -2,6 +2,7 @@
 import ./camera { Bounds, Camera }
 import ./challenge { Challenge }
 import ./garden { Choice, Garden }
+import ./hint { Hint, Search }
 import ./plane { Point, Spot, origin }
 import ./preview { Preview }
 import ./tile { Shape, Tile }
@@ -15,7 +16,7 @@ pub const max_tiles_per_tick = 2500
 // stops to ask each time that it has laid this many more tiles.
 pub const tiles_between_pauses = 1_000_000
 
-// A key that comes while the program is looking ahead waits for this many tiles at most.
+// A key that comes while a preview or a hint is on its way waits for this many tiles at most.
 const tiles_per_look = 500
 
 // Running takes about this many strides to go around the rim.
@@ -25,6 +26,9 @@ const zoom_step = 1.6
 const max_zoom = 16.0
 
 type Pace = steady | hurried
+
+// What has come of asking for a hint.
+pub type Advice = thinking(Search) | given(Hint) | needs_challenge
 
 pub type App {
   pub readonly garden: Garden,
@@ -44,6 +48,7 @@ pub type App {
   pub readonly is_preview_on: Bool,
   // Of the present offer. Whatever changes the offer or the patch has to drop it.
   preview: Preview? = none,
+  pub readonly advice: Advice? = none,
 }
 
 pub fn App.new(
@@ -164,6 +169,31 @@ fn App.widen_for_preview(edit self) {
 }
 
 fn App.whole_view(self) -> Bounds { @widened else @bounds }
+
+pub fn App.ask_for_hint(edit self) {
+  challenge = @challenge else {
+    @advice = :needs_challenge
+    return
+  }
+
+  is_won_at_par = @garden.turns.size <= challenge.par and challenge.is_won(@garden)
+  if is_won_at_par or @garden.state is :growing(_) or @is_thinking() { return }
+  @advice = :thinking(Search.new(challenge, @garden, @pending()))
+}
+
+pub fn App.is_thinking(self) -> Bool { @advice is some(:thinking(_)) }
+
+// Takes the next few steps toward a hint, and offers its choice once there is one.
+pub fn App.think(edit self) {
+  some(:thinking(search)) = edit @advice else return
+  hint = search.advance(tiles_per_look) else return
+  @advice = :given(hint)
+  if hint is :lay(choice, _) {
+    @offer(@garden.rim().find(choice.edge) else panic("a hint is on the rim"), choice.shape)
+  }
+}
+
+pub fn App.drop_hint(edit self) { @advice = none }
 
 fn App.measure_bounds(edit self) {
   @bounds = Bounds.around(origin.spot())

@@ -422,6 +422,7 @@ table Key    | bytes: Str {
   undo       | "u"
   hurry      | "f"
   preview    | "p"
+  hint       | "h"
   zoom_in    | "+"
   zoom_out   | "-"
   challenges | "c"

@@ -32,9 +32,16 @@ pub fn Search.new(challenge: Challenge, played: Garden, offer: Choice?) -> Searc
   Search { challenge, made: played.turns.map(turn => turn.choice), offer, garden: Garden.new() }
 }
 
-// Lays a tile or takes back a choice, so that the caller can stop at any time. Returns none until
-// it has the answer.
-pub fn Search.step(edit self) -> Hint? {
+// Returns none if it needs more steps. Each lays one tile, or takes back one choice.
+pub fn Search.advance(edit self, steps: Size) -> Hint? {
+  for _ in 0..steps {
+    if @step() is some(hint) { return hint }
+  }
+
+  none
+}
+
+fn Search.step(edit self) -> Hint? {
   if @garden.state is :growing(_) {
     @garden.grow()
     return none

@@ -6,7 +6,7 @@ const thick = Move { place: 0, shape: :thick }
 fn hint_for(challenge: Challenge, garden: Garden, offer: Choice? = none) -> Hint {
   var search = Search.new(challenge, garden, offer)
   loop {
-    if search.step() is some(hint) { return hint }
+    if search.advance(100) is some(hint) { return hint }
   }
 }
 

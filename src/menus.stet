@@ -16,6 +16,7 @@ const help_text = """
   f       hurry those tiles, and never lay one
   u       undo the last choice, and all that it forced
   p       preview what the tile would force, or stop
+  h       get a hint that keeps a challenge's par in reach
   + - 0   zoom in, zoom out, show the whole patch
   c       start a challenge, or a new free garden
   s o     save the patch, or open a saved one
@@ -24,10 +25,11 @@ const help_text = """
   """
 
 pub fn show(edit game: Game) {
-  // A Ctrl-C that isn't taken here ends the program.
-  ui.intercept_keys(event => event is :key(:char('c'), :ctrl) and not game.interrupt())
   view.show(edit game.app)
-  key_line("← → walk  ↑ ↓ run  Space shape  Enter lay  f hurry  u undo  p preview")
+
+  // A Ctrl-C that isn't taken here ends the program. The view sees it first, to abandon any hint.
+  ui.intercept_keys(event => event is :key(:char('c'), :ctrl) and not game.interrupt())
+  key_line("← → walk  ↑ ↓ run  Space shape  Enter lay  f hurry  u undo  p preview  h hint")
   key_line("+ - zoom  0 whole patch  c challenges  s save  o open  ? help  q quit")
   if ui.is_pressed(:char('?')) { game.dialog = :help }
   if ui.is_pressed(:char('c')) { game.dialog = :challenges(next_challenge_row(game)) }

@@ -14,7 +14,7 @@ test "the help opens and closes, and keys don't reach the garden behind it" {
 }
 
 const key_names: List<Text> = [
-  "← →", "↑ ↓", "Space", "Enter", "f", "u", "p", "+", "-", "0", "c", "s", "o", "?", "q",
+  "← →", "↑ ↓", "Space", "Enter", "f", "u", "p", "h", "+", "-", "0", "c", "s", "o", "?", "q",
 ]
 
 test "at 80 by 24, the key lines name every key, with nothing cut off" {

@@ -35,11 +35,12 @@ pub fn Player.status(edit self) -> Text {
   lines[lines.size - 3]
 }
 
-// Lets a patch open and grow until it has finished or paused, and a preview arrive, without drawing
-// each step.
+// Lets a patch open and grow until it has finished or paused, and a preview or a hint arrive,
+// without drawing each step.
 pub fn Player.wait(edit self) {
   while @game.opening?.replay.is_paused() == false { @game.continue_opening() }
   while @game.app.is_growing() { @game.app.tick() }
+  while @game.app.is_thinking() { @game.app.think() }
   while @game.app.is_looking_ahead() { @game.app.look_ahead() }
 }
 

@@ -1,7 +1,7 @@
 // The garden's screen, and the keys that play in it.
 import extra/term_ui as ui
 import extra/tui { Color, Frame, Style }
-import ./app { App }
+import ./app { Advice, App }
 import ./camera { Camera }
 import ./picture
 import ./preview { Preview }
@@ -27,9 +27,16 @@ pub fn show(edit app: App) {
   handle_keys(edit app)
   if app.is_growing() and ui.every("growth", tick) { app.tick() }
   if app.is_looking_ahead() and ui.every("preview", 1ms) { app.look_ahead() }
+  if app.is_thinking() and ui.every("hint", 1ms) { app.think() }
 }
 
 fn handle_keys(edit app: App) {
+  // This sees every key, even one that has no job, and then passes it on.
+  ui.intercept_keys(event => {
+    if event is :key(_, _) and event is not :key(:char('h'), :plain) { app.drop_hint() }
+    false
+  })
+
   if ui.is_pressed(:left) { app.walk(-1) }
   if ui.is_pressed(:right) { app.walk(1) }
   if ui.is_pressed(:down) { app.run(-1) }
@@ -39,10 +46,11 @@ fn handle_keys(edit app: App) {
   if ui.is_pressed(:char('f')) { app.hurry() }
   if ui.is_pressed(:char('u')) { app.undo() }
   if ui.is_pressed(:char('p')) { app.toggle_preview() }
+  if ui.is_pressed(:char('h')) { app.ask_for_hint() }
 }
 
 fn heading(app: App) {
-  choices = app.garden.turns.size.with_noun("choice", "choices")
+  choices = choice_count(app.garden.turns.size)
   ui.row(gap: 2, () => {
     ui.label(title(app), style: Style { bold: true }, width: :fill)
     ui.label("{choices}, {tile_count(app.garden.patch.tiles.size)}")
@@ -57,7 +65,9 @@ fn title(app: App) -> Text {
 }
 
 fn status_line(app: App) {
-  if app.challenge is some(challenge) and challenge.is_won(app.garden) {
+  if app.advice is some(advice) {
+    ui.label(words_of(advice))
+  } else if app.challenge is some(challenge) and challenge.is_won(app.garden) {
     ui.label(verdict(app.garden.turns.size, challenge.par), style: Style {
       color: :green,
       bold: true,
@@ -68,10 +78,21 @@ fn status_line(app: App) {
   }
 }
 
+fn words_of(advice: Advice) -> Text {
+  match advice {
+    :thinking(_) => "Thinking…"
+    :given(:lay(_, to_go)) => "Hint: lay this tile. {choice_count(to_go)} to go."
+    :given(:undo(count)) => "Hint: undo {choice_count(count)} to reach par."
+    :needs_challenge => "Hints are for challenges."
+  }
+}
+
 fn verdict(choices: Size, par: Size) -> Text {
   remark = if choices <= par { "Nobody could do it in fewer!" } else { "It can be done in {par}." }
   "Covered in {choices} choices. {remark} Press c for another."
 }
+
+fn choice_count(count: Size) -> Text { count.with_noun("choice", "choices") }
 
 fn tile_count(count: Size) -> Text {
   if count == 1 { "1 tile" } else { "{count.with_commas()} tiles" }
