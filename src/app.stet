@@ -46,10 +46,16 @@ pub type App {
   // The main picture's scale while it follows the cursor, or none to show the whole patch.
   zoom: F64? = none,
   pub readonly is_preview_on: Bool,
-  // Of the present offer. Whatever changes the offer or the patch has to drop it.
   preview: Preview? = none,
   pub readonly advice: Advice? = none,
 }
+  // No earlier preview is ever kept.
+  claim if @preview is some(ahead) {
+    @is_preview_on
+      and identical(ahead.from, @garden)
+      and @garden.rim().get(@cursor) == ahead.choice.edge
+      and @shape == ahead.choice.shape
+  }
 
 pub fn App.new(
   challenge: Challenge? = none,
@@ -131,16 +137,19 @@ pub fn App.tick(edit self) {
 
 // The cursor goes back to the choice that was undone.
 pub fn App.undo(edit self) {
-  undone = @garden.undo() else return
+  undone = @garden.turns.last()?.choice else return
   @forget_previews()
+  _ = @garden.undo()
   @move_cursor_near(undone.edge.middle())
   @shape = undone.shape
   @measure_bounds()
 }
 
 pub fn App.toggle_preview(edit self) {
-  @is_preview_on = not @is_preview_on
+  claim identical(@garden, old @garden)
+
   @forget_previews()
+  @is_preview_on = not @is_preview_on
 }
 
 fn App.forget_previews(edit self) { (@preview, @widened) = (none, none) }
@@ -155,6 +164,8 @@ pub fn App.is_looking_ahead(self) -> Bool {
 
 // Works out the next few tiles of the preview.
 pub fn App.look_ahead(edit self) {
+  claim identical(@garden, old @garden)
+
   if not @is_looking_ahead() { return }
   choice = @pending() else return
   var ahead = @preview.take() else Preview.new(@garden, choice)
@@ -171,6 +182,8 @@ fn App.widen_for_preview(edit self) {
 fn App.whole_view(self) -> Bounds { @widened else @bounds }
 
 pub fn App.ask_for_hint(edit self) {
+  claim identical(@garden, old @garden)
+
   challenge = @challenge else {
     @advice = :needs_challenge
     return
@@ -185,6 +198,8 @@ pub fn App.is_thinking(self) -> Bool { @advice is some(:thinking(_)) }
 
 // Takes the next few steps toward a hint, and offers its choice once there is one.
 pub fn App.think(edit self) {
+  claim identical(@garden, old @garden)
+
   some(:thinking(search)) = edit @advice else return
   hint = search.advance(tiles_per_look) else return
   @advice = :given(hint)
@@ -215,7 +230,8 @@ fn holding(bounds: Bounds, tiles: [Tile]) -> Bounds {
 }
 
 fn App.move_cursor_near(edit self, spot: Spot) {
-  @cursor = @garden.rim().find_min_by(edge => edge.middle().distance_to(spot)) else return
+  nearest = @garden.rim().find_min_by(edge => edge.middle().distance_to(spot)) else return
+  @offer(nearest, @shape)
 }
 
 // Where the player's attention is: the cursor, a dead end, or the choice that's still growing.

@@ -70,7 +70,7 @@ spec fn remember_rims(turns: [Turn], tiles: [Tile]) -> Bool {
 }
 
 // The lists have every gap, and the free ones can take either shape unless that's stale.
-spec fn Growth.tracks(self, tiles: [Tile]) -> Bool {
+pub spec fn Growth.tracks(self, tiles: [Tile]) -> Bool {
   not tiles.is_empty()
     and @touches(tiles)
     and (every edge: Edge {

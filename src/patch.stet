@@ -168,19 +168,39 @@ fn Patch.fits_with(self, extra: Patch, tile: Tile) -> Bool {
 
   if extra.tiles.is_empty() { return @fits(tile) }
   if not tile.head.is_on_floor() { panic("no patch reaches the end of the floor") }
-  Corner.all.all(corner => @accepts_with(extra, tile, corner))
-    and @has_room_for(tile)
-    and extra.has_room_for(tile)
+  @corners_accept_with(extra, tile) and @has_room_for(tile) and extra.has_room_for(tile)
+}
+
+fn Patch.corners_accept_with(self, extra: Patch, tile: Tile) -> Bool {
+  claim result == rules.corners_close(@tiles + extra.tiles, tile)
+
+  Corner.all.all(corner => {
+    side = tile.side(corner)
+    @accepts_with(extra, side.start, side.direction, Wedge { shape: tile.shape, corner })
+  })
 }
 
 // A point can have wedges from both patches, which have to close one ring together.
-fn Patch.accepts_with(self, extra: Patch, tile: Tile, corner: Corner) -> Bool {
-  side = tile.side(corner)
-  around = @ring_at(side.start).joined(extra.ring_at(side.start))
-  around.accepts(side.direction, Wedge { shape: tile.shape, corner })
+fn Patch.accepts_with(
+  self,
+  extra: Patch,
+  point: Point,
+  direction: Direction,
+  wedge: Wedge,
+) -> Bool {
+  claim result == rules.can_close(@tiles + extra.tiles, point, direction, wedge)
+
+  proof rules.wedges_of_both(@tiles, extra.tiles)
+  @ring_at(point).joined(extra.ring_at(point)).accepts(direction, wedge)
 }
 
-fn Patch.ring_at(self, point: Point) -> Ring { @rings.get(point) else Ring.new() }
+fn Patch.ring_at(self, point: Point) -> Ring {
+  claim every direction: Direction {
+    result.wedges[direction] == rules.wedge_among(@tiles, point, direction)
+  }
+
+  @rings.get(point) else Ring.new()
+}
 
 // The `extra` tiles count as if they were in the patch.
 pub fn Patch.gap_at(self, edge: Edge, extra: Patch = Patch.new()) -> Gap {
@@ -189,6 +209,7 @@ pub fn Patch.gap_at(self, edge: Edge, extra: Patch = Patch.new()) -> Gap {
   claim if result is :free { rules.allows_both(@tiles + extra.tiles, edge) }
   claim if result is :impossible { rules.allows_neither(@tiles + extra.tiles, edge) }
 
+  proof rules.wedges_of_both(@tiles, extra.tiles)
   if @is_covered(edge) or extra.is_covered(edge) { return :covered }
   (thick, thin) = (edge.tile(:thick), edge.tile(:thin))
   (thick_fits, thin_fits) = (@fits_with(extra, thick), @fits_with(extra, thin))

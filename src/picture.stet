@@ -62,7 +62,7 @@ pub fn draw(
   camera: Camera,
   garden: Garden,
   pending: Choice?,
-  ahead: Preview?,
+  ahead: read Preview?,
   flowers: [Point],
 ) {
   var canvas = Canvas.new(camera)
@@ -98,7 +98,7 @@ pub fn draw(
   canvas.show(edit frame)
 }
 
-fn color_at(garden: Garden, ahead: Preview?, spot: Spot, has_outlines: Bool) -> Color {
+fn color_at(garden: Garden, ahead: read Preview?, spot: Spot, has_outlines: Bool) -> Color {
   if find_tile_at(garden.patch, spot) is some(index) {
     return fill_of(garden.turn_of(index), garden.patch.tiles[index].shape, has_outlines)
   }

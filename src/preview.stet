@@ -1,8 +1,9 @@
 // What a choice would force, grown beside the patch and not in it. The patch is only read, so a
 // preview takes no longer beside a million tiles than its own tiles and the rim do.
-import ./garden { Choice, Garden, Growth }
+import ./garden as gardens { Choice, Garden, Growth }
 import ./patch { Patch }
 import ./plane { Point }
+import ./rules
 import ./tile { Edge, Tile }
 
 pub const max_forced = 20_000
@@ -16,19 +17,31 @@ pub type Outlook =
   | too_far
 
 pub type Preview {
+  pub readonly from: ProofOnly<Garden>,
   pub readonly choice: Choice,
   // The chosen tile, and then the ones that it forces.
   pub readonly extra: Patch,
   pub readonly outlook: Outlook,
   pub readonly max_forced: Size,
 }
+  claim 1 <= @extra.tiles.size <= @max_forced + 1
+  claim if @outlook is :too_far { @extra.tiles.size == @max_forced + 1 }
+  claim if @outlook is :looking(growth) { growth.tracks(@from.patch.tiles + @extra.tiles) }
 
 // Only tests change `limit`.
 pub fn Preview.new(garden: Garden, choice: Choice, limit: Size = max_forced) -> Preview {
+  proved require garden.rim().has(choice.edge)
+  claim identical(result.from, garden) and result.choice == choice and result.max_forced == limit
+
   chosen = choice.edge.tile(choice.shape)
+  if not chosen.head.is_on_floor() { panic("no patch reaches the end of the floor") }
+  proof rules.any_first_tile_is_legal(chosen)
   var extra = Patch.new()
   extra.lay(chosen)
-  Preview { choice, extra, outlook: :looking(Growth.new(garden.rim(), chosen)), max_forced: limit }
+  growth = Growth.new(garden.rim(), chosen)
+  proof rules.tile_fills_its_edge(choice.edge, choice.shape)
+  proof gardens.starts_tracking(garden.patch.tiles, garden.rim(), choice.edge, chosen, growth)
+  Preview { from: proof_only(garden), choice, extra, outlook: :looking(growth), max_forced: limit }
 }
 
 pub fn Preview.is_finished(self) -> Bool { @outlook is not :looking(_) }
@@ -37,12 +50,19 @@ pub fn Preview.forced(self) -> [Tile] { @extra.tiles[1..] }
 
 // Adds the next forced tile, or else finishes. `patch` is the one that the preview started from.
 pub fn Preview.grow(edit self, patch: Patch) {
+  proved require patch.tiles == @from.patch.tiles
+  claim identical(self, Preview { ..old self, extra: @extra, outlook: @outlook })
+
   :looking(growth) = edit @outlook else return
   match growth.next(patch, @extra) {
     :forced(_, _) if @extra.tiles.size > @max_forced => @outlook = :too_far
-    :forced(_, forced) => {
+    :forced(gap, forced) => {
+      spec before = growth
+      proof rules.legal_among_extra(patch.tiles, @extra.tiles, forced)
       @extra.lay(forced)
       growth.add_edges_around(forced)
+      proof gardens.still_tracks(patch.tiles + old @extra.tiles, gap, forced, before, growth)
+      prove patch.tiles + @extra.tiles == patch.tiles + old @extra.tiles + [forced]
     }
     :impossible(edge) => @outlook = :dead_end(edge)
     :all_free => @outlook = :settles

@@ -53,6 +53,10 @@ pub fn Ring.remove(edit self, direction: Direction) { @wedges[direction] = none 
 
 // Has the wedges of both rings.
 pub fn Ring.joined(self, other: Ring) -> Ring {
+  claim every direction: Direction {
+    result.wedges[direction] == (other.wedges[direction] else @wedges[direction])
+  }
+
   var both = self
   for direction, wedge in other.wedges {
     if wedge is not none { both.wedges[direction] = wedge }

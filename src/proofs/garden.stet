@@ -14,7 +14,7 @@ spec fn is_split(edges: [Edge], ordered: [Edge], leaving: Map<Point, List<Edge>>
     }
 }
 
-proof fn still_tracks(tiles: [Tile], gap: Edge, forced: Tile, before: Growth, after: Growth) {
+pub proof fn still_tracks(tiles: [Tile], gap: Edge, forced: Tile, before: Growth, after: Growth) {
   require forced.head.is_on_floor(), rules.fills(forced, gap)
   require before.touches(tiles), before.has_gaps_besides(tiles, gap)
   require after.is_stale,
@@ -60,7 +60,7 @@ proof fn new_turn_remembers(turns: [Turn], tiles: [Tile], turn: Turn, chosen: Ti
   earlier_rims_stay(turns + [turn], tiles, tiles + [chosen], tiles.size)
 }
 
-proof fn starts_tracking(tiles: [Tile], rim: [Edge], gap: Edge, chosen: Tile, growth: Growth) {
+pub proof fn starts_tracking(tiles: [Tile], rim: [Edge], gap: Edge, chosen: Tile, growth: Growth) {
   require is_rim(tiles, rim), rim.has(gap), chosen.head.is_on_floor(), rules.fills(chosen, gap)
   require growth.is_stale,
     every edge: Edge {

@@ -88,3 +88,23 @@ pub proof fn tile_fills_its_edge(edge: Edge, shape: Shape) {
   tile.sides_never_overflow(edge.tile(shape))
   prove edge.tile(shape).sides().has(edge)
 }
+
+pub proof fn wedges_of_both(tiles: [Tile], extra: [Tile]) {
+  claim every point: Point, direction: Direction {
+    wedge_among(tiles + extra, point, direction)
+      == (wedge_among(extra, point, direction) else wedge_among(tiles, point, direction))
+  }
+
+  if extra.size > 0 {
+    wedges_of_both(tiles, extra[..extra.size - 1])
+    prove (tiles + extra)[..tiles.size + extra.size - 1] == tiles + extra[..extra.size - 1]
+  }
+}
+
+// Fewer tiles never make a tile illegal.
+pub proof fn legal_among_extra(tiles: [Tile], extra: [Tile], added: Tile) {
+  require is_legal(tiles + extra, added)
+  claim is_legal(extra, added)
+
+  wedges_of_both(tiles, extra)
+}
