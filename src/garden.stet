@@ -1,10 +1,10 @@
 // A patch together with the choices that made it: choosing, growing what's forced, and undoing.
-import ./patch { Patch }
+import ./patch { Gap, Patch }
 import ./plane { Point, origin }
 import ./rules
 import ./tile { Edge, Shape, Tile }
 
-part proofs/garden
+part proofs/garden, proofs/stages
 
 // Where the first tile goes.
 const opening = Edge { start: origin, direction: 0, mark: :double_backward }
@@ -85,12 +85,14 @@ spec fn Growth.has(self, edge: Edge) -> Bool { @unchecked.items().has(edge) or @
 
 // Each listed edge is a gap, or has been filled.
 spec fn Growth.touches(self, tiles: [Tile]) -> Bool {
+  opaque
   every edge: Edge {
     if @has(edge) { rules.borders(tiles, edge) or rules.is_covered(tiles, edge) }
   }
 }
 
 spec fn Growth.has_gaps_besides(self, tiles: [Tile], gap: Edge) -> Bool {
+  opaque
   every edge: Edge {
     if rules.is_open(tiles, edge) { edge == gap or @has(edge) }
   }
@@ -120,6 +122,10 @@ pub fn Garden.choose(edit self, choice: Choice) {
       and @turns
         == old @turns
           + [Turn { choice, first_tile: old @patch.tiles.size, rim_before: (old self).rim() }]
+  }
+
+  claim if succeeds {
+    @stage() == first_stage(old @patch.tiles, (old self).rim(), choice.edge.tile(choice.shape))
   }
 
   if not @rim().has(choice.edge) { fail NotOnRim {} }
@@ -152,6 +158,11 @@ fn edges_around(tile: Tile) -> List<Edge> {
 // Lays the next forced tile. If there's none, the garden settles or is stuck.
 pub fn Garden.grow(edit self) {
   claim @turns == old @turns
+  claim if old @state is :growing(growth) {
+    growth.next_stop(old @patch, Patch.new()) is some(stop)
+      and @stage() == stop.stage(old @patch.tiles)
+  }
+
   claim if old @state is not :growing(_) { identical(self, old self) }
   claim if old @state is :growing(_) and @state is :growing(_) {
     any edge: Edge, tile: Tile {
@@ -164,9 +175,11 @@ pub fn Garden.grow(edit self) {
   }
 
   :growing(growth) = edit @state else return
+  prove @patch.tiles + Patch.new().tiles == @patch.tiles
   match growth.next(@patch) {
     :forced(gap, forced) => {
       spec before = growth
+      prove rules.is_open(old @patch.tiles, gap) and rules.forces(old @patch.tiles, gap, forced)
       @patch.lay(forced)
       growth.add_edges_around(forced)
       proof still_tracks(old @patch.tiles, gap, forced, before, growth)
@@ -185,6 +198,8 @@ pub fn Growth.add_edges_around(edit self, laid: Tile) {
   claim @is_stale and every edge: Edge {
     @has(edge) == ((old self).has(edge) or rules.is_beside(laid, edge))
   }
+
+  claim @unchecked.items() == (old @unchecked).items() + edges_around(laid) and @free == old @free
 
   for edge in edges_around(laid) { @unchecked.push_back(edge) }
 
@@ -207,14 +222,28 @@ pub fn Growth.next(edit self, patch: Patch, extra: Patch = Patch.new()) -> Findi
     :all_free => is_rim(tiles, @free)
   }
 
+  claim (old self).next_stop(patch, extra)
+    == Stop { finding: result, unchecked: @unchecked.items(), free: @free }
+
   loop {
     invariant @tracks(tiles)
+    invariant @next_stop(patch, extra) == (old self).next_stop(patch, extra)
 
+    spec waiting = @unchecked.items()
     edge = @unchecked.pop_front() else {
+      prove waiting.is_empty()
       if not @is_stale { return :all_free }
       @unchecked = Deque.of(replace(edit @free, []))
       @is_stale = false
       continue
+    }
+
+    prove waiting.size > 0 and edge == waiting[0] and @unchecked.items() == waiting[1..]
+    spec checking = round(patch, extra, waiting, @free)
+    spec found = known_gap(patch, extra, edge)
+    prove if found is some(:covered) { checking == round(patch, extra, waiting[1..], @free) }
+    prove if found is some(:free) {
+      checking == round(patch, extra, waiting[1..], @free + [edge])
     }
 
     match patch.gap_at(edge, extra) {

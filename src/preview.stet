@@ -1,10 +1,12 @@
 // What a choice would force, grown beside the patch and not in it. The patch is only read, so a
 // preview takes no longer beside a million tiles than its own tiles and the rim do.
-import ./garden as gardens { Choice, Garden, Growth }
+import ./garden as gardens { Choice, Garden, Growth, Stage }
 import ./patch { Patch }
 import ./plane { Point }
 import ./rules
 import ./tile { Edge, Tile }
+
+part proofs/preview
 
 pub const max_forced = 20_000
 
@@ -32,6 +34,10 @@ pub type Preview {
 pub fn Preview.new(garden: Garden, choice: Choice, limit: Size = max_forced) -> Preview {
   proved require garden.rim().has(choice.edge)
   claim identical(result.from, garden) and result.choice == choice and result.max_forced == limit
+  claim not result.is_finished()
+    and result.is_at(
+      gardens.first_stage(garden.patch.tiles, garden.rim(), choice.edge.tile(choice.shape))
+    )
 
   chosen = choice.edge.tile(choice.shape)
   if not chosen.head.is_on_floor() { panic("no patch reaches the end of the floor") }
@@ -52,6 +58,12 @@ pub fn Preview.forced(self) -> [Tile] { @extra.tiles[1..] }
 pub fn Preview.grow(edit self, patch: Patch) {
   proved require patch.tiles == @from.patch.tiles
   claim identical(self, Preview { ..old self, extra: @extra, outlook: @outlook })
+  claim if old @outlook is :looking(growth) {
+    growth.next_stop(patch, old @extra) is some(stop)
+      and @is_at(stop.stage(patch.tiles + old @extra.tiles))
+  } else {
+    identical(self, old self)
+  }
 
   :looking(growth) = edit @outlook else return
   match growth.next(patch, @extra) {
