@@ -27,13 +27,38 @@ pub type Search {
   untried: List<Deque<Choice>> = [],
   searched: List<Position> = [],
 }
+  // It never goes over par.
+  claim @garden.turns.size <= @challenge.par
+  claim every depth, choices in @untried { depth < @challenge.par or choices.size == 0 }
+
+// The search's garden is a win within par, and the hint leads toward it.
+spec fn Search.bears_out(self, hint: Hint) -> Bool {
+  winning = @garden.turns
+  @challenge.is_won(@garden) and winning.size <= @challenge.par and match hint {
+    :lay(choice, to_go) => to_go > 0
+      and @made.size + to_go == winning.size
+      and @starts_as_made(@made.size)
+      and winning[@made.size].choice == choice
+    :undo(count) => count <= @made.size and @starts_as_made(@made.size - count)
+  }
+}
+
+spec fn Search.starts_as_made(self, count: Int) -> Bool {
+  0 <= count <= min(@made.size, @garden.turns.size)
+    and every i in 0..count { @garden.turns[i].choice == @made[i] }
+}
 
 pub fn Search.new(challenge: Challenge, played: Garden, offer: Choice?) -> Search {
+  claim result.challenge == challenge and result.made == played.turns.map(turn => turn.choice)
+
   Search { challenge, made: played.turns.map(turn => turn.choice), offer, garden: Garden.new() }
 }
 
 // Returns none if it needs more steps. Each lays one tile, or takes back one choice.
 pub fn Search.advance(edit self, steps: Size) -> Hint? {
+  claim @challenge == old @challenge and @made == old @made
+  claim if result is some(hint) { @bears_out(hint) }
+
   for _ in 0..steps {
     if @step() is some(hint) { return hint }
   }
@@ -42,6 +67,9 @@ pub fn Search.advance(edit self, steps: Size) -> Hint? {
 }
 
 fn Search.step(edit self) -> Hint? {
+  claim @challenge == old @challenge and @made == old @made
+  claim if result is some(hint) { @bears_out(hint) }
+
   if @garden.state is :growing(_) {
     @garden.grow()
     return none
@@ -50,7 +78,8 @@ fn Search.step(edit self) -> Hint? {
   depth = @garden.turns.size
   if @untried.size == depth {
     if @challenge.is_won(@garden) { return @hint() }
-    @untried.push(Deque.of(@choices_to_try()))
+    choices = @choices_to_try()
+    @untried.push(Deque.of(choices))
   }
 
   if @untried[depth].pop_front() is some(choice) {
