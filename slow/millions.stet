@@ -8,6 +8,8 @@ fn main() {
   var first = Window.open()
   first.walk(12)
   first.wait_for("12 choices, 791,437 tiles")
+  first.press("p", "would force")
+  first.press("p", "Choice 12 forced")
   first.press("\x1b[A\x1b[A\r", "Paused after 1,000,000 tiles")
   first.wait_for("13 choices, 1,791,438 tiles")
   if not first.text().lines().any(line => line.contains("│█ 13 ") and line.contains("1,000,000")) {

@@ -276,3 +276,14 @@ test "a dead end's cross is gray in the preview, and red in the same place once 
   expect cross.symbol == '✗' and is_gray(cross.style.color) and is_gray(cross.style.background)
   expect photo_of(stuck, 16.0).at(edge.middle()).style.background == red
 }
+
+test "at 120 by 40, the preview of the walk's fourth choice is in gray outlines" {
+  var ann = Player.new((120, 40))
+  ann.walk_to(6)
+  expect ann.status_after("uuup") == "This thin tile would force 48 tiles."
+  runs = ann.frame()
+    .runs()
+    .flat_map(row => copy row[..row.find_where(run => run.text.contains("│")) else 0])
+  gray = runs.filter(run => is_gray(run.style.color)).flat_map(run => run.text.char_list())
+  expect gray.size > 48 and gray.all(symbol => symbol is '⠁'..='⣿')
+}

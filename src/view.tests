@@ -209,3 +209,19 @@ test "both pictures show a preview in gray, but only while it's on and ready" {
   ann.press(each("p", "  ", "\r"))
   expect gray_cells(edit ann) == (0, 0)
 }
+
+test "the walk's tenth choice is previewed in full, and its eleventh as far as 20,000 tiles" {
+  set_time_limit(120s)
+  var ann = Player.new()
+  ann.press("p")
+  ann.walk_to(9)
+  expect ann.status_after("{up}{up}") == "This thin tile would force 13,093 tiles."
+  _ = ann.status_after("\r")
+  expect ann.screen().contains("10 choices, 16,465 tiles")
+  expect ann.status_after("{up}{up}") == "This thin tile would force more than 20,000 tiles."
+  ahead = ann.game.app.finished_preview() else panic("it's ready")
+  expect ahead.forced().size == 20_000
+
+  // It promises no flowers or win.
+  expect forecast(App.new(:far_away), ahead) == "force more than 20,000 tiles"
+}
