@@ -31,6 +31,9 @@ way round. When you're close enough to see outlines, chosen tiles are numbered, 
 forced. For a first win, press `c`, Enter, Space and Enter, let the tiles settle, and press Enter
 again.
 
+With the preview on, the tiles that the offered one would force show in gray, up to 20,000 of them.
+The status line counts them, and says if they'd win or meet a dead end. Hints don't count against par.
+
 Growth pauses after each million tiles, and so does opening a saved patch. Enter carries on.
 
 ## What's proved
@@ -65,6 +68,17 @@ eight corners of a Penrose floor. src/rules.stet says that on a plain list of ti
 - It never grows past its next pause. Carrying on moves a pause by one interval, and only once it's
   been reached. Giving up changes nothing else. That the interval is a million tiles, and that only
   Enter carries on, is only tested.
+- A finished preview has exactly the tiles that its choice then brings, in the same order, and it
+  foresees a dead end just when there is one, at the same gap. If it stops at its limit, it has the
+  first of those tiles, and there are more. The preview that's kept is always of the present patch,
+  cursor and shape. How it's drawn and worded, its count of flowers, and that the limit is 20,000, is
+  only tested.
+- Turning the preview on or off, working it out, asking for a hint and searching for one all leave the
+  patch and its choices as they were. `f` changes only the pace of growth. That the keys do just these
+  things is only tested.
+- The search gives a hint only once it has won within par, in a garden of its own. That win starts with
+  your choices and then the hinted one, or with the choices that would be left after the undos. That it
+  always finds a win, and never has you undo more than you must, is only tested.
 
 These proofs are about calls that return, so they don't rule out a panic.
 
@@ -81,8 +95,13 @@ These proofs are about calls that return, so they don't rule out a panic.
 - A saved patch grows back tile for tile, a crash while saving leaves the old file or the new one,
   and no patch is discarded or replaced without a yes.
 - Each par can be reached, and no shorter sequence of choices wins. Every one of those is tried.
+- Hints are compared with a search that takes no shortcuts, at every patch that's short of par, with
+  the cursor at a sample of places. That covers which choice is offered, how many are to go or to be
+  undone, and how long it takes. The gate does this for all but The whole lawn. Hints at par and beyond
+  it are tested by examples.
 - The screen and the keys. The picture is read back for each tile's fill, outline, arrows and number,
-  and the heading for its count of flowers.
+  and for the preview's gray tiles, and the heading for its count of flowers. At 80 by 24, the key
+  lines and the help name every key of the garden.
 - Ten choices in a row have different colors, and none is gray, in full color and with 256. Every
   pair is tried.
 - The legend has room for every count below a billion, at 80 by 24.
@@ -93,3 +112,8 @@ the gate leaves it out. To run it in an empty folder:
 
     stet build && stet build slow/millions.stet -o tmp/millions
     (top=$PWD; cd "$(mktemp -d)" && PROGRAM=$top/tmp/main $top/tmp/millions)
+
+slow/hints.stet checks the hints of all seven challenges, at more places of the cursor. It takes a few
+minutes:
+
+    stet build slow/hints.stet -o tmp/hints && tmp/hints
