@@ -78,7 +78,8 @@ eight corners of a Penrose floor. src/rules.stet says that on a plain list of ti
   things is only tested.
 - The search gives a hint only once it has won within par, in a garden of its own. That win starts with
   your choices and then the hinted one, or with the choices that would be left after the undos. That it
-  always finds a win, and never has you undo more than you must, is only tested.
+  always finds a win, never has you undo more than you must, and moves the cursor to the hinted
+  choice, is only tested.
 
 These proofs are about calls that return, so they don't rule out a panic.
 

@@ -84,14 +84,14 @@ pub spec fn Growth.tracks(self, tiles: [Tile]) -> Bool {
 spec fn Growth.has(self, edge: Edge) -> Bool { @unchecked.items().has(edge) or @free.has(edge) }
 
 // Each listed edge is a gap, or has been filled.
-spec fn Growth.touches(self, tiles: [Tile]) -> Bool {
+pub spec fn Growth.touches(self, tiles: [Tile]) -> Bool {
   opaque
   every edge: Edge {
     if @has(edge) { rules.borders(tiles, edge) or rules.is_covered(tiles, edge) }
   }
 }
 
-spec fn Growth.has_gaps_besides(self, tiles: [Tile], gap: Edge) -> Bool {
+pub spec fn Growth.has_gaps_besides(self, tiles: [Tile], gap: Edge) -> Bool {
   opaque
   every edge: Edge {
     if rules.is_open(tiles, edge) { edge == gap or @has(edge) }
@@ -239,6 +239,7 @@ pub fn Growth.next(edit self, patch: Patch, extra: Patch = Patch.new()) -> Findi
     }
 
     prove waiting.size > 0 and edge == waiting[0] and @unchecked.items() == waiting[1..]
+    prove @touches(tiles) and @has_gaps_besides(tiles, edge)
     spec checking = round(patch, extra, waiting, @free)
     spec found = known_gap(patch, extra, edge)
     prove if found is some(:covered) { checking == round(patch, extra, waiting[1..], @free) }

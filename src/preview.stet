@@ -19,6 +19,7 @@ pub type Outlook =
   | too_far
 
 pub type Preview {
+  // The garden that it started from.
   pub readonly from: ProofOnly<Garden>,
   pub readonly choice: Choice,
   // The chosen tile, and then the ones that it forces.
@@ -70,11 +71,14 @@ pub fn Preview.grow(edit self, patch: Patch) {
     :forced(_, _) if @extra.tiles.size > @max_forced => @outlook = :too_far
     :forced(gap, forced) => {
       spec before = growth
+
+      // Stating this early keeps the proof quick.
+      prove before.touches(patch.tiles + @extra.tiles)
+        and before.has_gaps_besides(patch.tiles + @extra.tiles, gap)
       proof rules.legal_among_extra(patch.tiles, @extra.tiles, forced)
       @extra.lay(forced)
       growth.add_edges_around(forced)
       proof gardens.still_tracks(patch.tiles + old @extra.tiles, gap, forced, before, growth)
-      prove patch.tiles + @extra.tiles == patch.tiles + old @extra.tiles + [forced]
     }
     :impossible(edge) => @outlook = :dead_end(edge)
     :all_free => @outlook = :settles

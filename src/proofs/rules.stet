@@ -95,10 +95,7 @@ pub proof fn wedges_of_both(tiles: [Tile], extra: [Tile]) {
       == (wedge_among(extra, point, direction) else wedge_among(tiles, point, direction))
   }
 
-  if extra.size > 0 {
-    wedges_of_both(tiles, extra[..extra.size - 1])
-    prove (tiles + extra)[..tiles.size + extra.size - 1] == tiles + extra[..extra.size - 1]
-  }
+  if extra.size > 0 { wedges_of_both(tiles, extra[..extra.size - 1]) }
 }
 
 // Fewer tiles never make a tile illegal.
