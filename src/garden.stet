@@ -84,14 +84,14 @@ pub spec fn Growth.tracks(self, tiles: [Tile]) -> Bool {
 spec fn Growth.has(self, edge: Edge) -> Bool { @unchecked.items().has(edge) or @free.has(edge) }
 
 // Each listed edge is a gap, or has been filled.
-pub spec fn Growth.touches(self, tiles: [Tile]) -> Bool {
+spec fn Growth.touches(self, tiles: [Tile]) -> Bool {
   opaque
   every edge: Edge {
     if @has(edge) { rules.borders(tiles, edge) or rules.is_covered(tiles, edge) }
   }
 }
 
-pub spec fn Growth.has_gaps_besides(self, tiles: [Tile], gap: Edge) -> Bool {
+spec fn Growth.has_gaps_besides(self, tiles: [Tile], gap: Edge) -> Bool {
   opaque
   every edge: Edge {
     if rules.is_open(tiles, edge) { edge == gap or @has(edge) }
@@ -213,15 +213,16 @@ pub type Finding = forced(Edge, Tile) | impossible(Edge) | all_free
 pub fn Growth.next(edit self, patch: Patch, extra: Patch = Patch.new()) -> Finding {
   spec tiles = patch.tiles + extra.tiles
   proved require @tracks(tiles)
-  claim match result {
-    :forced(gap, tile) => rules.is_open(tiles, gap)
-      and rules.forces(tiles, gap, tile)
-      and @touches(tiles)
-      and @has_gaps_besides(tiles, gap)
-    :impossible(gap) => rules.is_open(tiles, gap) and rules.allows_neither(tiles, gap)
-    :all_free => is_rim(tiles, @free)
+  claim if result is :forced(gap, tile) {
+    rules.is_open(tiles, gap) and rules.forces(tiles, gap, tile)
   }
 
+  claim if result is :forced(gap, _) { @touches(tiles) and @has_gaps_besides(tiles, gap) }
+  claim if result is :impossible(gap) {
+    rules.is_open(tiles, gap) and rules.allows_neither(tiles, gap)
+  }
+
+  claim if result is :all_free { is_rim(tiles, @free) }
   claim (old self).next_stop(patch, extra)
     == Stop { finding: result, unchecked: @unchecked.items(), free: @free }
 

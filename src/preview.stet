@@ -71,10 +71,6 @@ pub fn Preview.grow(edit self, patch: Patch) {
     :forced(_, _) if @extra.tiles.size > @max_forced => @outlook = :too_far
     :forced(gap, forced) => {
       spec before = growth
-
-      // Stating this early keeps the proof quick.
-      prove before.touches(patch.tiles + @extra.tiles)
-        and before.has_gaps_besides(patch.tiles + @extra.tiles, gap)
       proof rules.legal_among_extra(patch.tiles, @extra.tiles, forced)
       @extra.lay(forced)
       growth.add_edges_around(forced)
