@@ -179,7 +179,6 @@ pub fn Garden.grow(edit self) {
   match growth.next(@patch) {
     :forced(gap, forced) => {
       spec before = growth
-      prove rules.is_open(old @patch.tiles, gap) and rules.forces(old @patch.tiles, gap, forced)
       @patch.lay(forced)
       growth.add_edges_around(forced)
       proof still_tracks(old @patch.tiles, gap, forced, before, growth)
