@@ -1,7 +1,11 @@
 # Notes
 
 ## Open questions about the spec
-None.
+- Should a win ever replace an earlier one? "Keep my wins" saves it under the challenge's title, but
+  rule 6 says that no patch is replaced without asking. So if another patch has that name, even a
+  worse win, its file stays and the verdict ends "Not saved. Press s to save."
+- Should saving with `s` take "Not saved. Press s to save." away? The ticket says that it lasts until
+  the patch next changes, so it stays, though the patch is then saved and leaving asks nothing.
 
 ## Rules that must always hold
 1. Tile corners are exact, so the pattern never drifts.
@@ -18,6 +22,8 @@ None.
 11. A finished preview shows exactly the tiles that Enter then brings.
 12. Looking ahead, by preview or hint, never changes my patch.
 13. Following the hints always wins at par, and they never have me undo more than I must.
+14. "Saved." shows only for a win that has been written to its file.
+15. Nothing but a win is ever saved without my asking.
 
 ## Other rules
 - A garden starts empty, and its first tile counts as a choice.
@@ -31,7 +37,16 @@ None.
 - `f` only hurries tiles that are growing. It lays nothing, and doesn't end a pause.
 - A flower on a tile's outline is covered. A win waits for the tiles to settle, and a dead end wins
   nothing, whatever it covers.
-- A choice that's undone doesn't count against par. Wins aren't kept, except in a saved patch.
+- A choice that's undone doesn't count against par.
+- A choice that the player lays, and that wins a challenge at par or over it, is saved under the
+  challenge's title as soon as its tiles settle. No notice shows, and an open dialog stays open. It's
+  an ordinary save: `s` then offers that name, and a file of the patch under another name stays as it was.
+- Nothing is written for a choice on top of a win, an undo back to one, a preview, a dead end or a free
+  garden, or for an opened patch whose last choice grows into a win.
+- If the title's file already holds that very win, the win counts as saved. If it holds anything else,
+  or can't be written, the patch is left as unsaved as it was, and `s` offers the name that it did before.
+- The verdict on that choice ends "Saved. Press c for another." or "Not saved. Press s to save.", until
+  the patch next changes. Any other verdict ends "Press c for another."
 - The colors repeat after ten choices. With full color or 256 colors, no two of ten share one in the
   legend, the outlines, a distant view's blocks or the fills, and none of those is gray. Behind
   outlines, a thin tile's fill is darker than a thick one's, but with 256 colors they're the same.
@@ -41,6 +56,7 @@ None.
 - The preview starts off, stays as set through new gardens and openings, and isn't saved. Once the
   tiles have settled, both pictures show in gray what the offered tile would force. The heading, the
   legend, the flowers, wins, undo, saves and the question about an unsaved patch all ignore those tiles.
+- An uncovered flower that would be drawn on a preview's gray block is drawn on the soil's color.
 - The preview's line counts the forced tiles, without the offered one. In a challenge it says how many
   flowers would be covered in all, or "and win", even over par. For a dead end it says only that, and
   the tiles up to the dead end show, with a gray ✗. That choice may still be laid.
