@@ -77,7 +77,10 @@ pub fn draw(
     if garden.patch.covers(flower) {
       canvas.write(flower.spot(), "✿", white, background: rose)
     } else {
-      canvas.write(flower.spot(), "❀", pink)
+      // Pink hardly shows on a preview's blocks.
+      behind = canvas.background_at(flower.spot())
+      is_on_gray = behind == light_gray or behind == medium_gray
+      canvas.write(flower.spot(), "❀", pink, background: if is_on_gray { soil } else { none })
     }
   }
 

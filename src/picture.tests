@@ -29,7 +29,13 @@ fn Look.color_of_half(self, blocks: Str) -> Color {
 }
 
 // Draws the whole garden at this scale.
-fn photo_of(garden: Garden, scale: F64, pending: Choice? = none, ahead: Preview? = none) -> Photo {
+fn photo_of(
+  garden: Garden,
+  scale: F64,
+  pending: Choice? = none,
+  ahead: Preview? = none,
+  flowers: [Point] = [],
+) -> Photo {
   var bounds = Bounds.around(origin.spot())
   for laid in garden.patch.tiles { bounds.include(laid.center()) }
   for previewed in ahead?.forced() else [] { bounds.include(previewed.center()) }
@@ -41,7 +47,7 @@ fn photo_of(garden: Garden, scale: F64, pending: Choice? = none, ahead: Preview?
   }
 
   var frame = Frame.new((camera.columns, camera.rows))
-  draw(edit frame, camera, garden, pending, ahead, [])
+  draw(edit frame, camera, garden, pending, ahead, flowers)
   rows = frame.runs().map(runs => runs.flat_map(run => {
     run.text.char_list().map(symbol => Look { symbol, style: run.style })
   }))
@@ -286,4 +292,43 @@ test "at 120 by 40, the preview of the walk's fourth choice is in gray outlines"
     .flat_map(row => copy row[..row.find_where(run => run.text.contains("│")) else 0])
   gray = runs.filter(run => is_gray(run.style.color)).flat_map(run => run.text.char_list())
   expect gray.size > 48 and gray.all(symbol => symbol is '⠁'..='⣿')
+}
+
+test "an uncovered flower is on the soil's color in place of gray, and otherwise on what's there" {
+  garden = plant(dead_end[..2]).garden
+  choice = choice_for(garden, Move { place: 3, shape: :thin })
+  ahead = preview_of(garden, choice)
+  flowers = ahead.forced().map(forced => forced.head).filter(head => not garden.patch.covers(head))
+  bare = photo_of(garden, 0.9, choice, ahead)
+  photo = photo_of(garden, 0.9, choice, ahead, flowers)
+  var seen = Set<Color>()
+  for flower in flowers {
+    look = photo.at(flower.spot())
+    if look.symbol == '◆' { continue }
+    under = bare.at(flower.spot()).color_of_half("█▀")
+    expect look.symbol == '❀' and look.style.background == if is_gray(under) { soil } else { under }
+    seen.add(under)
+  }
+
+  expect seen.has(light_gray) and seen.has(medium_gray) and seen.has(soil) and seen.size > 3
+}
+
+// The flowers in the main picture that have this symbol.
+fn flower_styles(edit ann: Player, symbol: Str) -> List<Style> {
+  ann.frame()
+    .runs()
+    .flat_map(row => copy row[..row.find_where(run => run.text.contains("│")) else row.size])
+    .flat_map(run => List.filled(run.text.count(symbol), run.style))
+}
+
+test "on The whole lawn, the flowers among the last preview's blocks are on the soil's color" {
+  set_time_limit(120s)
+  var ann = Player.new()
+  ann.start(:whole_lawn)
+  for keys in ["h", "\r", "h", "\r", "h", "\r", "h", "\r", "h"] { _ = ann.status_after(keys) }
+  expect ann.status_after("p") == "This thin tile would force 5,344 tiles and win."
+  expect flower_styles(edit ann, "❀")
+    == List.filled(8, Style { color: pink, background: soil, bold: true })
+  expect flower_styles(edit ann, "✿")
+    == List.filled(2, Style { color: white, background: rose, bold: true })
 }
