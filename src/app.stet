@@ -30,6 +30,9 @@ type Pace = steady | hurried
 // What has come of asking for a hint.
 pub type Advice = thinking(Search) | given(Hint) | needs_challenge
 
+// How far the latest choice has got with being saved as a win. It's awaited from when it's laid.
+pub type Keeping = awaited | saved | not_saved
+
 pub type App {
   pub readonly garden: Garden,
   pub readonly challenge: Challenge?,
@@ -48,6 +51,8 @@ pub type App {
   pub readonly is_preview_on: Bool,
   preview: Preview? = none,
   pub readonly advice: Advice? = none,
+  // Only a choice that the player has laid has this, and not one on top of a win.
+  pub readonly keeping: Keeping? = none,
 }
   // No earlier preview is ever kept.
   claim if @preview is some(ahead) {
@@ -69,6 +74,15 @@ pub fn App.new(
 }
 
 pub fn App.flowers(self) -> List<Point> { @challenge?.flowers() else [] }
+
+pub fn App.is_won(self) -> Bool { @challenge is some(challenge) and challenge.is_won(@garden) }
+
+// The player's choice has just won, and there has been no attempt to save it.
+pub fn App.has_new_win(self) -> Bool { @keeping is some(:awaited) and @is_won() }
+
+pub fn App.note_win(edit self, is_saved: Bool) {
+  @keeping = if is_saved { :saved } else { :not_saved }
+}
 
 // The choice that `proceed` would make. There's none unless the garden is settled.
 pub fn App.pending(self) -> Choice? {
@@ -119,6 +133,7 @@ fn App.allow_more_growth(edit self) { @pause_at = @garden.patch.tiles.size + til
 fn App.lay(edit self, choice: Choice) {
   count = @garden.patch.tiles.size
   @forget_previews()
+  @keeping = if @is_won() { none } else { :awaited }
   @garden.choose(choice) catch _ { panic("the cursor is on the rim") }
   @include_tiles_from(count)
   @pace = :steady
@@ -139,6 +154,7 @@ pub fn App.tick(edit self) {
 pub fn App.undo(edit self) {
   undone = @garden.turns.last()?.choice else return
   @forget_previews()
+  @keeping = none
   _ = @garden.undo()
   @move_cursor_near(undone.edge.middle())
   @shape = undone.shape

@@ -1,5 +1,8 @@
+import system { FakeDisk }
 import ./helpers { dead_end, garden_after }
 import ./player { Player, ctrl_c, right }
+
+with Fs, Disk, FileInfo, FileControl = FakeDisk.new()
 
 // A player who has just made a third choice, whose tiles are about to grow.
 fn growing_player() -> Player {

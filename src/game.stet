@@ -165,6 +165,18 @@ fn Game.note_saved(edit self, name: Str) {
   @dialog = :notice("Saved", "The patch is saved as {name}. Press o in the garden to open it.")
 }
 
+// Lays the next few forced tiles, and saves the patch if they settle into a new win.
+pub fn Game.tick(edit self) {
+  @app.tick()
+  challenge = @app.challenge else return
+  if not @app.has_new_win() { return }
+
+  record = @record()
+  is_saved = shelf.save_unless_taken(@folder, challenge.title, record) catch _ { false }
+  if is_saved { @saved = Saved { name: challenge.title, record } }
+  @app.note_win(is_saved)
+}
+
 pub fn Game.list_saved(edit self) {
   names = shelf.names(@folder) catch e {
     @dialog = :notice("The saved patches can't be listed", e.unquoted())

@@ -504,10 +504,16 @@ fn follow(steps: [Step]) {
     match step {
       :lay(is_flipped, is_moved) => if ann.game.app.garden.turns.size < 2 {
         ann.press("{if is_flipped { " " } else { "" }}{if is_moved { right } else { "" }}\r")
+
+        // No challenge is won in one choice, so this one can't be on top of a win.
+        if ann.status_after("").starts_with("Covered in") {
+          won = Saved { name: "First flower", record: patch_on_screen(ann) }
+          if files.get_or_insert(won.name, won.record) == won.record { kept = won }
+        }
       }
       :undo => ann.press("u")
       :save(name, says_yes) => {
-        ann.press("s{"\x7f".repeat(5)}{name}\r")
+        ann.press("s{"\x7f".repeat(12)}{name}\r")
         is_taken = files.has(name.name)
         expect ann.screen().contains("That name is taken") == is_taken
         if is_taken and says_yes { ann.press("y") }

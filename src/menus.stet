@@ -6,6 +6,8 @@ import ./game { Action, Game }
 import ./shelf { BadName }
 import ./view
 
+pub const tick = 33ms
+
 const help_text = """
   Two tiles can share an edge only if their arrows on it match: single (→) or double (⇒), and the same way round. Choose one tile, and every gap with only one legal filling is filled in that choice's color.
 
@@ -26,6 +28,7 @@ const help_text = """
 
 pub fn show(edit game: Game) {
   view.show(edit game.app)
+  if game.app.is_growing() and ui.every("growth", tick) { game.tick() }
 
   // A Ctrl-C that isn't taken here ends the program. The view sees it first, to abandon any hint.
   ui.intercept_keys(event => event is :key(:char('c'), :ctrl) and not game.interrupt())

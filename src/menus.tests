@@ -1,5 +1,8 @@
+import system { FakeDisk }
 import ./helpers { Move }
 import ./player { Player, down, up }
+
+with Fs, Disk, FileInfo, FileControl = FakeDisk.new()
 
 const escape = "\x1b"
 const thin = Move { place: 0, shape: :thin }
@@ -46,7 +49,7 @@ test "a challenge is won at par, and the menu then offers the next" {
   expect ann.screen().contains("Covered in 2 choices. Nobody could do it in fewer!")
   expect ann.screen().contains("✿") and not ann.screen().contains("❀")
 
-  ann.press("c\ry")
+  ann.press("c\r")
   expect ann.game.app.challenge == :border and ann.game.app.garden.turns.is_empty()
 }
 

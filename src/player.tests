@@ -39,7 +39,7 @@ pub fn Player.status(edit self) -> Text {
 // without drawing each step.
 pub fn Player.wait(edit self) {
   while @game.opening?.replay.is_paused() == false { @game.continue_opening() }
-  while @game.app.is_growing() { @game.app.tick() }
+  while @game.app.is_growing() { @game.tick() }
   while @game.app.is_thinking() { @game.app.think() }
   while @game.app.is_looking_ahead() { @game.app.look_ahead() }
 }

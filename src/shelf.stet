@@ -29,6 +29,16 @@ pub fn save_new(folder: Path, name: Str, record: Record) {
   }
 }
 
+// Returns whether the file now holds the record, which it may have done already.
+pub fn save_unless_taken(folder: Path, name: Str, record: Record) -> Bool {
+  {
+    save_new(folder, name, record)
+    true
+  } catch io.Error { reason: :exists, .. } {
+    load(folder, name) == record
+  }
+}
+
 pub fn overwrite(folder: Path, name: Str, record: Record) {
   claim if succeeds {
     any io.save(_, written) returned _ { written == record.encode().bytes }

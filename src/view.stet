@@ -7,7 +7,6 @@ import ./picture
 import ./preview { Preview }
 import ./tile { Shape }
 
-const tick = 33ms
 const close_up_scale = 9.0
 const legend_rows = 5
 
@@ -25,7 +24,6 @@ pub fn show(edit app: App) {
 
   status_line(app)
   handle_keys(edit app)
-  if app.is_growing() and ui.every("growth", tick) { app.tick() }
   if app.is_looking_ahead() and ui.every("preview", 1ms) { app.look_ahead() }
   if app.is_thinking() and ui.every("hint", 1ms) { app.think() }
 }

@@ -1,13 +1,17 @@
+import system { FakeDisk }
 import extra/tui
 import ./helpers { among_256, dead_end, is_colorful, is_gray }
+import ./menus
 import ./player { Player, down, left, right, up }
+
+with Fs, Disk, FileInfo, FileControl = FakeDisk.new()
 
 test "forced tiles appear one by one" {
   var ann = Player.new()
   ann.press(" \r")
   for count in ["1 tile", "2 tiles", "3 tiles"] {
     expect ann.screen().contains("1 choice, {count}")
-    ann.session.advance(tick)
+    ann.session.advance(menus.tick)
   }
 
   expect ann.screen().contains("Choice 1 forced 2 tiles. Enter lays a thin tile.")

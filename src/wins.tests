@@ -1,0 +1,173 @@
+// Wins are saved without asking, and nothing else is.
+import io
+import system { FakeDisk }
+import ./challenge { Challenge }
+import ./helpers { dead_end }
+import ./menus
+import ./player { Player, down }
+import ./shelf
+
+with Fs, Disk, FileInfo, FileControl = FakeDisk.new()
+
+fn player_in(challenge: Challenge) -> Player {
+  var ann = Player.new()
+  ann.start(challenge)
+  ann
+}
+
+fn Player.lay_hinted(edit self, choices: Size) {
+  for _ in 0..choices {
+    _ = @status_after("h")
+    _ = @status_after("\r")
+  }
+}
+
+// Returns the verdict.
+fn Player.win_first_flower(edit self) -> Text {
+  @start(:first_flower)
+  _ = @status_after(" \r")
+  @status_after("\r")
+}
+
+// Runs the game again, and opens the patch that's in this row of the list.
+fn player_who_opened(row: Size) -> Player {
+  var bo = Player.new()
+  _ = bo.status_after("o{down.repeat(row)}\r")
+  bo
+}
+
+fn saved_names() -> List<Text> { shelf.names("gardens") }
+
+fn saved_choices(name: Str) -> Size { shelf.load("gardens", name).choices.size }
+
+test "a win is saved under its challenge's title, as an ordinary save" {
+  var ann = Player.new()
+  _ = ann.win_first_flower()
+  expect ann.game.dialog is none and Fs.files.keys() == ["gardens/First flower.json"]
+  ann.press("q")
+  expect ann.session.has_quit()
+
+  var bo = Player.new()
+  bo.press("o")
+  expect bo.screen().contains("Open a patch") and bo.screen().contains("First flower")
+  _ = bo.status_after("\r")
+  expect bo.screen().contains("2 choices, 13 tiles")
+}
+
+test "a win over par is saved, but not a choice on top of it" {
+  var ann = player_in(:border)
+  ann.walk_to(3)
+  expect ann.screen().contains("3 of 5 covered") and Fs.files.is_empty()
+  ann.walk_to(4)
+  expect saved_choices("The border") == 4
+  ann.walk_to(5)
+  ann.press("q")
+  expect saved_choices("The border") == 4 and ann.screen().contains("Quit anyway?")
+  ann.press("nuq")
+  expect ann.session.has_quit()
+}
+
+test "with the win's file gone, neither a choice on top nor an undo back to it writes another" {
+  var ann = Player.new()
+  _ = ann.win_first_flower()
+  io.remove("gardens/First flower.json")
+  expect ann.status_after("\r").starts_with("Covered in 3") and Fs.files.is_empty()
+  if each(false, true) { ann.press("\r") } else { _ = ann.status_after("\r") }
+  expect ann.status_after("uu").starts_with("Covered in 2") and Fs.files.is_empty()
+
+  // Laying the winning choice again does.
+  _ = ann.status_after("u\r")
+  expect saved_choices("First flower") == 2
+}
+
+test "a preview that wins isn't saved, and the win leaves an earlier save as it was" {
+  set_time_limit(120s)
+  var ann = player_in(:far_away)
+  ann.lay_hinted(2)
+  ann.press("srose\r\r")
+  ann.lay_hinted(1)
+  _ = ann.status_after("h")
+  expect ann.status_after("p") == "This thin tile would force 2,000 tiles and win."
+  expect saved_names() == ["rose"]
+  _ = ann.status_after("\r")
+  ann.press("s")
+  expect ann.game.dialog is some(:save(offered, _)) and offered == "Far away"
+
+  var far = player_who_opened(0), rose = player_who_opened(1)
+  expect far.screen().contains("4 choices, 2,299 tiles")
+  expect rose.screen().contains("2 choices, 31 tiles")
+}
+
+test "a win that's undone as it grows isn't saved, and one that settles behind the help is" {
+  set_time_limit(120s)
+  var ann = player_in(:far_away)
+  ann.lay_hinted(3)
+  _ = ann.status_after("h")
+  ann.press("\r")
+  ann.session.advance(menus.tick)
+  expect ann.status().contains("so far")
+  _ = ann.status_after("u")
+  expect Fs.files.is_empty()
+
+  ann.press("\r?")
+  while ann.game.app.is_growing() {
+    expect Fs.files.is_empty()
+    ann.session.advance(menus.tick)
+    _ = ann.frame()
+  }
+
+  expect ann.screen().contains("How to play") and saved_choices("Far away") == 4
+}
+
+test "any dialog stays as it is while a win is saved" {
+  var ann = player_in(:first_flower)
+  _ = ann.status_after(" \r")
+  ann.press("srose\r\r\r{each("?", "c", "c\r", "q", "sa", "s/\r", "s\r", "o")}")
+  before = copy ann.game.dialog
+  ann.wait()
+  expect before is not none and ann.game.dialog == before
+  expect saved_choices("First flower") == 2 and saved_choices("rose") == 1
+}
+
+test "opening a win writes nothing, though its last choice grows in the garden" {
+  var ann = Player.new()
+  _ = ann.win_first_flower()
+  ann.press("s{"\x7f".repeat(12)}rose\r\rq")
+  expect ann.session.has_quit()
+  io.remove("gardens/First flower.json")
+
+  var bo = player_who_opened(0)
+  expect bo.status().starts_with("Covered in 2 choices.") and saved_names() == ["rose"]
+}
+
+test "neither a dead end nor a free garden is saved" {
+  var ann = Player.new()
+  if each(false, true) { ann.start(:heart) }
+  ann.play(dead_end)
+  expect ann.status().starts_with("Dead end") and Fs.files.is_empty()
+}
+
+test "a win never replaces what has its name, without a yes" {
+  var ann = Player.new(), bo = player_in(:first_flower)
+  match each("a worse win", "a free garden", "no patch") {
+    "a worse win" => for keys in [" \r", " \r", "\r"] { _ = bo.status_after(keys) }
+    "a free garden" => ann.press("sFirst flower\r\r")
+    else => Fs.files["gardens/First flower.json"] = copy "notes".bytes
+  }
+
+  before = io.read("gardens/First flower.json")
+  _ = ann.win_first_flower()
+  expect ann.game.dialog is none and io.read("gardens/First flower.json") == before
+  ann.press("q")
+  expect ann.screen().contains("Quit anyway?") and saved_names() == ["First flower"]
+  ann.press("nsFirst flower\ry")
+  expect saved_choices("First flower") == 2
+}
+
+test "a win that its file already holds counts as saved" {
+  var ann = Player.new(), bo = Player.new()
+  _ = ann.win_first_flower()
+  _ = bo.win_first_flower()
+  bo.press("q")
+  expect bo.session.has_quit() and saved_names() == ["First flower"]
+}
