@@ -1,7 +1,7 @@
 // The garden's screen, and the keys that play in it.
 import extra/term_ui as ui
 import extra/tui { Color, Frame, Style }
-import ./app { Advice, App }
+import ./app { Advice, App, Keeping }
 import ./camera { Camera }
 import ./picture
 import ./preview { Preview }
@@ -66,7 +66,7 @@ fn status_line(app: App) {
   if app.advice is some(advice) {
     ui.label(words_of(advice))
   } else if app.challenge is some(challenge) and challenge.is_won(app.garden) {
-    ui.label(verdict(app.garden.turns.size, challenge.par), style: Style {
+    ui.label(verdict(app.garden.turns.size, challenge.par, app.keeping), style: Style {
       color: :green,
       bold: true,
     })
@@ -85,9 +85,15 @@ fn words_of(advice: Advice) -> Text {
   }
 }
 
-fn verdict(choices: Size, par: Size) -> Text {
+fn verdict(choices: Size, par: Size, keeping: Keeping?) -> Text {
   remark = if choices <= par { "Nobody could do it in fewer!" } else { "It can be done in {par}." }
-  "Covered in {choices} choices. {remark} Press c for another."
+  ending = match keeping {
+    some(:saved) => "Saved. Press c for another."
+    some(:not_saved) => "Not saved. Press s to save."
+    some(:awaited) | none => "Press c for another."
+  }
+
+  "Covered in {choices} choices. {remark} {ending}"
 }
 
 fn choice_count(count: Size) -> Text { count.with_noun("choice", "choices") }

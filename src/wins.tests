@@ -4,10 +4,15 @@ import system { FakeDisk }
 import ./challenge { Challenge }
 import ./helpers { dead_end }
 import ./menus
-import ./player { Player, down }
+import ./player { Player, down, right }
 import ./shelf
 
 with Fs, Disk, FileInfo, FileControl = FakeDisk.new()
+
+const at_par = "Covered in 2 choices. Nobody could do it in fewer!"
+const saved = "Saved. Press c for another."
+const not_saved = "Not saved. Press s to save."
+const plain = "Press c for another."
 
 fn player_in(challenge: Challenge) -> Player {
   var ann = Player.new()
@@ -42,7 +47,7 @@ fn saved_choices(name: Str) -> Size { shelf.load("gardens", name).choices.size }
 
 test "a win is saved under its challenge's title, as an ordinary save" {
   var ann = Player.new()
-  _ = ann.win_first_flower()
+  expect ann.win_first_flower() == "{at_par} {saved}"
   expect ann.game.dialog is none and Fs.files.keys() == ["gardens/First flower.json"]
   ann.press("q")
   expect ann.session.has_quit()
@@ -50,7 +55,7 @@ test "a win is saved under its challenge's title, as an ordinary save" {
   var bo = Player.new()
   bo.press("o")
   expect bo.screen().contains("Open a patch") and bo.screen().contains("First flower")
-  _ = bo.status_after("\r")
+  expect bo.status_after("\r") == "{at_par} {plain}"
   expect bo.screen().contains("2 choices, 13 tiles")
 }
 
@@ -59,11 +64,14 @@ test "a win over par is saved, but not a choice on top of it" {
   ann.walk_to(3)
   expect ann.screen().contains("3 of 5 covered") and Fs.files.is_empty()
   ann.walk_to(4)
+  expect ann.status() == "Covered in 4 choices. It can be done in 3. {saved}"
   expect saved_choices("The border") == 4
   ann.walk_to(5)
+  expect ann.status() == "Covered in 5 choices. It can be done in 3. {plain}"
   ann.press("q")
   expect saved_choices("The border") == 4 and ann.screen().contains("Quit anyway?")
-  ann.press("nuq")
+  expect ann.status_after("nu") == "Covered in 4 choices. It can be done in 3. {plain}"
+  ann.press("q")
   expect ann.session.has_quit()
 }
 
@@ -73,11 +81,10 @@ test "with the win's file gone, neither a choice on top nor an undo back to it w
   io.remove("gardens/First flower.json")
   expect ann.status_after("\r").starts_with("Covered in 3") and Fs.files.is_empty()
   if each(false, true) { ann.press("\r") } else { _ = ann.status_after("\r") }
-  expect ann.status_after("uu").starts_with("Covered in 2") and Fs.files.is_empty()
+  expect ann.status_after("uu") == "{at_par} {plain}" and Fs.files.is_empty()
 
   // Laying the winning choice again does.
-  _ = ann.status_after("u\r")
-  expect saved_choices("First flower") == 2
+  expect ann.status_after("u\r") == "{at_par} {saved}" and saved_choices("First flower") == 2
 }
 
 test "a preview that wins isn't saved, and the win leaves an earlier save as it was" {
@@ -137,7 +144,7 @@ test "opening a win writes nothing, though its last choice grows in the garden" 
   io.remove("gardens/First flower.json")
 
   var bo = player_who_opened(0)
-  expect bo.status().starts_with("Covered in 2 choices.") and saved_names() == ["rose"]
+  expect bo.status() == "{at_par} {plain}" and saved_names() == ["rose"]
 }
 
 test "neither a dead end nor a free garden is saved" {
@@ -156,7 +163,7 @@ test "a win never replaces what has its name, without a yes" {
   }
 
   before = io.read("gardens/First flower.json")
-  _ = ann.win_first_flower()
+  expect ann.win_first_flower() == "{at_par} {not_saved}"
   expect ann.game.dialog is none and io.read("gardens/First flower.json") == before
   ann.press("q")
   expect ann.screen().contains("Quit anyway?") and saved_names() == ["First flower"]
@@ -167,7 +174,34 @@ test "a win never replaces what has its name, without a yes" {
 test "a win that its file already holds counts as saved" {
   var ann = Player.new(), bo = Player.new()
   _ = ann.win_first_flower()
-  _ = bo.win_first_flower()
+  expect bo.win_first_flower() == "{at_par} {saved}"
   bo.press("q")
   expect bo.session.has_quit() and saved_names() == ["First flower"]
+}
+
+test "a win that can't be written says so, and is unsaved" {
+  match each("the folder is a file", "full", "denied") {
+    "the folder is a file" => Fs.files["gardens"] = []
+    "full" => Fs.free_bytes = 0
+    else => Fs.denied.push("gardens")
+  }
+
+  var ann = Player.new()
+  expect ann.win_first_flower() == "{at_par} {not_saved}" and ann.game.dialog is none
+  ann.press("q")
+  expect ann.screen().contains("Quit anyway?") and not Fs.files.has("gardens/First flower.json")
+}
+
+test "either ending lasts until the patch next changes" {
+  is_full = each(false, true)
+  if is_full { Fs.free_bytes = 0 }
+  var ann = Player.new()
+  verdict = ann.win_first_flower()
+  expect verdict.ends_with(if is_full { not_saved } else { saved })
+  Fs.free_bytes = 1_000_000
+  for keys in [right, " ", "p", "h", "f", "+", "?\r", "s2\r\r"] {
+    expect ann.status_after(keys) == verdict
+  }
+
+  expect ann.status_after(each("\ru", "o\r")) == "{at_par} {plain}"
 }

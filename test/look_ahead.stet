@@ -33,7 +33,8 @@ fn hint_on_the_whole_lawn() {
     window.press("\rf", if number == 5 { "Covered in 5 choices" } else { "Choice {number} forced" })
   }
 
-  window.quit("qy")
+  window.wait_for("Saved. Press c for another.")
+  window.quit("q")
 }
 
 fn hint_in_a_large_patch() {
