@@ -40,6 +40,31 @@ test "a saved patch outlives the program" with scenarios {
   })
 }
 
+test "a win is kept without asking, unless the folder is an ordinary file" with scenarios {
+  scenarios.run(main.main, autostart: false, () => {
+    is_blocked = each(false, true)
+    if is_blocked { scenarios.write_file("beds", "notes") }
+    first = start_command("beds", has_terminal: true)
+    press(first, "c\r \r", "Choice 1 forced 2 tiles. ")
+    verdict = "Covered in 2 choices. Nobody could do it in fewer!"
+    if is_blocked {
+      press(first, "\r", "{verdict} Not saved. Press s to save.")
+      press(first, "q", "Quit anyway?")
+      expect scenarios.read_file("beds") == "notes"
+      return
+    }
+
+    press(first, "\r", "{verdict} Saved. Press c for another.")
+    first.type_text("q")
+    expect first.wait_for_exit(1s) == 0
+
+    second = start_command("beds", has_terminal: true)
+    press(second, "o", "Open a patch")
+    press(second, "\r", "{verdict} Press c for another.")
+    expect screen(second).contains("2 choices, 13 tiles")
+  })
+}
+
 test "Ctrl-C asks about an unsaved patch, and a second one ends the program" with scenarios {
   scenarios.run(main.main, autostart: false, () => {
     program = start_walk(3)

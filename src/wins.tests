@@ -1,10 +1,13 @@
 // Wins are saved without asking, and nothing else is.
 import io
+import sim
 import system { FakeDisk }
+import tasks
 import ./challenge { Challenge }
 import ./helpers { dead_end }
 import ./menus
 import ./player { Player, down, right }
+import ./record { Record }
 import ./shelf
 
 with Fs, Disk, FileInfo, FileControl = FakeDisk.new()
@@ -204,4 +207,104 @@ test "either ending lasts until the patch next changes" {
   }
 
   expect ann.status_after(each("\ru", "o\r")) == "{at_par} {plain}"
+}
+
+fn Player.record(self) -> Record { Record.of(@game.app.garden, @game.app.challenge) }
+
+// She has just laid the choice that will win First flower, at par or one over it.
+fn player_about_to_win(is_at_par: Bool) -> Player {
+  var ann = player_in(:first_flower)
+  _ = ann.status_after(" \r")
+  if not is_at_par { _ = ann.status_after(" \r") }
+  ann.press("\r")
+  ann
+}
+
+test "whatever fails, a win that's called saved outlasts a power cut, and none is left in part" {
+  ann = player_about_to_win(true)
+  verdict = simulate(() => sim.with_crashes(() => {
+    var bo = copy ann
+    bo.status_after("")
+  }))
+
+  Disk.restart(Sim.below(9))
+  if verdict == "{at_par} {saved}" or not saved_names().is_empty() {
+    expect saved_names() == ["First flower"]
+      and shelf.load("gardens", "First flower") == ann.record()
+  }
+
+  expect verdict == "{at_par} {saved}" or verdict == "{at_par} {not_saved}"
+}
+
+test "when three players win at once, each is told truly whether the file has her win" {
+  players = [player_about_to_win(true), player_about_to_win(false), player_about_to_win(true)]
+  simulate(only: [], () => {
+    verdicts = tasks.map(players, player => {
+      var ann = copy player
+      ann.status_after("")
+    })
+
+    kept = shelf.load("gardens", "First flower")
+    expect players.any(ann => ann.record() == kept)
+    for index, ann in players {
+      expect verdicts[index].ends_with(if ann.record() == kept { saved } else { not_saved })
+    }
+  })
+}
+
+type Step = lay(is_flipped: Bool) | lay_and_undo | undo | open | delete | fill_disk(Bool)
+
+// Takes the steps in First flower, and checks each against the ticket's rules.
+fn follow(steps: [Step]) {
+  var ann = player_in(:first_flower), file: Record? = none, ending = plain, is_full = false
+  _ = ann.status_after(" \r")
+  for step in steps {
+    was_won = ann.status().starts_with("Covered in")
+    can_lay = ann.game.app.garden.turns.size < 3
+    match step {
+      :lay(is_flipped) => if can_lay {
+        is_won = ann.status_after(if is_flipped { " \r" } else { "\r" }).starts_with("Covered in")
+        ending = plain
+        if is_won and not was_won {
+          if file is none and not is_full { file = ann.record() }
+          ending = if file == ann.record() { saved } else { not_saved }
+        }
+      }
+      :lay_and_undo => if can_lay {
+        ann.press("\ru")
+        ending = plain
+      }
+      :undo => {
+        ann.press("u")
+        ending = plain
+      }
+      :open => if file is not none {
+        ann.press("o\ry")
+        ending = plain
+      }
+      :delete => {
+        io.remove("gardens/First flower.json")
+        file = none
+      }
+      :fill_disk(fills) => {
+        is_full = fills
+        Fs.free_bytes = if fills { 0 } else { 1_000_000 }
+      }
+    }
+
+    line = ann.status_after("")
+    if line.starts_with("Covered in") {
+      expect line.ends_with("! {ending}") or line.ends_with("2. {ending}")
+    }
+
+    expect saved_names().map(name => shelf.load("gardens", name))
+      == if file is some(kept) { [kept] } else { [] }
+  }
+}
+
+test "whatever she does, just the choices that win are saved, and the verdict says so" (
+  steps: List<Step>,
+) {
+  set_time_limit(120s)
+  follow(steps.first_items(20))
 }
