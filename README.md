@@ -34,6 +34,10 @@ again.
 With the preview on, the tiles that the offered one would force show in gray, up to 20,000 of them.
 The status line counts them, and says if they'd win or meet a dead end. Hints don't count against par.
 
+The choice that wins a challenge is saved for you, under the challenge's title, and the verdict says
+"Saved." If another patch has that name, or the file can't be written, it says "Not saved.", and `s`
+lets you pick a name or replace the other patch.
+
 Growth pauses after each million tiles, and so does opening a saved patch. Enter carries on.
 
 ## What's proved
@@ -63,6 +67,13 @@ eight corners of a Penrose floor. src/rules.stet says that on a plain list of ti
   say of the file, is only tested.
 - Saving marks a patch as saved only once its challenge and choices have been written to a file, and
   what was written reads back unchanged. That a name leads to the right file is only tested.
+- Apart from the dialogs for saving, only a win is ever written, under its challenge's title, and it
+  replaces no file. It's tried once the tiles settle, for each choice that you lay and that wins, and
+  any dialog stays open. It's never tried for a choice on top of a win, after an undo, or for an
+  opened patch's last choice.
+- A win is marked as saved only if it has just been written to its file, or read from there. That mark,
+  or the one for a failure, stays just until the next choice or undo in that garden. That the verdict's
+  words follow the mark is only tested.
 - A patch that's growing back makes the saved choices in order, and no others. It refuses a choice
   only if that isn't on the rim, and takes the present patch's place only once it has made them all.
 - It never grows past its next pause. Carrying on moves a pause by one interval, and only once it's
@@ -95,14 +106,16 @@ These proofs are about calls that return, so they don't rule out a panic.
 - The rim is in walking order.
 - A saved patch grows back tile for tile, a crash while saving leaves the old file or the new one,
   and no patch is discarded or replaced without a yes.
+- A win that's called saved outlasts a power cut. When several windows win at once, one file is
+  written, and each is told truly whether it has their win.
 - Each par can be reached, and no shorter sequence of choices wins. Every one of those is tried.
 - Hints are compared with a search that takes no shortcuts, at every patch that's short of par, with
   the cursor at a sample of places. That covers which choice is offered, how many are to go or to be
   undone, and how long it takes. The gate does this for all but The whole lawn. Hints at par and beyond
   it are tested by examples.
 - The screen and the keys. The picture is read back for each tile's fill, outline, arrows and number,
-  and for the preview's gray tiles, and the heading for its count of flowers. At 80 by 24, the key
-  lines and the help name every key of the garden.
+  and for the preview's gray tiles and the flowers among them, and the heading for its count of
+  flowers. At 80 by 24, the key lines and the help name every key of the garden.
 - Ten choices in a row have different colors, and none is gray, in full color and with 256. Every
   pair is tried.
 - The legend has room for every count below a billion, at 80 by 24.

@@ -61,12 +61,34 @@ pub type App {
       and @garden.rim().get(@cursor) == ahead.choice.edge
       and @shape == ahead.choice.shape
   }
+  // What's said of saving a win is about this very patch.
+  claim if @keeping is some(:saved | :not_saved) {
+    @challenge is some(challenge) and challenge.is_won(@garden)
+  }
+  claim every method except [note_win] {
+    if @keeping is some(:saved | :not_saved) {
+      @keeping == old @keeping and identical(@garden, old @garden) and @challenge == old @challenge
+    }
+  }
+  // A win is awaited just after a choice that's laid on a patch that hasn't won. Only another
+  // choice or an undo ends that, or what's said of saving it.
+  claim every method except [note_win] {
+    if @garden.turns == old @garden.turns {
+      @keeping == old @keeping
+    } else if @garden.turns.size > old @garden.turns.size and not (old self).is_won() {
+      @keeping is some(:awaited)
+    } else {
+      @keeping is none
+    }
+  }
 
 pub fn App.new(
   challenge: Challenge? = none,
   take garden: Garden = Garden.new(),
   is_preview_on: Bool = false,
 ) -> App {
+  claim result.keeping is none
+
   var app = App { garden, challenge, is_preview_on, bounds: Bounds.around(origin.spot()) }
   app.measure_bounds()
   app.allow_more_growth()
@@ -75,12 +97,18 @@ pub fn App.new(
 
 pub fn App.flowers(self) -> List<Point> { @challenge?.flowers() else [] }
 
-pub fn App.is_won(self) -> Bool { @challenge is some(challenge) and challenge.is_won(@garden) }
+pub fn App.is_won(self) -> Bool {
+  claim result == any challenge: Challenge { @challenge == challenge and challenge.is_won(@garden) }
+
+  @challenge is some(challenge) and challenge.is_won(@garden)
+}
 
 // The player's choice has just won, and there has been no attempt to save it.
 pub fn App.has_new_win(self) -> Bool { @keeping is some(:awaited) and @is_won() }
 
 pub fn App.note_win(edit self, is_saved: Bool) {
+  proved require @has_new_win()
+
   @keeping = if is_saved { :saved } else { :not_saved }
 }
 

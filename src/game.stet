@@ -167,10 +167,36 @@ fn Game.note_saved(edit self, name: Str) {
 
 // Lays the next few forced tiles, and saves the patch if they settle into a new win.
 pub fn Game.tick(edit self) {
-  @app.tick()
-  challenge = @app.challenge else return
-  if not @app.has_new_win() { return }
+  // No new win is passed over, and any dialog stays open.
+  claim if (old self).app.keeping is some(:awaited) and @app.is_won() { shelf.save_new called }
+  claim @dialog == old @dialog
 
+  @app.tick()
+  if @app.has_new_win() { @keep_win() }
+}
+
+// The record is of the patch on the screen, which has won the challenge with this title.
+spec fn Game.is_win_named(self, name: Str, record: Record) -> Bool {
+  @app.challenge is some(challenge)
+    and challenge.is_won(@app.garden)
+    and name == challenge.title
+    and record.describes(@app.garden, challenge)
+}
+
+fn Game.keep_win(edit self) {
+  proved require @app.has_new_win()
+  claim before shelf.save_new(_, name, record) { (old self).is_win_named(name, record) }
+
+  // A win counts as saved just when its file has it.
+  claim if @app.keeping is some(:saved) {
+    @is_saved() and any shelf.save_unless_taken(_, name, record) returned true {
+      @is_win_named(name, record) and @saved?.name == name
+    }
+  } else {
+    @app.keeping is some(:not_saved) and @saved == old @saved and shelf.save_new never returned _
+  }
+
+  challenge = @app.challenge else panic("only a challenge is won")
   record = @record()
   is_saved = shelf.save_unless_taken(@folder, challenge.title, record) catch _ { false }
   if is_saved { @saved = Saved { name: challenge.title, record } }
@@ -221,6 +247,9 @@ pub fn Game.continue_opening(edit self) {
 
   // The present patch gives way only if it's safe to leave even now, or the player has said yes.
   claim identical(@app, old @app) or (old @opening)?.is_confirmed == true or (old self).is_safe()
+
+  // An opened patch's last choice isn't a new win.
+  claim identical(@app, old @app) or @app.keeping is none
 
   var opening = @opening.take() else return
   opening.replay.advance(max_tiles_per_tick) catch IllegalChoice(illegal) {

@@ -6,6 +6,7 @@ import io
 import screen_io { ScreenIo }
 import terminal
 import extra/term_ui as ui
+import ./app { App }
 import ./game { Game }
 import ./menus
 
@@ -13,6 +14,11 @@ import ./menus
 // patch can skip the check for one.
 claim never uses files except [files.read, io.make_folders, io.save_new, menus.overwrite_dialog]
 claim never uses Game.perform except [Game.request, menus.discard_dialog]
+
+// Only a new win is saved unasked, or called saved, and no tiles settle without a look for one.
+claim never uses io.save_new except [menus.save_dialog, Game.keep_win]
+claim never uses App.note_win except [Game.keep_win]
+claim never uses App.tick except [Game.tick]
 
 // Grows a floor of Penrose tiles, one choice at a time.
 data Options {

@@ -31,6 +31,11 @@ pub fn save_new(folder: Path, name: Str, record: Record) {
 
 // Returns whether the file now holds the record, which it may have done already.
 pub fn save_unless_taken(folder: Path, name: Str, record: Record) -> Bool {
+  claim if succeeds and result {
+    (any save_new(_, written, saved) returned _ { written == name and saved == record })
+      or any load(_, loaded) returned found { loaded == name and found == record }
+  }
+
   {
     save_new(folder, name, record)
     true
