@@ -1,4 +1,4 @@
-// Previews and hints at their largest, in the built program.
+// Previews, hints and the last challenge's wins, at their largest, in the built program.
 import ./window { Window }
 
 const up = "\x1b[A"
@@ -42,6 +42,9 @@ fn hint_in_a_large_patch() {
   window.press("c{down.repeat(6)}\r", "The whole lawn: 0 of 10")
   window.walk(8)
   window.press("{up}{up}\r", "Covered in 9 choices")
+
+  // The win at par already has this one's name.
+  window.wait_for("Not saved. Press s to save.")
   window.press("{up}{up}\r", "Covered in 10 choices")
   expect_hint(edit window, "Hint: undo 8 choices to reach par.")
   window.quit("qy")
