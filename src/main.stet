@@ -12,7 +12,14 @@ import ./menus
 
 // Only the question about a name that's taken can replace a file, and only the one about an unsaved
 // patch can skip the check for one.
-claim never uses files except [files.read, io.make_folders, io.save_new, menus.overwrite_dialog]
+claim never uses files except [
+  files.read,
+  io.make_folders,
+  io.save_new,
+  io.sync,
+  menus.overwrite_dialog,
+]
+
 claim never uses Game.perform except [Game.request, menus.discard_dialog]
 
 // Only a new win is saved unasked, or called saved, and no tiles settle without a look for one.

@@ -40,7 +40,11 @@ pub fn save_unless_taken(folder: Path, name: Str, record: Record) -> Bool {
     save_new(folder, name, record)
     true
   } catch io.Error { reason: :exists, .. } {
-    load(folder, name) == record
+    if load(folder, name) != record { return false }
+
+    // Whoever wrote it may have been stopped before its name had reached the disk.
+    io.sync(folder)
+    true
   }
 }
 

@@ -3,7 +3,9 @@ import io
 import sim
 import system { FakeDisk }
 import tasks
+import ./app { App, Keeping }
 import ./challenge { Challenge }
+import ./game { Game }
 import ./helpers { dead_end }
 import ./menus
 import ./player { Player, down, right }
@@ -209,45 +211,49 @@ test "either ending lasts until the patch next changes" {
   expect ann.status_after(each("\ru", "o\r")) == "{at_par} {plain}"
 }
 
-fn Player.record(self) -> Record { Record.of(@game.app.garden, @game.app.challenge) }
+fn record_of(game: Game) -> Record { Record.of(game.app.garden, game.app.challenge) }
 
-// She has just laid the choice that will win First flower, at par or one over it.
-fn player_about_to_win(is_at_par: Bool) -> Player {
-  var ann = player_in(:first_flower)
-  _ = ann.status_after(" \r")
-  if not is_at_par { _ = ann.status_after(" \r") }
-  ann.press("\r")
-  ann
+// First flower is won, at par or one over it, and the game's next tick will save that. It has no
+// screen, so that a simulation can afford many more runs.
+fn game_with_new_win(is_at_par: Bool) -> Game {
+  var game = Game.new("gardens")
+  game.app = App.new(:first_flower)
+  for number in 1..=if is_at_par { 2 } else { 3 } {
+    if number == 1 or (number == 2 and not is_at_par) { game.app.flip_shape() }
+    game.app.proceed()
+    game.app.hurry()
+    game.app.tick()
+  }
+
+  game
+}
+
+fn keeping_after_tick(take game: Game) -> Keeping? {
+  game.tick()
+  game.app.keeping
 }
 
 test "whatever fails, a win that's called saved outlasts a power cut, and none is left in part" {
-  ann = player_about_to_win(true)
-  verdict = simulate(() => sim.with_crashes(() => {
-    var bo = copy ann
-    bo.status_after("")
-  }))
+  game = game_with_new_win(true)
+  keeping = simulate(() => sim.with_crashes(() => keeping_after_tick(game)))
+  expect keeping is some(:saved | :not_saved)
 
   Disk.restart(Sim.below(9))
-  if verdict == "{at_par} {saved}" or not saved_names().is_empty() {
+  if keeping is some(:saved) or not saved_names().is_empty() {
     expect saved_names() == ["First flower"]
-      and shelf.load("gardens", "First flower") == ann.record()
+    expect shelf.load("gardens", "First flower") == record_of(game)
   }
-
-  expect verdict == "{at_par} {saved}" or verdict == "{at_par} {not_saved}"
 }
 
 test "when three players win at once, each is told truly whether the file has her win" {
-  players = [player_about_to_win(true), player_about_to_win(false), player_about_to_win(true)]
+  games = [game_with_new_win(true), game_with_new_win(false), game_with_new_win(true)]
   simulate(only: [], () => {
-    verdicts = tasks.map(players, player => {
-      var ann = copy player
-      ann.status_after("")
-    })
-
+    keepings = tasks.map(games, game => keeping_after_tick(game))
     kept = shelf.load("gardens", "First flower")
-    expect players.any(ann => ann.record() == kept)
-    for index, ann in players {
-      expect verdicts[index].ends_with(if ann.record() == kept { saved } else { not_saved })
+    expect games.any(game => record_of(game) == kept)
+    for index, game in games {
+      expected: Keeping = if record_of(game) == kept { :saved } else { :not_saved }
+      expect keepings[index] == expected
     }
   })
 }
@@ -266,8 +272,8 @@ fn follow(steps: [Step]) {
         is_won = ann.status_after(if is_flipped { " \r" } else { "\r" }).starts_with("Covered in")
         ending = plain
         if is_won and not was_won {
-          if file is none and not is_full { file = ann.record() }
-          ending = if file == ann.record() { saved } else { not_saved }
+          if file is none and not is_full { file = record_of(ann.game) }
+          ending = if file == record_of(ann.game) { saved } else { not_saved }
         }
       }
       :lay_and_undo => if can_lay {
