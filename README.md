@@ -42,57 +42,63 @@ Growth pauses after each million tiles, and so does opening a saved patch. Enter
 
 ## What's proved
 A tile is *legal* if it overlaps no other, and each of its corners can still be closed as one of the
-eight corners of a Penrose floor. src/rules.stet says that on a plain list of tiles.
+eight corners of a Penrose floor. src/rules.stet says that on a plain list of tiles. A *gap* is an edge
+with a tile on just one side, and the *rim* is the edges that the cursor walks.
 
+The proofs stop short of the keys and the screen. So it's only tested that each key does its job,
+that a question waits for your yes, and that the pictures and the words, such as "Saved.", are right.
+Nor do the proofs rule out a crash.
+
+### Tiles
 - Corners are exact. A tile's sides join up, and a tile that's laid across an edge has exactly that
-  edge's corners and its arrow. The sides' lengths and angles are only tested.
+  edge's corners and its arrow.
 - No two tiles overlap, and tiles that share an edge have the same arrow on it, after any choices,
-  growth and undos. The test of whether two given tiles overlap is only tested.
-- The quick check of a tile passes it just when it's legal, so it refuses nothing more. The indexes
-  that it uses always agree with the list of tiles.
-- An edge has just one possible tile of each shape. Growth lays a tile only in a gap where it's legal
-  and the other shape isn't. The list of the eight corners is only tested.
+  growth and undos.
+- The game finds that a tile fits just when it's legal.
+- Each shape can lie along an edge in just one way. A tile is forced only in a gap where it's legal and
+  the other shape isn't.
 - Once the tiles settle, the rim has every gap and nothing else, and both shapes are legal in each.
-  So no forced gap is left, and no tile that's offered on the rim is illegal. A dead end is a gap
-  where neither shape is legal. It isn't proved that growth ends.
-- A choice adds its one tile, growth only adds tiles after it, and undo cuts the list of tiles back to
-  precisely what it was before that choice. Each tile is traced to the choice that brought it.
-- A challenge is won just when the tiles have settled and each flower is on one of them. The test of
-  whether a given tile covers a point is only tested.
-- A request to quit, start a challenge or open a patch only brings up a question, unless the garden
-  is empty or its file has just been read, and has its very challenge and choices. So does Ctrl-C,
-  unless "Quit anyway?" is already showing. Without a yes, an opening checks that again before it takes
-  the patch's place. A new garden starts unsaved. Only the dialog about a name that's taken can
-  replace a file. That the keys make these requests, that the dialogs wait for a yes, and what they
-  say of the file, is only tested.
-- Saving marks a patch as saved only once its challenge and choices have been written to a file, and
-  what was written reads back unchanged. That a name leads to the right file is only tested.
-- Apart from the dialogs for saving, only a win is ever written, under its challenge's title, and it
-  replaces no file. It's tried once the tiles settle, for each choice that you lay and that wins, and
-  any dialog stays open. It's never tried for a choice on top of a win, after an undo, or for an
-  opened patch's last choice.
-- A win is marked as saved only if it has just been written to its file, or read from there. That mark,
-  or the one for a failure, stays just until the next choice or undo in that garden. That the verdict's
-  words follow the mark is only tested.
-- A patch that's growing back makes the saved choices in order, and no others. It refuses a choice
-  only if that isn't on the rim, and takes the present patch's place only once it has made them all.
-- It never grows past its next pause. Carrying on moves a pause by one interval, and only once it's
-  been reached. Giving up changes nothing else. That the interval is a million tiles, and that only
-  Enter carries on, is only tested.
-- A finished preview has exactly the tiles that its choice then brings, in the same order, and it
-  foresees a dead end just when there is one, at the same gap. If it stops at its limit, it has the
-  first of those tiles, and there are more. The preview that's kept is always of the present patch,
-  cursor and shape. How it's drawn and worded, its count of flowers, and that the limit is 20,000, is
-  only tested.
-- Turning the preview on or off, working it out, asking for a hint and searching for one all leave the
-  patch and its choices as they were. `f` changes only the pace of growth. That the keys do just these
-  things is only tested.
-- The search gives a hint only once it has won within par, in a garden of its own. That win starts with
-  your choices and then the hinted one, or with the choices that would be left after the undos. That it
-  always finds a win, never has you undo more than you must, and moves the cursor to the hinted
-  choice, is only tested.
+  So no forced gap is left, and you're never offered an illegal tile. A dead end is a gap where neither
+  shape is legal. It isn't proved that growth ends, and its pauses are only tested.
+- A choice adds its one tile, and growth only adds more. Undo leaves precisely the tiles that were
+  there before that choice. Each tile is traced to the choice that brought it.
+- A challenge is won just when the tiles have settled and each flower is on one of them.
 
-These proofs are about calls that return, so they don't rule out a panic.
+These rest on geometry that's only tested: the sides' lengths and angles, whether two given tiles
+overlap, whether a tile covers a point, and the list of the eight corners.
+
+### Saving, leaving and opening
+- You're asked before you quit, start a challenge or open a patch, unless the garden is empty or its
+  file has just been read, and holds this very challenge and these choices. Ctrl-C asks too, unless
+  "Quit anyway?" is already showing. Closing the terminal, or any other signal, never asks.
+- An opening checks that again at its end, unless you had said yes. That it remembers rightly whether
+  you had is only tested.
+- A new garden starts unsaved. Saving makes it count as saved only once its challenge and choices have
+  been written, and what was written reads back unchanged.
+- Only the question about a name that's taken can replace a file.
+- Nothing but a win is saved without your asking, and it's saved under its challenge's title. The game
+  tries that for each choice that you lay and that wins, once its tiles settle, and any dialog stays
+  open. It never tries for a choice on top of a win, after an undo, or for an opened patch's last choice.
+- A win is called saved only if it has just been written to its file, or found there. It's then called
+  saved, or not saved, until your next choice or undo, whatever happens to the file meanwhile.
+- Opening makes the saved choices in order, and no others. It refuses a choice only if that isn't on
+  the rim, and takes the present patch's place only once it has made them all.
+- An opening never grows past its next pause, and carrying on takes it only as far as the one after.
+  Giving up changes nothing else. That the pauses are a million tiles apart is only tested.
+
+In all of these, it's only tested that a name leads to the right file.
+
+### Previews and hints
+- A finished preview has exactly the tiles that its choice then brings, in the same order. It foresees
+  a dead end just when there is one, at the same gap. If it stops at its limit, it has the first of
+  those tiles, and there are more.
+- The preview is always of the present patch, cursor and shape. Its count of flowers, whether it says
+  "and win", and that its limit is 20,000 are only tested.
+- Previews and hints never change your patch or its choices, and hurrying changes only the pace of growth.
+- The search for a hint answers only once it has played out a win within par. That win starts with the
+  choices that it was given and then the hinted one, or with those that would be left after the undos.
+  The rest is only tested: that it's given your present choices, always finds a win, and never has you
+  undo more than you must, and that the cursor moves to the hinted choice.
 
 ## What's checked as it runs
 - Each tile is on the floor, which ends some 10¹⁰ edges away. No patch that fits in memory gets there.
