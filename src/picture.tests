@@ -4,7 +4,7 @@ import extra/tui { Style }
 import ./camera { Bounds }
 import ./helpers { Move, among_256, choice_for, dead_end, is_colorful, is_gray, play, preview_of }
 import ./plane { origin }
-import ./player { Player }
+import ./player { Player, left, right }
 import ./tile { Corner }
 
 // `owners` has the choice that brought each tile, as noted while the choices were made.
@@ -313,6 +313,9 @@ test "an uncovered flower is on the soil's color in place of gray, and otherwise
   expect seen.has(light_gray) and seen.has(medium_gray) and seen.has(soil) and seen.size > 3
 }
 
+const uncovered_style = Style { color: pink, background: soil, bold: true }
+const covered_style = Style { color: white, background: rose, bold: true }
+
 // The flowers in the main picture that have this symbol.
 fn flower_styles(edit ann: Player, symbol: Str) -> List<Style> {
   ann.frame()
@@ -327,8 +330,36 @@ test "on The whole lawn, the flowers among the last preview's blocks are on the 
   ann.start(:whole_lawn)
   for keys in ["h", "\r", "h", "\r", "h", "\r", "h", "\r", "h"] { _ = ann.status_after(keys) }
   expect ann.status_after("p") == "This thin tile would force 5,344 tiles and win."
-  expect flower_styles(edit ann, "❀")
-    == List.filled(8, Style { color: pink, background: soil, bold: true })
-  expect flower_styles(edit ann, "✿")
-    == List.filled(2, Style { color: white, background: rose, bold: true })
+  expect flower_styles(edit ann, "❀") == List.filled(8, uncovered_style)
+  expect flower_styles(edit ann, "✿") == List.filled(2, covered_style)
+}
+
+test "Heart's last flower is on the soil's color, beside the eighth choice's pink tiles" {
+  var ann = Player.new()
+  ann.start(:heart)
+  moves: List<Text> = [
+    "",
+    right,
+    right,
+    left.repeat(3),
+    "{left.repeat(5)} ",
+    left.repeat(13),
+    right.repeat(9),
+    "{left.repeat(3)} ",
+  ]
+  for keys in moves { _ = ann.status_after("{keys}\r") }
+  expect ann.screen().contains("9 of 10 covered") and ann.screen().contains("8 choices, 447 tiles")
+  expect ann.screen().lines()[11].char_list()[43] == '❀'
+  expect flower_styles(edit ann, "❀") == [uncovered_style]
+  expect flower_styles(edit ann, "✿") == List.filled(9, covered_style)
+  expect among_256(uncovered_style.color) != among_256(uncovered_style.background)
+}
+
+test "Fairy ring's flowers are on the soil's color, beside the third choice's coral tiles" {
+  var ann = Player.new()
+  ann.start(:fairy_ring)
+  for edges in [0, 7, 2] { _ = ann.status_after("{right.repeat(edges)}\r") }
+  expect ann.screen().contains("0 of 10 covered") and ann.screen().contains("3 choices, 31 tiles")
+  expect ann.screen().lines()[13].char_list()[39] == '❀'
+  expect flower_styles(edit ann, "❀") == List.filled(10, uncovered_style)
 }
