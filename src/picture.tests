@@ -3,7 +3,7 @@ import math
 import extra/tui { Style }
 import ./camera { Bounds }
 import ./helpers { Move, among_256, choice_for, dead_end, is_colorful, is_gray, play, preview_of }
-import ./plane { origin }
+import ./plane { Golden, origin }
 import ./player { Player, left, right }
 import ./tile { Corner }
 
@@ -315,6 +315,63 @@ test "an uncovered flower is on the soil's color in place of gray, and otherwise
 
 const uncovered_style = Style { color: pink, background: soil, bold: true }
 const covered_style = Style { color: white, background: rose, bold: true }
+
+// The cell shows part of the offered tile, or of a ✗.
+fn Look.may_hide_flower(self) -> Bool {
+  is_white_arrow = @symbol is '←'..='⇙' and @style.color == white
+  @symbol == '◆' or is_white_arrow or [red, dark_gray].has(@style.background)
+}
+
+fn Photo.cell_of(self, flower: Point) -> (F64, F64) {
+  (column, row) = @camera.locate(flower.spot())
+  (column.floor(), row.floor())
+}
+
+fn Photo.has_in_sight(self, flower: Point) -> Bool {
+  (column, row) = @cell_of(flower)
+  0.0 <= column < F64(@camera.columns) and 0.0 <= row < F64(@camera.rows)
+}
+
+// At the smallest scales, several flowers share a cell.
+fn expect_flowers(garden: Garden, offer: Move, is_previewed: Bool, flowers: [Point]) {
+  pending: Choice? = if garden.rim().is_empty() { none } else { choice_for(garden, offer) }
+  ahead = if is_previewed { pending.map(choice => preview_of(garden, choice, 100)) } else { none }
+  uncovered = flowers.filter(flower => not garden.patch.tiles.any(laid => laid.covers(flower)))
+  for scale in [0.4, 0.9, 2.9, 3.0, 9.0] {
+    photo = photo_of(garden, scale, pending, ahead, flowers)
+    for flower in flowers.filter(flower => photo.has_in_sight(flower)) {
+      look = photo.at(flower.spot())
+      if look.may_hide_flower() { continue }
+      if uncovered.any(other => photo.cell_of(other) == photo.cell_of(flower)) {
+        expect look == Look { symbol: '❀', style: uncovered_style }
+      } else {
+        expect look == Look { symbol: '✿', style: covered_style }
+      }
+    }
+  }
+}
+
+type Near = Int where -12 <= it <= 12
+
+fn flower_at(east: Near, north: Near) -> Point {
+  Point { x: Golden { whole: east }, y: Golden { whole: north } }
+}
+
+test "whatever is under it, an uncovered flower is pink on soil, and a covered one white on rose" (
+  moves: List<Move>,
+  offer: Move,
+  is_previewed: Bool,
+  bed: List<(Near, Near)>,
+) {
+  flowers = bed.map(((east, north)) => flower_at(east, north))
+  expect_flowers(helpers.garden_after(moves, 40), offer, is_previewed, flowers)
+}
+
+test "so is each flower of a bed that's sown all over a patch, its preview and its dead end" {
+  flowers = List.filled_by(25 * 25, index => flower_at(index % 25 - 12, index / 25 - 12))
+  garden = plant(dead_end[..each(1..=4)]).garden
+  expect_flowers(garden, dead_end[3], each(false, true), flowers)
+}
 
 // The flowers in the main picture that have this symbol.
 fn flower_styles(edit ann: Player, symbol: Str) -> List<Style> {
