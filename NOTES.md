@@ -24,6 +24,7 @@
 13. Following the hints always wins at par, and they never have me undo more than I must.
 14. "Saved." shows only for a win that has been written to its file.
 15. Nothing but a win is ever saved without my asking.
+16. An uncovered flower is never drawn on anything but the soil's color.
 
 ## Other rules
 - A garden starts empty, and its first tile counts as a choice.
@@ -56,7 +57,8 @@
 - The preview starts off, stays as set through new gardens and openings, and isn't saved. Once the
   tiles have settled, both pictures show in gray what the offered tile would force. The heading, the
   legend, the flowers, wins, undo, saves and the question about an unsaved patch all ignore those tiles.
-- An uncovered flower that would be drawn on a preview's gray block is drawn on the soil's color.
+- An uncovered flower is pink, in both pictures and at any zoom. Only the offered tile or a ✗ is drawn
+  over it, so where it shares a cell with a covered flower, the uncovered one shows.
 - The preview's line counts the forced tiles, without the offered one. In a challenge it says how many
   flowers would be covered in all, or "and win", even over par. For a dead end it says only that, and
   the tiles up to the dead end show, with a gray ✗. That choice may still be laid.

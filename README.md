@@ -120,8 +120,10 @@ In all of these, it's only tested that a name leads to the right file.
   undone, and how long it takes. The gate does this for all but The whole lawn. Hints at par and beyond
   it are tested by examples.
 - The screen and the keys. The picture is read back for each tile's fill, outline, arrows and number,
-  and for the preview's gray tiles and the flowers among them, and the heading for its count of
-  flowers. At 80 by 24, the key lines and the help name every key of the garden.
+  and for the preview's gray tiles, and the heading for its count of flowers. At 80 by 24, the key
+  lines and the help name every key of the garden.
+- An uncovered flower is pink on the soil's color, whatever is under it. That's tried on random patches,
+  previews and beds, at five zooms.
 - Ten choices in a row have different colors, and none is gray, in full color and with 256. Every
   pair is tried.
 - The legend has room for every count below a billion, at 80 by 24.

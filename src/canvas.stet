@@ -75,12 +75,6 @@ pub fn Canvas.write(edit self, spot: Spot, text: Str, ink: Color, background: Co
   }
 }
 
-// The color that a symbol at this spot would be on, or none outside the picture.
-pub fn Canvas.background_at(self, spot: Spot) -> Color? {
-  (column, row) = @camera.locate(spot)
-  @cells[try @index_at(column, row)].top
-}
-
 pub fn Canvas.show(self, edit frame: Frame) {
   for index, cell in @cells {
     (symbol, style) = cell.look()

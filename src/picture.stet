@@ -73,17 +73,7 @@ pub fn draw(
     draw_outlines(edit canvas, garden)
   }
 
-  for flower in flowers {
-    if garden.patch.covers(flower) {
-      canvas.write(flower.spot(), "✿", white, background: rose)
-    } else {
-      // Pink hardly shows on a preview's blocks.
-      behind = canvas.background_at(flower.spot())
-      is_on_gray = behind == light_gray or behind == medium_gray
-      canvas.write(flower.spot(), "❀", pink, background: if is_on_gray { soil } else { none })
-    }
-  }
-
+  draw_flowers(edit canvas, garden.patch, flowers)
   if pending is some(choice) {
     offered = choice.edge.tile(choice.shape)
     if has_outlines {
@@ -138,6 +128,18 @@ fn draw_outlines(edit canvas: Canvas, garden: Garden) {
 
   for index, turn in garden.turns {
     canvas.write(tiles[turn.first_tile].center(), "{index + 1}", black, background: color_of(index))
+  }
+}
+
+// From a distance, flowers can share a cell. The uncovered ones go last, since the player is
+// looking for those.
+fn draw_flowers(edit canvas: Canvas, patch: Patch, flowers: [Point]) {
+  for flower in flowers {
+    if patch.covers(flower) { canvas.write(flower.spot(), "✿", white, background: rose) }
+  }
+
+  for flower in flowers {
+    if not patch.covers(flower) { canvas.write(flower.spot(), "❀", pink, background: soil) }
   }
 }
 

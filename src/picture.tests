@@ -294,7 +294,7 @@ test "at 120 by 40, the preview of the walk's fourth choice is in gray outlines"
   expect gray.size > 48 and gray.all(symbol => symbol is '⠁'..='⣿')
 }
 
-test "an uncovered flower is on the soil's color in place of gray, and otherwise on what's there" {
+test "an uncovered flower is on the soil's color, in place of a preview's gray or a tile's color" {
   garden = plant(dead_end[..2]).garden
   choice = choice_for(garden, Move { place: 3, shape: :thin })
   ahead = preview_of(garden, choice)
@@ -305,9 +305,8 @@ test "an uncovered flower is on the soil's color in place of gray, and otherwise
   for flower in flowers {
     look = photo.at(flower.spot())
     if look.symbol == '◆' { continue }
-    under = bare.at(flower.spot()).color_of_half("█▀")
-    expect look.symbol == '❀' and look.style.background == if is_gray(under) { soil } else { under }
-    seen.add(under)
+    expect look.symbol == '❀' and look.style.background == soil
+    seen.add(bare.at(flower.spot()).color_of_half("█▀"))
   }
 
   expect seen.has(light_gray) and seen.has(medium_gray) and seen.has(soil) and seen.size > 3
