@@ -39,6 +39,9 @@ fn Player.win_first_flower(edit self) -> Text {
   @status_after("\r")
 }
 
+// Types the name in place of the one that's offered, and presses Enter.
+fn Player.save_as(edit self, name: Str) { @press("s{"\x7f".repeat(12)}{name}\r") }
+
 // Runs the game again, and opens the patch that's in this row of the list.
 fn player_who_opened(row: Size) -> Player {
   var bo = Player.new()
@@ -144,7 +147,8 @@ test "any dialog stays as it is while a win is saved" {
 test "opening a win writes nothing, though its last choice grows in the garden" {
   var ann = Player.new()
   _ = ann.win_first_flower()
-  ann.press("s{"\x7f".repeat(12)}rose\r\rq")
+  ann.save_as("rose")
+  ann.press("\rq")
   expect ann.session.has_quit()
   io.remove("gardens/First flower.json")
 
@@ -209,6 +213,78 @@ test "either ending lasts until the patch next changes" {
   }
 
   expect ann.status_after(each("\ru", "o\r")) == "{at_par} {plain}"
+}
+
+// The border's file has her win in 4 choices, and she has just won in 3.
+fn player_with_better_win() -> Player {
+  var ann = player_in(:border)
+  ann.walk_to(4)
+  ann.press("uuuu")
+  ann.lay_hinted(3)
+  ann
+}
+
+// The border's file has a win in 3 choices, and she has just won in 4.
+fn player_with_worse_win() -> Player {
+  var ann = player_in(:border), bo = player_in(:border)
+  bo.lay_hinted(3)
+  ann.walk_to(4)
+  ann
+}
+
+test "a win is called saved once it has replaced another, and not if she backs out" {
+  var ann = player_with_better_win()
+  verdict = "Covered in 3 choices. Nobody could do it in fewer!"
+  expect ann.status() == "{verdict} {not_saved}"
+  ann.press("s\rn")
+  expect ann.status_after("\x1b") == "{verdict} {not_saved}" and saved_choices("The border") == 4
+  expect ann.status_after("s\ry\r") == "{verdict} {saved}" and saved_choices("The border") == 3
+  ann.press("q")
+  expect ann.session.has_quit()
+}
+
+test "a win is called saved once it's saved under another name, but an opened one never is" {
+  var ann = player_with_worse_win()
+  verdict = "Covered in 4 choices. It can be done in 3."
+  ann.press("sThe border\rn\x1b")
+  ann.save_as("rose")
+  expect ann.status_after("\r") == "{verdict} {saved}" and saved_choices("The border") == 3
+
+  expect ann.status_after("o{down}\r") == "{verdict} {plain}"
+  ann.save_as("lily")
+  expect ann.status_after("\r") == "{verdict} {plain}" and saved_choices("lily") == 4
+}
+
+test "a save in mid-growth counts, if its file still holds the win when the tiles settle" {
+  set_time_limit(120s)
+  var ann = player_in(:far_away)
+  ann.lay_hinted(2)
+  ann.press("sFar away\r\r")
+  ann.lay_hinted(1)
+  _ = ann.status_after("h")
+  ann.press("\r")
+  ann.save_as("rose")
+  ann.press("\r")
+  expect ann.game.app.is_growing() and saved_choices("rose") == 4
+
+  is_deleted = each(false, true)
+  if is_deleted { io.remove("gardens/rose.json") }
+  expect ann.status_after("").ends_with(if is_deleted { not_saved } else { saved })
+  expect ann.screen().contains("2,299 tiles") and saved_choices("Far away") == 2
+  ann.press("q")
+  expect ann.screen().contains("Quit anyway?") == is_deleted
+  expect ann.session.has_quit() == not is_deleted
+}
+
+test "a save that fails leaves the win called not saved" {
+  Fs.files["gardens"] = []
+  var ann = Player.new()
+  _ = ann.win_first_flower()
+  ann.save_as("rose")
+  expect ann.screen().contains("The patch wasn't saved")
+  expect ann.status_after("\r") == "{at_par} {not_saved}"
+  ann.press("q")
+  expect ann.screen().contains("Quit anyway?")
 }
 
 fn record_of(game: Game) -> Record { Record.of(game.app.garden, game.app.challenge) }
