@@ -119,6 +119,15 @@ pub fn Game.perform(edit self, action: Action, is_confirmed: Bool) {
   }
 }
 
+// Only a patch that has just been written turns "Not saved." into "Saved.", and it always does.
+spec fn Game.has_verdict_after_save(self, before: Game, is_written: Bool) -> Bool {
+  if is_written and before.app.keeping is some(:not_saved) {
+    @app.keeping is some(:saved)
+  } else {
+    @app.keeping == before.app.keeping
+  }
+}
+
 // Asks first if the name is taken, and leaves a bad one as it was typed, to be corrected.
 pub fn Game.save(edit self, typed: Str) {
   claim never uses files except [io.make_folders, io.save_new]
@@ -129,6 +138,8 @@ pub fn Game.save(edit self, typed: Str) {
     or (@is_saved() and any shelf.save_new(_, written, record) returned _ {
       written == typed.trim() and record.describes(@app.garden, @app.challenge)
     })
+
+  claim @has_verdict_after_save(old self, shelf.save_new returned _)
 
   name = typed.trim()
   shelf.save_new(@folder, name, @record()) catch e {
@@ -149,6 +160,8 @@ pub fn Game.overwrite(edit self, name: Str) {
     or (@is_saved() and any shelf.overwrite(_, written, record) returned _ {
       written == name and record.describes(@app.garden, @app.challenge)
     })
+
+  claim @has_verdict_after_save(old self, shelf.overwrite returned _)
 
   shelf.overwrite(@folder, name, @record()) catch e {
     @dialog = not_saved(e)

@@ -27,6 +27,10 @@ claim never uses io.save_new except [menus.save_dialog, Game.keep_win]
 claim never uses App.note_win except [Game.keep_win]
 claim never uses App.tick except [Game.tick]
 
+// No patch is written but by these, each of which claims what the verdict then says.
+claim never uses io.save_new except [Game.save, Game.keep_win]
+claim never uses io.save except [Game.overwrite]
+
 // Grows a floor of Penrose tiles, one choice at a time.
 data Options {
   folder: cli.File?,  // where patches are saved (default: gardens)

@@ -334,59 +334,135 @@ test "when three players win at once, each is told truly whether the file has he
   })
 }
 
-type Step = lay(is_flipped: Bool) | lay_and_undo | undo | open | delete | fill_disk(Bool)
+table Name  | title: Str {
+  challenge | "First flower"
+  rose      | "rose"
+  lily      | "lily"
+}
 
-// Takes the steps in First flower, and checks each against the ticket's rules.
+// These leave the patch as it is, so they can happen while its tiles grow.
+type Errand =
+  | save(Name, says_yes: Bool)
+  | fill_disk(Bool)
+  // These two happen in another window.
+  | delete(Name)
+  | replace(Name)
+
+type Step =
+  | lay(is_flipped: Bool, meanwhile: List<Errand>)
+  | lay_and_undo
+  | undo
+  | open
+  | run(Errand)
+
+// What the folder should hold, and how the verdict should end.
+data Model {
+  files: Map<Text, Record> = Map(),
+  // Those that this garden has been saved to or opened from.
+  own_files: List<Text> = [],
+  is_full: Bool = false,
+  ending: Text = plain,
+}
+
+fn Model.run(edit self, edit ann: Player, errand: Errand) {
+  match errand {
+    :save(name, says_yes) => {
+      ann.save_as(name.title)
+      is_taken = @files.has(name.title)
+      if is_taken and says_yes { ann.press("y") }
+      ann.press("\x1b")
+      if not @is_full and (says_yes or not is_taken) {
+        @files[name.title] = record_of(ann.game)
+        @own_files.push(name.title)
+        if @ending == not_saved { @ending = saved }
+      }
+    }
+    :fill_disk(fills) => @is_full = fills
+    :delete(name) => {
+      io.remove("gardens/{name.title}.json")
+      _ = @files.swap_remove(name.title)
+    }
+    :replace(name) => {
+      @files[name.title] = Record { challenge: :first_flower, choices: [] }
+      Fs.files["gardens/{name.title}.json"] = @files[name.title].encode().into_bytes()
+    }
+  }
+
+  Fs.free_bytes = if @is_full { 0 } else { 1_000_000 }
+}
+
+fn Model.win(edit self, win: Record) {
+  title = "First flower"
+  if not @files.has(title) and not @is_full { @files[title] = win }
+  if @files.get(title) == win { @own_files.push(title) }
+  @ending = if @own_files.any(name => @files.get(name) == win) { saved } else { not_saved }
+}
+
+// Takes the steps in First flower, and checks each against the model.
 fn follow(steps: [Step]) {
-  var ann = player_in(:first_flower), file: Record? = none, ending = plain, is_full = false
+  var ann = player_in(:first_flower), model = Model {}
   _ = ann.status_after(" \r")
   for step in steps {
     was_won = ann.status().starts_with("Covered in")
     can_lay = ann.game.app.garden.turns.size < 3
     match step {
-      :lay(is_flipped) => if can_lay {
-        is_won = ann.status_after(if is_flipped { " \r" } else { "\r" }).starts_with("Covered in")
-        ending = plain
-        if is_won and not was_won {
-          if file is none and not is_full { file = record_of(ann.game) }
-          ending = if file == record_of(ann.game) { saved } else { not_saved }
-        }
+      :lay(is_flipped, meanwhile) => if can_lay {
+        ann.press(if is_flipped { " \r" } else { "\r" })
+        model.ending = plain
+        for errand in meanwhile.first_items(4) { model.run(edit ann, errand) }
+        is_won = ann.status_after("").starts_with("Covered in")
+        if is_won and not was_won { model.win(record_of(ann.game)) }
       }
       :lay_and_undo => if can_lay {
         ann.press("\ru")
-        ending = plain
+        model.ending = plain
       }
       :undo => {
         ann.press("u")
-        ending = plain
+        model.ending = plain
       }
-      :open => if file is not none {
+      :open => if model.files.keys().min() is some(first) {
         ann.press("o\ry")
-        ending = plain
+        (model.ending, model.own_files) = (plain, [first])
       }
-      :delete => {
-        io.remove("gardens/First flower.json")
-        file = none
-      }
-      :fill_disk(fills) => {
-        is_full = fills
-        Fs.free_bytes = if fills { 0 } else { 1_000_000 }
-      }
+      :run(errand) => model.run(edit ann, errand)
     }
 
     line = ann.status_after("")
     if line.starts_with("Covered in") {
-      expect line.ends_with("! {ending}") or line.ends_with("2. {ending}")
+      expect line.ends_with("! {model.ending}") or line.ends_with("2. {model.ending}")
     }
 
-    expect saved_names().map(name => shelf.load("gardens", name))
-      == if file is some(kept) { [kept] } else { [] }
+    expect saved_names() == model.files.keys().sorted()
+    for name, record in model.files { expect shelf.load("gardens", name) == record }
   }
 }
 
-test "whatever she does, just the choices that win are saved, and the verdict says so" (
+test "whatever she does, just the choices that win are saved unasked, and the verdict is true" (
   steps: List<Step>,
 ) {
   set_time_limit(120s)
   follow(steps.first_items(20))
+}
+
+// Few generated runs get this far.
+test "whatever happens around a win whose title is taken, the verdict is true" {
+  set_time_limit(120s)
+  errands: List<Errand> = [
+    :save(:lily, false),
+    :save(:challenge, false),
+    :save(:challenge, true),
+    :fill_disk(true),
+    :delete(:rose),
+    :replace(:lily),
+  ]
+  others = [each(errands), each(errands)]
+  win: Step = :lay(false, [])
+  steps: List<Step> = match each("in mid-growth", "afterward", "before it's laid again") {
+    "in mid-growth" => [:lay(false, [:save(:rose, false), others[0], others[1]])]
+    "afterward" => [win, :run(others[0]), :run(others[1])]
+    else => [win, :run(:save(:rose, false)), :undo, :run(others[0]), :run(others[1]), win]
+  }
+
+  follow([Step.run(:replace(:challenge))] + steps)
 }
