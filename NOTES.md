@@ -1,11 +1,7 @@
 # Notes
 
 ## Open questions about the spec
-- Should a win ever replace an earlier one? "Keep my wins" saves it under the challenge's title, but
-  rule 6 says that no patch is replaced without asking. So if another patch has that name, even a
-  worse win, its file stays and the verdict ends "Not saved. Press s to save."
-- Should saving with `s` take "Not saved. Press s to save." away? The ticket says that it lasts until
-  the patch next changes, so it stays, though the patch is then saved and leaving asks nothing.
+None.
 
 ## Rules that must always hold
 1. Tile corners are exact, so the pattern never drifts.
@@ -22,7 +18,8 @@
 11. A finished preview shows exactly the tiles that Enter then brings.
 12. Looking ahead, by preview or hint, never changes my patch.
 13. Following the hints always wins at par, and they never have me undo more than I must.
-14. "Saved." shows only for a win that has been written to its file.
+14. "Saved." shows only for a win that has been written to its file, and "Not saved." never stays once
+    I've saved that win.
 15. Nothing but a win is ever saved without my asking.
 16. An uncovered flower is never drawn on anything but the soil's color.
 
@@ -45,9 +42,14 @@
 - Nothing is written for a choice on top of a win, an undo back to one, a preview, a dead end or a free
   garden, or for an opened patch whose last choice grows into a win.
 - If the title's file already holds that very win, the win counts as saved. If it holds anything else,
-  or can't be written, the patch is left as unsaved as it was, and `s` offers the name that it did before.
+  even a worse win, it's never replaced unasked.
+- If the title is taken or can't be written, the win still counts as saved if any file that this garden
+  was saved to or opened from holds it as the tiles settle. That covers a save in mid-growth, and a saved
+  win that's undone and laid again. The latest such file is then the one that `s` offers and leaving
+  checks. If there's none, the patch is left as unsaved as it was, and `s` offers the name that it did before.
 - The verdict on that choice ends "Saved. Press c for another." or "Not saved. Press s to save.", until
-  the patch next changes. Any other verdict ends "Press c for another."
+  the patch next changes. A save by `s`, under any name, turns the second into the first, and one that
+  fails or is backed out of doesn't. Any other verdict ends "Press c for another.", even after `s`.
 - The colors repeat after ten choices. With full color or 256 colors, no two of ten share one in the
   legend, the outlines, a distant view's blocks or the fills, and none of those is gray. Behind
   outlines, a thin tile's fill is darker than a thick one's, but with 256 colors they're the same.
@@ -92,7 +94,7 @@
   that moment. If that file is missing, unreadable or different from what it was, the question says so.
 - An opening that needed no question checks that file again at its end, and asks if the present patch
   is no longer saved. A yes starts the opening again.
-- Signals end the program without asking or saving.
+- Closing the terminal, like any signal, ends the program without asking or saving.
 - With an unsaved patch, Ctrl-C closes any dialog, gives up any opening and asks "Quit anyway?". `y`
   then quits with status 0, as it does after `q`. While that question is showing, or with an empty or
   a saved patch, Ctrl-C ends the program at once with status 130.

@@ -36,7 +36,8 @@ The status line counts them, and says if they'd win or meet a dead end. Hints do
 
 The choice that wins a challenge is saved for you, under the challenge's title, and the verdict says
 "Saved." If another patch has that name, or the file can't be written, it says "Not saved.", and `s`
-lets you pick a name or replace the other patch.
+lets you pick a name or replace the other patch. Once you have, it says "Saved." So does a win that
+you saved while its tiles were growing, if that file still holds it when they settle.
 
 Growth pauses after each million tiles, and so does opening a saved patch. Enter carries on.
 
@@ -79,8 +80,11 @@ overlap, whether a tile covers a point, and the list of the eight corners.
 - Nothing but a win is saved without your asking, and it's saved under its challenge's title. The game
   tries that for each choice that you lay and that wins, once its tiles settle, and any dialog stays
   open. It never tries for a choice on top of a win, after an undo, or for an opened patch's last choice.
-- A win is called saved only if it has just been written to its file, or found there. It's then called
-  saved, or not saved, until your next choice or undo, whatever happens to the file meanwhile.
+- A win is called saved only if it has just been written to a file, or found in one. It's called not
+  saved only after a look for it in each file that the game remembers for this garden. That it remembers
+  them all is only tested.
+- Any save that succeeds turns "not saved" into "saved". Otherwise a win is called the same until your
+  next choice or undo, whatever happens to its file meanwhile.
 - Opening makes the saved choices in order, and no others. It refuses a choice only if that isn't on
   the rim, and takes the present patch's place only once it has made them all.
 - An opening never grows past its next pause, and carrying on takes it only as far as the one after.

@@ -65,14 +65,14 @@ pub type App {
   claim if @keeping is some(:saved | :not_saved) {
     @challenge is some(challenge) and challenge.is_won(@garden)
   }
-  claim every method except [note_win] {
+  claim every method except [note_win, note_save] {
     if @keeping is some(:saved | :not_saved) {
       @keeping == old @keeping and identical(@garden, old @garden) and @challenge == old @challenge
     }
   }
   // A win is awaited just after a choice that's laid on a patch that hasn't won. Only another
-  // choice or an undo ends that, or what's said of saving it.
-  claim every method except [note_win] {
+  // choice or an undo ends that, or takes away what's said of saving it.
+  claim every method except [note_win, note_save] {
     if @garden.turns == old @garden.turns {
       @keeping == old @keeping
     } else if @garden.turns.size > old @garden.turns.size and not (old self).is_won() {
@@ -110,6 +110,17 @@ pub fn App.note_win(edit self, is_saved: Bool) {
   proved require @has_new_win()
 
   @keeping = if is_saved { :saved } else { :not_saved }
+}
+
+pub spec fn App.differs_only_in_keeping(self, other: App) -> Bool {
+  identical(self, App { ..other, keeping: @keeping })
+}
+
+// The player has just saved this patch herself. A win that's still awaited is judged as it settles.
+pub fn App.note_save(edit self) {
+  claim @differs_only_in_keeping(old self)
+
+  if @keeping is some(:not_saved) { @keeping = :saved }
 }
 
 // The choice that `proceed` would make. There's none unless the garden is settled.

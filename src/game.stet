@@ -20,7 +20,8 @@ pub type Dialog =
 // Something that takes the present patch away.
 pub type Action = quit | start(Challenge?) | open(name: Text)
 
-pub data Saved { name: Text, record: Record }
+// `earlier_names` has the garden's other files, the latest first.
+pub data Saved { name: Text, record: Record, earlier_names: List<Text> = [] }
 
 // A saved patch that's growing back. The present one stays until that has succeeded.
 // `is_confirmed` says that the player has agreed to discard it.
@@ -133,7 +134,7 @@ pub fn Game.save(edit self, typed: Str) {
   claim never uses files except [io.make_folders, io.save_new]
 
   // A patch counts as saved only once it has been written.
-  claim identical(@app, old @app)
+  claim @app.differs_only_in_keeping(old @app)
   claim @saved == old @saved
     or (@is_saved() and any shelf.save_new(_, written, record) returned _ {
       written == typed.trim() and record.describes(@app.garden, @app.challenge)
@@ -155,7 +156,7 @@ pub fn Game.save(edit self, typed: Str) {
 }
 
 pub fn Game.overwrite(edit self, name: Str) {
-  claim identical(@app, old @app)
+  claim @app.differs_only_in_keeping(old @app)
   claim @saved == old @saved
     or (@is_saved() and any shelf.overwrite(_, written, record) returned _ {
       written == name and record.describes(@app.garden, @app.challenge)
@@ -173,8 +174,19 @@ pub fn Game.overwrite(edit self, name: Str) {
 
 fn not_saved(error: io.Error) -> Dialog { :notice("The patch wasn't saved", error.unquoted()) }
 
+// Every file that this garden has been saved to or opened from, the latest first.
+fn Game.own_names(self) -> List<Text> {
+  saved = @saved else return []
+  [saved.name] + saved.earlier_names
+}
+
+fn Game.saved_as(self, name: Str) -> Saved {
+  Saved { name, record: @record(), earlier_names: @own_names().filter(other => other != name) }
+}
+
 fn Game.note_saved(edit self, name: Str) {
-  @saved = Saved { name, record: @record() }
+  @saved = @saved_as(name)
+  @app.note_save()
   @dialog = :notice("Saved", "The patch is saved as {name}. Press o in the garden to open it.")
 }
 
@@ -200,20 +212,37 @@ fn Game.keep_win(edit self) {
   proved require @app.has_new_win()
   claim before shelf.save_new(_, name, record) { (old self).is_win_named(name, record) }
 
-  // A win counts as saved just when its file has it.
+  // A win counts as saved only when a file has it.
   claim if @app.keeping is some(:saved) {
-    @is_saved() and any shelf.save_unless_taken(_, name, record) returned true {
-      @is_win_named(name, record) and @saved?.name == name
-    }
+    @is_saved()
+      and ((any shelf.save_unless_taken(_, name, record) returned true {
+        @is_win_named(name, record) and @saved?.name == name
+      }) or @is_in_file())
   } else {
     @app.keeping is some(:not_saved) and @saved == old @saved and shelf.save_new never returned _
   }
 
+  // It's called not saved only after a look for it in each of this garden's files.
+  claim if @app.keeping is some(:not_saved) {
+    shelf.holds never returned true
+      and every name in (old self).own_names() { shelf.holds(_, name, (old self).record()) called }
+  }
+
   challenge = @app.challenge else panic("only a challenge is won")
+  is_under_title = shelf.save_unless_taken(@folder, challenge.title, @record()) catch _ { false }
+  holder: Text? = if is_under_title { challenge.title } else { @find_own_file() }
+  if holder is some(name) { @saved = @saved_as(name) }
+  @app.note_win(holder is not none)
+}
+
+// The latest of this garden's files that holds the patch now, such as one saved in mid-growth.
+fn Game.find_own_file(self) -> Text? {
   record = @record()
-  is_saved = shelf.save_unless_taken(@folder, challenge.title, record) catch _ { false }
-  if is_saved { @saved = Saved { name: challenge.title, record } }
-  @app.note_win(is_saved)
+  for name in @own_names() {
+    if (shelf.holds(@folder, name, record) catch _ { false }) { return name }
+  }
+
+  none
 }
 
 pub fn Game.list_saved(edit self) {

@@ -30,6 +30,7 @@ claim never uses App.tick except [Game.tick]
 // No patch is written but by these, each of which claims what the verdict then says.
 claim never uses io.save_new except [Game.save, Game.keep_win]
 claim never uses io.save except [Game.overwrite]
+claim never uses App.note_save except [Game.save, Game.overwrite]
 
 // Grows a floor of Penrose tiles, one choice at a time.
 data Options {

@@ -40,12 +40,21 @@ pub fn save_unless_taken(folder: Path, name: Str, record: Record) -> Bool {
     save_new(folder, name, record)
     true
   } catch io.Error { reason: :exists, .. } {
-    if load(folder, name) != record { return false }
-
-    // Whoever wrote it may have been stopped before its name had reached the disk.
-    io.sync(folder)
-    true
+    holds(folder, name, record)
   }
+}
+
+// Whether the file has the record, and would still have it after a power cut.
+pub fn holds(folder: Path, name: Str, record: Record) -> Bool {
+  claim if succeeds {
+    any load(_, loaded) returned found { loaded == name and result == (found == record) }
+  }
+
+  if load(folder, name) != record { return false }
+
+  // Whoever wrote it may have been stopped before its name had reached the disk.
+  io.sync(folder)
+  true
 }
 
 pub fn overwrite(folder: Path, name: Str, record: Record) {

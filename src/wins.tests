@@ -201,15 +201,19 @@ test "a win that can't be written says so, and is unsaved" {
   expect ann.screen().contains("Quit anyway?") and not Fs.files.has("gardens/First flower.json")
 }
 
-test "either ending lasts until the patch next changes" {
+test "either ending lasts until the patch next changes, except that a save ends Not saved" {
   is_full = each(false, true)
   if is_full { Fs.free_bytes = 0 }
   var ann = Player.new()
   verdict = ann.win_first_flower()
   expect verdict.ends_with(if is_full { not_saved } else { saved })
   Fs.free_bytes = 1_000_000
-  for keys in [right, " ", "p", "h", "f", "+", "?\r", "s2\r\r"] {
+  for keys in [right, " ", "p", "h", "f", "+", "?\r", "s2\x1b"] {
     expect ann.status_after(keys) == verdict
+  }
+
+  for keys in ["s2\r\r", right, " ", "p", "h", "f", "+", "?\r", "s3\r\r"] {
+    expect ann.status_after(keys) == "{at_par} {saved}"
   }
 
   expect ann.status_after(each("\ru", "o\r")) == "{at_par} {plain}"
