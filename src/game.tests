@@ -60,6 +60,30 @@ test "another player's patch is replaced only after a yes" {
   expect saved_choices("rose") == 3
 }
 
+const unreadable = "That one: can't be read as a patch"
+
+test "the question about a name says what its file holds each time that it's asked" {
+  var ann = Player.new()
+  _ = ann.status_after("\r")
+  ann.press("srose\r\r")
+  ann.start(:first_flower)
+  _ = ann.status_after(" \r")
+  ann.press("srose\r")
+  this_one = "This one: First flower, 1 choice"
+  expect ann.comparison() == ["That one: Free garden, 1 choice", this_one]
+
+  ann.press("n")
+  io.remove("gardens/rose.json")
+  if each(true, false) {
+    io.save("gardens/rose.json", "notes")
+  } else {
+    io.make_folders("gardens/rose.json")
+  }
+
+  ann.press("\r")
+  expect ann.comparison() == [unreadable, this_one]
+}
+
 const file_warning = "gone or has changed"
 
 fn player_who_saved_rose() -> Player {

@@ -35,6 +35,13 @@ pub fn Player.status(edit self) -> Text {
   lines[lines.size - 3]
 }
 
+// The two lines under the question about a name that's taken.
+pub fn Player.comparison(edit self) -> List<Text> {
+  rows = @screen().lines().filter_map(line => copy line.split_text("│").get(1)?.trim())
+  asked = rows.find_where(row => row.starts_with("Replace the patch")) else return []
+  copy rows[asked + 1..asked + 3]
+}
+
 // Lets a patch open and grow until it has finished or paused, and a preview or a hint arrive,
 // without drawing each step.
 pub fn Player.wait(edit self) {

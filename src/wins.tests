@@ -259,6 +259,16 @@ test "a win is called saved once it's saved under another name, but an opened on
   expect ann.status_after("\r") == "{verdict} {plain}" and saved_choices("lily") == 4
 }
 
+test "the question about replacing a win says which is the better" {
+  is_better = each(true, false)
+  var ann = if is_better { player_with_better_win() } else { player_with_worse_win() }
+  ann.save_as("The border")
+  (that, this) = if is_better { (4, 3) } else { (3, 4) }
+  expect ann.screen().contains("Replace the patch that's saved as The border?")
+  expect ann.comparison()
+    == ["That one: The border, {that} choices", "This one: The border, {this} choices"]
+}
+
 test "a save in mid-growth counts, if its file still holds the win when the tiles settle" {
   set_time_limit(120s)
   var ann = player_in(:far_away)
