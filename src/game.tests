@@ -84,6 +84,40 @@ test "the question about a name says what its file holds each time that it's ask
   expect ann.comparison() == [unreadable, this_one]
 }
 
+// What the question should say of a patch.
+fn words_for(record: Record) -> Text {
+  count = record.choices.size
+  "{record.challenge?.title else "Free garden"}, {count} choice{if count == 1 { "" } else { "s" }}"
+}
+
+type Few = Int where 0 <= it <= 2
+
+// The choices needn't be legal, and the file may change while the question is showing.
+test "whatever a file holds, the question says so, and only a yes replaces it" (
+  held: Record,
+  is_cut_short: Bool,
+  challenge: Challenge?,
+  choices: Few,
+  says_yes: Bool,
+) {
+  var ann = Player.new()
+  ann.game.app = App.new(challenge, helpers.garden_after(dead_end[..choices]))
+  whole = held.encode()
+  Fs.files["gardens/rose.json"] = copy whole.bytes[..whole.size - if is_cut_short { 1 } else { 0 }]
+  ann.press("srose\r")
+  expected: List<Text> = [
+    if is_cut_short { unreadable } else { "That one: {words_for(held)}" },
+    "This one: {words_for(patch_on_screen(ann))}",
+  ]
+  expect ann.comparison() == expected
+
+  io.save("gardens/rose.json", "notes")
+  expect ann.comparison() == expected
+  ann.press(if says_yes { "y" } else { "n" })
+  expect io.read_text("gardens/rose.json")
+    == if says_yes { patch_on_screen(ann).encode() } else { "notes" }
+}
+
 const file_warning = "gone or has changed"
 
 fn player_who_saved_rose() -> Player {
@@ -540,6 +574,11 @@ fn follow(steps: [Step]) {
         ann.press("s{"\x7f".repeat(12)}{name}\r")
         is_taken = files.has(name.name)
         expect ann.screen().contains("That name is taken") == is_taken
+        if files.get(name.name) is some(held) {
+          expect ann.comparison()
+            == ["That one: {words_for(held)}", "This one: {words_for(patch_on_screen(ann))}"]
+        }
+
         if is_taken and says_yes { ann.press("y") }
         if says_yes or not is_taken {
           files[name.name] = patch_on_screen(ann)
