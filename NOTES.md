@@ -10,7 +10,8 @@ None.
 4. When the garden stops growing, no gap with only one legal filling is left, unless it has met a
    gap that nothing fits.
 5. Undoing a choice removes precisely the tiles that it brought with it.
-6. A saved patch opens as it was, and no patch is replaced without asking me.
+6. A saved patch opens as it was. No patch is replaced without my yes, and that question tells me truly
+   what the file held.
 7. A challenge is won only when all of its target is covered, and its par can be reached.
 8. I'm asked before I quit or leave a patch that its file doesn't hold.
 9. Opening pauses at each million tiles, and giving up changes nothing.
@@ -82,6 +83,10 @@ None.
 - A save is the file NAME.json, which holds the challenge and the choices. Opening grows the tiles
   again, so a patch that was saved in mid-growth carries on growing. A file with an illegal choice is
   refused, and the present patch stays.
+- The question about a name that's taken has the lines "That one: The border, 3 choices" and "This one:
+  Free garden, 1 choice". The first says "can't be read as a patch" for anything else, such as a pipe, a
+  folder or a file that may not be read. The file is read once, as the question comes up, so a yes
+  replaces whatever another window has put there since.
 - A name is refused if it has a slash or a pasted null character, or is too long: over 250 characters,
   or over 250 bytes on a disk that counts those. The dialog says which, and keeps what was typed.
   Nothing is written, but a missing folder is made, empty, before its disk can count a name's bytes.

@@ -39,6 +39,14 @@ The choice that wins a challenge is saved for you, under the challenge's title, 
 lets you pick a name or replace the other patch. Once you have, it says "Saved." So does a win that
 you saved while its tiles were growing, if that file still holds it when they settle.
 
+Before a save replaces a patch, you're asked, and told the challenge and the number of choices of each:
+
+    That one: The border, 3 choices
+    This one: The border, 4 choices
+
+The first is what the file holds as the question comes up. That patch isn't grown, so the question comes
+at once however large it is, but it doesn't say whether those choices win, or are even legal.
+
 Growth pauses after each million tiles, and so does opening a saved patch. Enter carries on.
 
 ## What's proved
@@ -76,7 +84,9 @@ overlap, whether a tile covers a point, and the list of the eight corners.
   you had is only tested.
 - A new garden starts unsaved. Saving makes it count as saved only once its challenge and choices have
   been written, and what was written reads back unchanged.
-- Only the question about a name that's taken can replace a file.
+- Only the question about a name that's taken can replace a file. It's given the challenge and the
+  number of choices that have just been read from that file, or nothing if that read failed. Its two
+  lines, and that it comes at once, are only tested.
 - Nothing but a win is saved without your asking, and it's saved under its challenge's title. The game
   tries that for each choice that you lay and that wins, once its tiles settle, and any dialog stays
   open. It never tries for a choice on top of a win, after an undo, or for an opened patch's last choice.

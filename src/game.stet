@@ -13,12 +13,16 @@ pub type Dialog =
   | discard(Action, has_file_changed: Bool)
   // `problem` is why that name has just been refused.
   | save(name: Text, problem: BadName?)
-  | overwrite(name: Text)
+  // `held` is what that file had when this came up, or none if it couldn't be read as a patch.
+  | overwrite(name: Text, held: Summary?)
   | open(names: List<Text>, selected: Size)
   | notice(title: Text, message: Text)
 
 // Something that takes the present patch away.
 pub type Action = quit | start(Challenge?) | open(name: Text)
+
+// What can be said of a patch without growing it.
+pub data Summary { challenge: Challenge?, choices: Size }
 
 // `earlier_names` has the garden's other files, the latest first.
 pub data Saved { name: Text, record: Record, earlier_names: List<Text> = [] }
@@ -131,7 +135,7 @@ spec fn Game.has_verdict_after_save(self, before: Game, is_written: Bool) -> Boo
 
 // Asks first if the name is taken, and leaves a bad one as it was typed, to be corrected.
 pub fn Game.save(edit self, typed: Str) {
-  claim never uses files except [io.make_folders, io.save_new]
+  claim never uses files except [files.read, io.make_folders, io.save_new]
 
   // A patch counts as saved only once it has been written.
   claim @app.differs_only_in_keeping(old @app)
@@ -142,17 +146,37 @@ pub fn Game.save(edit self, typed: Str) {
 
   claim @has_verdict_after_save(old self, shelf.save_new returned _)
 
+  // The question tells what that very file has just been found to hold.
+  claim if @dialog is some(:overwrite(asked, held)) {
+    asked == typed.trim()
+      and if held is some(summary) {
+        any shelf.load(_, loaded) returned record {
+          loaded == asked
+            and summary.challenge == record.challenge
+            and summary.choices == record.choices.size
+        }
+      } else {
+        shelf.load(_, asked) failed
+      }
+  }
+
   name = typed.trim()
   shelf.save_new(@folder, name, @record()) catch e {
     @dialog = match e {
       BadName(problem) => :save(typed, problem)
-      io.Error(error) => if error.reason is :exists { :overwrite(name) } else { not_saved(error) }
+      io.Error { reason: :exists, .. } => :overwrite(name, @summary_of_file(name))
+      io.Error(error) => not_saved(error)
     }
 
     return
   }
 
   @note_saved(name)
+}
+
+fn Game.summary_of_file(self, name: Str) -> Summary? {
+  record = shelf.load(@folder, name) catch _ { return none }
+  Summary { challenge: record.challenge, choices: record.choices.size }
 }
 
 pub fn Game.overwrite(edit self, name: Str) {

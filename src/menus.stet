@@ -2,11 +2,13 @@
 import extra/term_ui as ui
 import extra/tui { Style }
 import ./challenge { Challenge }
-import ./game { Action, Game }
+import ./game { Action, Game, Summary }
 import ./shelf { BadName }
 import ./view
 
 pub const tick = 33ms
+
+const free_garden = "Free garden"
 
 const help_text = """
   Two tiles can share an edge only if their arrows on it match: single (→) or double (⇒), and the same way round. Choose one tile, and every gap with only one legal filling is filled in that choice's color.
@@ -46,7 +48,7 @@ pub fn show(edit game: Game) {
     some(:challenges(selected)) => challenge_dialog(edit game, selected)
     some(:discard(action, has_file_changed)) => discard_dialog(edit game, action, has_file_changed)
     some(:save(name, problem)) => save_dialog(edit game, name, problem)
-    some(:overwrite(name)) => overwrite_dialog(edit game, name)
+    some(:overwrite(name, held)) => overwrite_dialog(edit game, name, held)
     some(:open(names, selected)) => open_dialog(edit game, names, selected)
     some(:notice(title, message)) => notice_dialog(edit game, title, message)
   }
@@ -97,7 +99,7 @@ fn challenge_dialog(edit game: Game, selected: Size) {
 }
 
 fn challenge_label(choice: Challenge?) -> Text {
-  challenge = choice else return "Free garden"
+  challenge = choice else return free_garden
   flowers = challenge.flowers().size.with_noun("flower", "flowers")
   "{challenge.title.pad_end(18)}{flowers.pad_end(14)}par {challenge.par}"
 }
@@ -121,12 +123,19 @@ fn save_dialog(edit game: Game, typed: Str, problem: BadName?) {
   })
 }
 
-fn overwrite_dialog(edit game: Game, name: Str) {
+fn overwrite_dialog(edit game: Game, name: Str, held: Summary?) {
+  present = Summary { challenge: game.app.challenge, choices: game.app.garden.turns.size }
   dialog(edit game, "That name is taken", "y replace it  n choose another name", (edit current) => {
     ui.text("Replace the patch that's saved as {name}?")
+    ui.text("That one: {held.map(summary_label) else "can't be read as a patch"}")
+    ui.text("This one: {summary_label(present)}")
     if ui.is_pressed(:char('y')) { current.overwrite(name) }
     if ui.is_pressed(:char('n')) { current.dialog = :save(name, none) }
   })
+}
+
+fn summary_label(summary: Summary) -> Text {
+  "{summary.challenge?.title else free_garden}, {view.choice_count(summary.choices)}"
 }
 
 fn open_dialog(edit game: Game, names: [Text], selected: Size) {

@@ -96,7 +96,7 @@ fn verdict(choices: Size, par: Size, keeping: Keeping?) -> Text {
   "Covered in {choices} choices. {remark} {ending}"
 }
 
-fn choice_count(count: Size) -> Text { count.with_noun("choice", "choices") }
+pub fn choice_count(count: Size) -> Text { count.with_noun("choice", "choices") }
 
 fn tile_count(count: Size) -> Text {
   if count == 1 { "1 tile" } else { "{count.with_commas()} tiles" }
