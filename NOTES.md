@@ -30,8 +30,9 @@ None.
   corners to be closed, as one of the eight corners of a Penrose floor. The program looks no further.
 - So a legal choice can, rarely, force a gap that nothing fits. That choice is allowed. Growth stops
   at the gap, which is marked, and it's left to the player to undo the choice.
-- A patch has no size limit, but it about triples with each choice. So growth pauses after each
-  million tiles that a choice forces, until Enter carries on or `u` undoes the choice.
+- A patch has no size limit, and how fast it grows depends on the choices: twelve can make 791,437
+  tiles, or just 149. So growth pauses after each million tiles that a choice forces, until Enter
+  carries on or `u` undoes the choice.
 - No tile can be chosen while tiles are growing, but undo and save still work.
 - `f` only hurries tiles that are growing. It lays nothing, and doesn't end a pause.
 - A flower on a tile's outline is covered. A win waits for the tiles to settle, and a dead end wins

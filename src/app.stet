@@ -12,8 +12,8 @@ import ./tile { Shape, Tile }
 const growth_divisor = 30
 pub const max_tiles_per_tick = 2500
 
-// A patch about triples with each choice, so a late one could fill the computer's memory. Growth
-// stops to ask each time that it has laid this many more tiles.
+// One choice can force many times the tiles that a patch has, so a late one could fill the
+// computer's memory. Growth stops to ask each time that it has laid this many more tiles.
 pub const tiles_between_pauses = 1_000_000
 
 // A key that comes while a preview or a hint is on its way waits for this many tiles at most.

@@ -20,7 +20,7 @@ pub fn play(edit garden: Garden, move: Move) {
   grow_fully(edit garden)
 }
 
-// A patch grows about threefold with each choice, so this stops once it has `enough_tiles`.
+// A few choices can make a huge patch, so this stops once it has `enough_tiles`.
 pub fn garden_after(moves: [Move], enough_tiles: Size = 100) -> Garden {
   var garden = Garden.new()
   for move in moves {
