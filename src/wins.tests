@@ -348,6 +348,38 @@ test "when three players win at once, each is told truly whether the file has he
   })
 }
 
+// She saves as rose, before her win's tiles settle or after.
+fn keeping_after_save(take game: Game, is_early: Bool) -> Keeping? {
+  if not is_early { game.tick() }
+  game.save("rose")
+  keeping_after_tick(game)
+}
+
+test "whatever fails, a win that's called saved under a name of her own outlasts a power cut" {
+  Fs.files["gardens/First flower.json"] = copy "notes".bytes
+  game = game_with_new_win(true)
+  is_early = each(false, true)
+  keeping = simulate(() => sim.with_crashes(() => keeping_after_save(game, is_early)))
+  expect keeping is some(:saved | :not_saved)
+
+  Disk.restart(Sim.below(9))
+  if keeping is some(:saved) { expect shelf.load("gardens", "rose") == record_of(game) }
+}
+
+test "when two players save their wins under one name at once, only the one who got it is told so" {
+  Fs.files["gardens/First flower.json"] = copy "notes".bytes
+  games = [game_with_new_win(true), game_with_new_win(false)]
+  is_early = each(false, true)
+  simulate(only: [], () => {
+    keepings = tasks.map(games, game => keeping_after_save(game, is_early))
+    kept = shelf.load("gardens", "rose")
+    for index, game in games {
+      expected: Keeping = if record_of(game) == kept { :saved } else { :not_saved }
+      expect keepings[index] == expected
+    }
+  })
+}
+
 table Name  | title: Str {
   challenge | "First flower"
   rose      | "rose"
