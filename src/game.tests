@@ -1,4 +1,6 @@
+import file_details
 import system { FakeDisk }
+import /test/key
 import ./garden
 import ./helpers { Move, dead_end }
 import ./player { Player, ctrl_c, down, right, up }
@@ -423,6 +425,49 @@ test "with nothing saved, opening says so" {
   if each(false, true) { Fs.files["gardens/notes.txt"] = [] }
   ann.press("o")
   expect ann.screen().contains("No patches are saved yet")
+}
+
+test "saves are listed by their files' names, with capitals first" {
+  var ann = Player.new()
+  ann.press_and_wait(key.enter)
+  for name in ["rose", "Zinnia", "aster", "rose 2"] {
+    ann.save_as(name)
+    ann.close_notice()
+  }
+
+  ann.press(key.open)
+  expect ann.dialog_rows("Zinnia", 5) == ["Zinnia", "aster", "rose 2", "rose", ""]
+}
+
+test "a folder that's an ordinary file can't be listed, and is left alone" {
+  io.save("gardens", "notes")
+  var ann = Player.new()
+  ann.press(key.open)
+  expect ann.screen().contains("The saved patches can't be listed")
+  expect io.read_text("gardens") == "notes"
+}
+
+test "a link that leads out of the folder is neither opened nor replaced" {
+  outside = player_after(2).game.record().encode()
+  io.save("outside.json", outside)
+  io.make_folders("gardens")
+  file_details.make_symlink("../outside.json", "gardens/rose.json")
+
+  var ann = Player.new()
+  ann.press_and_wait(key.open + key.enter)
+  expect ann.screen().contains("The patch wasn't opened")
+  ann.close_notice()
+  ann.press_and_wait(key.enter)
+  ann.save_as("rose")
+  expect ann.comparison()[0] == unreadable
+  ann.press(key.yes)
+  expect ann.screen().contains("The patch wasn't saved")
+  expect file_details.link_target("gardens/rose.json") == "../outside.json"
+  expect io.read_text("outside.json") == outside
+
+  ann.close_notice()
+  ann.press(key.quit)
+  expect ann.screen().contains("Quit anyway?")
 }
 
 // The keys that lead to each screen, from an unsaved patch that was once saved as rose.

@@ -1,4 +1,5 @@
 import system { FakeDisk }
+import /test/key
 import ./helpers { Move }
 import ./player { Player, down, up }
 
@@ -37,6 +38,35 @@ test "at 80 by 24, the help names every key, with nothing cut off" {
   rows = screen.lines().filter_map(line => line.cut_text("│").1)
   named = " {rows.map(row => row.cut_text("  ").0).join(" ")} "
   expect key_names.all(name => named.contains(" {name} "))
+}
+
+test "the menu lists each challenge's flowers and par, and opens at the first" {
+  var ann = Player.new()
+  ann.press(key.challenges)
+  expect ann.dialog_rows("Free garden", 8) == [
+    "Free garden",
+    "First flower      1 flower      par 2",
+    "The border        5 flowers     par 3",
+    "Fairy ring        10 flowers    par 3",
+    "Heart             10 flowers    par 4",
+    "Two gates         2 flowers     par 4",
+    "Far away          1 flower      par 4",
+    "The whole lawn    10 flowers    par 5",
+  ]
+  expect ann.status_after(key.enter)
+    == "Cover every ❀ with few choices. Enter lays a thick tile. Space changes it."
+}
+
+test "once the last challenge is won, the menu offers a free garden, which starts unasked" {
+  set_time_limit(120s)
+  var ann = Player.new()
+  ann.start(:whole_lawn)
+  ann.lay_hinted(5)
+  expect ann.status_after(key.challenges + key.enter)
+    == "Enter lays a thick tile. Space changes it."
+  heading = copy ann.screen().lines()[0]
+  expect heading.contains("Never Repeating Tile Garden") and heading.contains("0 choices, 0 tiles")
+  expect ann.game.dialog is none
 }
 
 test "a challenge is won at par, and the menu then offers the next" {

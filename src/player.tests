@@ -1,6 +1,7 @@
 // Plays the program through its keys, with no terminal.
 import extra/term_ui as ui
-import extra/tui { Frame }
+import extra/tui { Frame, Style }
+import /test/key
 import ./challenge { Challenge }
 import ./game { Game }
 import ./helpers { Move }
@@ -35,12 +36,42 @@ pub fn Player.status(edit self) -> Text {
   lines[lines.size - 3]
 }
 
-// The two lines under the question about a name that's taken.
-pub fn Player.comparison(edit self) -> List<Text> {
-  rows = @screen().lines().filter_map(line => copy line.split_text("│").get(1)?.trim())
-  asked = rows.find_where(row => row.starts_with("Replace the patch")) else return []
-  copy rows[asked + 1..asked + 3]
+// Rows and columns are counted from 1.
+pub data Cell { row: Size, column: Size, symbol: Char, style: Style }
+
+// The cells to the left of the panels, with the whole of any row that their side doesn't cross.
+pub fn Player.main_picture(edit self) -> List<Cell> { @cut_at_panels().0 }
+
+// The close-up and the legend.
+pub fn Player.panels(edit self) -> List<Cell> { @cut_at_panels().1 }
+
+fn Player.cut_at_panels(edit self) -> (List<Cell>, List<Cell>) {
+  var before = List<Cell>(), after = List<Cell>()
+  for index, runs in @frame().runs() {
+    var cells = List<Cell>()
+    for run in runs {
+      for symbol in run.text.chars {
+        cells.push(Cell { row: index + 1, column: cells.size + 1, symbol, style: run.style })
+      }
+    }
+
+    border = cells.find_where(cell => cell.symbol == '│') else cells.size
+    before.extend(cells[..border])
+    after.extend(cells[border..])
+  }
+
+  (before, after)
 }
+
+// This many of the open dialog's rows, from the one that starts with `first`.
+pub fn Player.dialog_rows(edit self, first: Str, count: Size) -> List<Text> {
+  rows = @screen().lines().filter_map(line => copy line.split_text("│").get(1)?.trim())
+  start = rows.find_where(row => row.starts_with(first)) else panic("no row starts with {first}")
+  copy rows[start..start + count]
+}
+
+// The two lines under the question about a name that's taken.
+pub fn Player.comparison(edit self) -> List<Text> { copy @dialog_rows("Replace the patch", 3)[1..] }
 
 // Lets a patch open and grow until it has finished or paused, and a preview or a hint arrive,
 // without drawing each step.
@@ -51,16 +82,52 @@ pub fn Player.wait(edit self) {
   while @game.app.is_looking_ahead() { @game.app.look_ahead() }
 }
 
-// Presses the keys, waits, and returns the status line.
-pub fn Player.status_after(edit self, keys: Str) -> Text {
+pub fn Player.press_and_wait(edit self, keys: Str) {
   @press(keys)
   @wait()
+  _ = @frame()
+}
+
+pub fn Player.status_after(edit self, keys: Str) -> Text {
+  @press_and_wait(keys)
   @status()
+}
+
+// Types the name in place of any that's offered. The notice or the question is left showing.
+pub fn Player.save_as(edit self, name: Str) {
+  offered = @begin_save()
+  @press(key.backspace.repeat(offered.char_count()) + name + key.enter)
+}
+
+// Looks at the name in the dialog for saving, and backs out.
+pub fn Player.offered_name(edit self) -> Text {
+  offered = @begin_save()
+  @press(key.escape)
+  offered
+}
+
+// Returns the name that's offered.
+fn Player.begin_save(edit self) -> Text {
+  @press(key.save)
+  some(:save(name, _)) = copy @game.dialog else panic("she's asked for a name")
+  name
+}
+
+pub fn Player.close_notice(edit self) {
+  expect @game.dialog is some(:notice(_, _))
+  @press(key.enter)
 }
 
 // From an empty garden.
 pub fn Player.start(edit self, challenge: Challenge) {
   @press("c{up.repeat(8)}{down.repeat(Int(challenge) + 1)}\r")
+}
+
+pub fn Player.lay_hinted(edit self, choices: Size) {
+  for _ in 0..choices {
+    @press_and_wait(key.hint)
+    @press_and_wait(key.enter)
+  }
 }
 
 pub fn Player.play(edit self, moves: [Move]) {

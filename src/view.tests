@@ -1,5 +1,6 @@
 import system { FakeDisk }
 import extra/tui
+import /test/key
 import ./helpers { among_256, dead_end, is_colorful, is_gray }
 import ./menus
 import ./player { Player, down, left, right, up }
@@ -115,6 +116,20 @@ test "zooming follows the cursor, and steps back to the whole patch" {
   expect ann.screen() != whole and ann.game.app.camera(51, 21).center == ann.game.app.focus()
   ann.press(each("-", "+--", "+++++++++++0", "-----"))
   expect ann.screen() == whole
+}
+
+test "= zooms in just as + does" {
+  var ann = Player.new()
+  ann.walk_to(3)
+  whole = ann.frame().runs()
+  expect ann.screen().contains("50 tiles")
+
+  var bo = copy ann
+  ann.press("=")
+  bo.press(key.zoom_in)
+  expect ann.frame().runs() == bo.frame().runs() and ann.frame().runs() != whole
+  ann.press(key.zoom_out)
+  expect ann.frame().runs() == whole
 }
 
 test "a patch that's too large for outlines shows its shape without colors" {

@@ -3,6 +3,7 @@ import io
 import sim
 import system { FakeDisk }
 import tasks
+import /test/key
 import ./app { App, Keeping }
 import ./challenge { Challenge }
 import ./game { Game }
@@ -25,22 +26,12 @@ fn player_in(challenge: Challenge) -> Player {
   ann
 }
 
-fn Player.lay_hinted(edit self, choices: Size) {
-  for _ in 0..choices {
-    _ = @status_after("h")
-    _ = @status_after("\r")
-  }
-}
-
 // Returns the verdict.
 fn Player.win_first_flower(edit self) -> Text {
   @start(:first_flower)
   _ = @status_after(" \r")
   @status_after("\r")
 }
-
-// Types the name in place of the one that's offered, and presses Enter.
-fn Player.save_as(edit self, name: Str) { @press("s{"\x7f".repeat(12)}{name}\r") }
 
 // Runs the game again, and opens the patch that's in this row of the list.
 fn player_who_opened(row: Size) -> Player {
@@ -288,6 +279,26 @@ test "a save in mid-growth counts, if its file still holds the win when the tile
   ann.press("q")
   expect ann.screen().contains("Quit anyway?") == is_deleted
   expect ann.session.has_quit() == not is_deleted
+}
+
+test "a win that's laid again is found in the latest of her files that still holds it" {
+  var ann = player_in(:first_flower)
+  ann.save_as("First flower")
+  ann.close_notice()
+  ann.press_and_wait(key.space + key.enter)
+  expect ann.status_after(key.enter).ends_with(not_saved)
+  for name in ["rose", "lily"] {
+    ann.save_as(name)
+    ann.close_notice()
+  }
+
+  ann.press(key.undo)
+  is_deleted = each(false, true)
+  if is_deleted { io.remove("gardens/lily.json") }
+  expect ann.status_after(key.enter).ends_with(saved)
+  expect ann.offered_name() == if is_deleted { "rose" } else { "lily" }
+  ann.press(key.quit)
+  expect ann.session.has_quit() and saved_choices("First flower") == 0
 }
 
 test "a save that fails leaves the win called not saved" {

@@ -1,0 +1,27 @@
+// What a terminal sends for each key, for the tests in src/ and the scripts. Join them with +.
+
+pub const left: Text = "\x1b[D"
+pub const right: Text = "\x1b[C"
+pub const up: Text = "\x1b[A"
+pub const down: Text = "\x1b[B"
+pub const enter: Text = "\r"
+pub const space: Text = " "
+pub const escape: Text = "\x1b"
+pub const backspace: Text = "\x7f"
+pub const ctrl_c: Text = "\x03"
+
+// The rest are named for their jobs.
+pub const hurry: Text = "f"
+pub const undo: Text = "u"
+pub const preview: Text = "p"
+pub const hint: Text = "h"
+pub const zoom_in: Text = "+"
+pub const zoom_out: Text = "-"
+pub const show_whole: Text = "0"
+pub const challenges: Text = "c"
+pub const save: Text = "s"
+pub const open: Text = "o"
+pub const help: Text = "?"
+pub const quit: Text = "q"
+pub const yes: Text = "y"
+pub const no: Text = "n"
