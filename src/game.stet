@@ -4,7 +4,8 @@ import io
 import json
 import ./app { App, max_tiles_per_tick, tiles_between_pauses }
 import ./challenge { Challenge }
-import ./record { IllegalChoice, Record, Replay }
+import ./own_files { OwnFiles }
+import ./record { IllegalChoice, Record, Replay, Summary }
 import ./shelf { BadName }
 
 part game/leaving, game/saving, game/wins, game/opening
@@ -24,19 +25,12 @@ pub type Dialog =
 // Something that takes the present patch away.
 pub type Action = quit | start(Challenge?) | open(name: Text)
 
-// What can be said of a patch without growing it.
-pub data Summary { challenge: Challenge?, choices: Size }
-
-// `earlier_names` has the garden's other files, the latest first.
-pub data Saved { name: Text, record: Record, earlier_names: List<Text> = [] }
-
 pub type Game {
   // Holds the saved patches.
   folder: Path,
   pub app: App,
   pub dialog: Dialog? = none,
-  // How this garden was last saved.
-  pub readonly saved: Saved? = none,
+  pub readonly own_files: OwnFiles = OwnFiles.new(),
   pub readonly opening: Opening? = none,
   pub readonly has_quit: Bool = false,
   // For an opening. Only tests change it.
@@ -45,26 +39,18 @@ pub type Game {
 
 pub fn Game.new(take folder: Path) -> Game { Game { folder, app: App.new() } }
 
-fn Game.record(self) -> Record { Record.of(@app.garden, @app.challenge) }
+// The patch on the screen.
+pub fn Game.record(self) -> Record { Record.of(@app.garden, @app.challenge) }
 
-// What was last saved or opened is the patch on the screen, choice for choice.
-spec fn Game.is_saved(self) -> Bool {
-  @saved is some(saved) and saved.record.describes(@app.garden, @app.challenge)
+// The game remembers the patch on the screen, choice for choice, as the last that it saved or
+// opened. This says nothing of what's on the disk now.
+spec fn Game.matches_last_record(self) -> Bool {
+  @own_files.last_record is some(record) and record.describes(@app.garden, @app.challenge)
 }
 
-// The patch's file has just been read, and holds the patch on the screen.
-spec fn Game.is_in_file(self) -> Bool {
-  @saved is some(saved) and any shelf.load(_, name) returned record {
-    name == saved.name and record.describes(@app.garden, @app.challenge)
+// The garden's latest file has just been read, and holds the patch on the screen.
+spec fn Game.was_found_on_disk(self) -> Bool {
+  @own_files.latest() is some(latest) and any shelf.load(_, name) returned record {
+    name == latest and record.describes(@app.garden, @app.challenge)
   }
-}
-
-// Every file that this garden has been saved to or opened from, the latest first.
-fn Game.own_names(self) -> List<Text> {
-  saved = @saved else return []
-  [saved.name] + saved.earlier_names
-}
-
-fn Game.saved_as(self, name: Str) -> Saved {
-  Saved { name, record: @record(), earlier_names: @own_names().filter(other => other != name) }
 }

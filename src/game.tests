@@ -233,12 +233,12 @@ fn try_name(pasted: Str) {
 
   ann.press("\r")
   if is_possible {
-    expect shelf.names("gardens") == [name] and ann.game.saved?.name == name
+    expect shelf.names("gardens") == [name] and ann.game.own_files.latest() == name
   } else {
     unless_slash = if name.contains("\0") { "can't have a null character" } else { is_too_long }
     expect ann.screen().contains(if name.contains("/") { has_slash } else { unless_slash })
     expect ann.game.dialog is some(:save(kept, _)) and kept == typed
-    expect Fs.files.is_empty() and ann.game.saved is none
+    expect Fs.files.is_empty() and ann.game.own_files.names.is_empty()
   }
 }
 
@@ -359,7 +359,7 @@ test "opening pauses again and again, and giving up changes nothing" {
   expect watch(edit ann).contains("Paused after 200 tiles")
   ann.press(each("\x1b", "{ctrl_c}n"))
   expect watch(edit ann).contains("3 choices, 50 tiles") and ann.game.opening is none
-  expect ann.game.app.garden.patch == before.garden.patch and ann.game.saved is none
+  expect ann.game.app.garden.patch == before.garden.patch and ann.game.own_files.names.is_empty()
   ann.press("q")
   expect ann.screen().contains("Quit anyway?")
 }
@@ -574,13 +574,15 @@ fn patch_on_screen(ann: Player) -> Record {
   Record { challenge: ann.game.app.challenge, choices }
 }
 
-// Presses keys that take the patch away, and returns whether they did. `kept` is what this garden
-// was last saved as, or opened from.
+// What this garden was last saved as, or opened from.
+data LastFile { name: Text, record: Record }
+
+// Presses keys that take the patch away, and returns whether they did.
 fn leave(
   edit ann: Player,
   keys: Str,
   says_yes: Bool,
-  kept: Saved?,
+  kept: LastFile?,
   files: Map<Text, Record>,
 ) -> Bool {
   before = patch_on_screen(ann)
@@ -602,7 +604,7 @@ fn leave(
 
 // Takes the steps by their keys, and checks each against a plain model of the folder.
 fn follow(steps: [Step]) {
-  var ann = Player.new((70, 14)), files = Map<Text, Record>(), kept: Saved? = none
+  var ann = Player.new((70, 14)), files = Map<Text, Record>(), kept: LastFile? = none
   for step in steps {
     match step {
       :lay(is_flipped, is_moved) => if ann.game.app.garden.turns.size < 2 {
@@ -610,7 +612,7 @@ fn follow(steps: [Step]) {
 
         // No challenge is won in one choice, so this one can't be on top of a win.
         if ann.status_after("").starts_with("Covered in") {
-          won = Saved { name: "First flower", record: patch_on_screen(ann) }
+          won = LastFile { name: "First flower", record: patch_on_screen(ann) }
           if files.get_or_insert(won.name, won.record) == won.record { kept = won }
         }
       }
@@ -627,7 +629,7 @@ fn follow(steps: [Step]) {
         if is_taken and says_yes { ann.press("y") }
         if says_yes or not is_taken {
           files[name.name] = patch_on_screen(ann)
-          kept = Saved { name: name.name, record: patch_on_screen(ann) }
+          kept = LastFile { name: name.name, record: patch_on_screen(ann) }
         }
 
         ann.press("\x1b")
@@ -642,7 +644,7 @@ fn follow(steps: [Step]) {
       :open(says_yes) => if files.keys().min() is some(first) {
         if leave(edit ann, "o\r", says_yes, kept, files) {
           ann.wait()
-          kept = Saved { name: first, record: files[first] }
+          kept = LastFile { name: first, record: files[first] }
           expect patch_on_screen(ann) == files[first]
         }
       }

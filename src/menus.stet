@@ -2,7 +2,8 @@
 import extra/term_ui as ui
 import extra/tui { Style }
 import ./challenge { Challenge }
-import ./game { Action, Game, Summary }
+import ./game { Action, Game }
+import ./record { Summary }
 import ./shelf { BadName }
 import ./view
 
@@ -38,7 +39,7 @@ pub fn show(edit game: Game) {
   key_line("+ - zoom  0 whole patch  c challenges  s save  o open  ? help  q quit")
   if ui.is_pressed(:char('?')) { game.dialog = :help }
   if ui.is_pressed(:char('c')) { game.dialog = :challenges(next_challenge_row(game)) }
-  if ui.is_pressed(:char('s')) { game.dialog = :save(game.saved?.name else "", none) }
+  if ui.is_pressed(:char('s')) { game.dialog = :save(game.own_files.latest() else "", none) }
   if ui.is_pressed(:char('o')) { game.list_saved() }
   if ui.is_pressed(:char('q')) { game.request(:quit) }
 
@@ -124,7 +125,7 @@ fn save_dialog(edit game: Game, typed: Str, problem: BadName?) {
 }
 
 fn overwrite_dialog(edit game: Game, name: Str, held: Summary?) {
-  present = Summary { challenge: game.app.challenge, choices: game.app.garden.turns.size }
+  present = game.record().summary()
   dialog(edit game, "That name is taken", "y replace it  n choose another name", (edit current) => {
     ui.text("Replace the patch that's saved as {name}?")
     ui.text("That one: {held.map(summary_label) else "can't be read as a patch"}")

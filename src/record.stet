@@ -20,6 +20,11 @@ pub fn Record.of(garden: Garden, challenge: Challenge?) -> Record {
   Record { challenge, choices: garden.turns.map(turn => turn.choice) }
 }
 
+// What can be said of a patch without growing it.
+pub data Summary { challenge: Challenge?, choices: Size }
+
+pub fn Record.summary(self) -> Summary { Summary { challenge: @challenge, choices: @choices.size } }
+
 pub fn Record.encode(self) -> Text { json.encode(self) }
 
 pub fn Record.decode(bytes: [u8]) -> Record {

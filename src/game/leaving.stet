@@ -1,33 +1,36 @@
 // Quitting, or leaving for another garden, and the question that comes first.
 part of game
 
-// Leaving the patch would lose nothing.
-spec fn Game.is_safe(self) -> Bool { @app.garden.patch.tiles.is_empty() or @is_in_file() }
+spec fn Game.has_nothing_to_lose(self) -> Bool {
+  @app.garden.patch.tiles.is_empty() or @was_found_on_disk()
+}
 
 // Returns what to ask before the action takes the patch away, or none if that would lose nothing.
 fn Game.question_before(self, action: Action) -> Dialog? {
-  claim (result is none) == @is_safe()
+  claim (result is none) == @has_nothing_to_lose()
   claim result is none or (result is some(:discard(asked, _)) and asked == action)
 
   if @app.garden.turns.is_empty() { return none }
-  saved = @saved else return :discard(action, false)
+  name = @own_files.latest() else return :discard(action, false)
 
   // Another window may have replaced the file, so it's read every time.
-  found = shelf.load(@folder, saved.name) catch _ { return :discard(action, true) }
-  if found == @record() { none } else { :discard(action, found != saved.record) }
+  found = shelf.load(@folder, name) catch _ { return :discard(action, true) }
+  if found == @record() { none } else { :discard(action, found != @own_files.last_record) }
 }
 
 pub fn Game.request(edit self, action: Action) {
   // An unsaved patch only gets a question, and any other is left with none.
   claim if @dialog is some(:discard(asked, _)) {
     asked == action
-      and not (old self).is_safe()
+      and not (old self).has_nothing_to_lose()
       and identical(self, Game { ..old self, dialog: @dialog })
   } else {
-    (old self).is_safe() and (action is not :quit or @has_quit)
+    (old self).has_nothing_to_lose() and (action is not :quit or @has_quit)
   }
 
-  claim before Game.perform(_, _, is_confirmed) { not is_confirmed and (old self).is_safe() }
+  claim before Game.perform(_, _, is_confirmed) {
+    not is_confirmed and (old self).has_nothing_to_lose()
+  }
 
   @dialog = @question_before(action)
   if @dialog is none { @perform(action, is_confirmed: false) }
@@ -35,7 +38,7 @@ pub fn Game.request(edit self, action: Action) {
 
 // For Ctrl-C. Returns whether the program should end at once.
 pub fn Game.interrupt(edit self) -> Bool {
-  claim result == (old @dialog is some(:discard(:quit, _)) or (old self).is_safe())
+  claim result == (old @dialog is some(:discard(:quit, _)) or (old self).has_nothing_to_lose())
   claim result
     or (@dialog is some(:discard(:quit, _))
       and identical(self, Game { ..old self, dialog: @dialog, opening: none }))
@@ -49,9 +52,9 @@ pub fn Game.interrupt(edit self) -> Bool {
 pub fn Game.perform(edit self, action: Action, is_confirmed: Bool) {
   // A new garden has never been saved. Otherwise the patch stays for now.
   claim if action is :start(challenge) {
-    @saved is none and @app.challenge == challenge
+    @own_files.names.is_empty() and @app.challenge == challenge
   } else {
-    identical(@app, old @app) and @saved == old @saved
+    identical(@app, old @app) and @own_files == old @own_files
   }
 
   claim @dialog is not some(:discard(_, _)) and (action is not :quit or @has_quit)
@@ -59,8 +62,10 @@ pub fn Game.perform(edit self, action: Action, is_confirmed: Bool) {
   @dialog = none
   match action {
     :quit => @has_quit = true
-    :start(challenge) =>
-      (@app, @saved) = (App.new(challenge, is_preview_on: @app.is_preview_on), none)
+    :start(challenge) => {
+      @app = App.new(challenge, is_preview_on: @app.is_preview_on)
+      @own_files = OwnFiles.new()
+    }
     :open(name) => @start_opening(name, is_confirmed)
   }
 }

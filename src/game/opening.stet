@@ -27,7 +27,7 @@ fn Game.start_opening(edit self, name: Str, is_confirmed: Bool) {
   claim identical(@opening, old @opening) or @opening?.replay.pause_at == @tiles_between_pauses
 
   record = shelf.load(@folder, name) catch e {
-    @dialog = not_opened(match e {
+    @dialog = open_failure_notice(match e {
       io.Error(error) => error.unquoted()
       json.Error(error) => "That file doesn't hold a patch: {error}"
     })
@@ -40,22 +40,26 @@ fn Game.start_opening(edit self, name: Str, is_confirmed: Bool) {
 
 pub fn Game.continue_opening(edit self) {
   // The present patch gives way only to one that has all of the file's choices.
-  claim (identical(@app, old @app) and @saved == old @saved)
-    or (old @opening is some(opening) and @is_saved() and @saved?.record == opening.replay.record)
+  claim (identical(@app, old @app) and @own_files == old @own_files)
+    or (old @opening is some(opening)
+      and @matches_last_record()
+      and @own_files.last_record == opening.replay.record)
   claim @opening is none or @opening?.replay.record == (old @opening)?.replay.record
 
   // Time alone never takes an opening past a pause.
   claim @opening is none or @opening?.replay.pause_at == (old @opening)?.replay.pause_at
 
   // The present patch gives way only if it's safe to leave even now, or the player has said yes.
-  claim identical(@app, old @app) or (old @opening)?.is_confirmed == true or (old self).is_safe()
+  claim identical(@app, old @app)
+    or (old @opening)?.is_confirmed == true
+    or (old self).has_nothing_to_lose()
 
   // An opened patch's last choice isn't a new win.
   claim identical(@app, old @app) or @app.keeping is none
 
   var opening = @opening.take() else return
   opening.replay.advance(max_tiles_per_tick) catch IllegalChoice(illegal) {
-    @dialog = not_opened("Its choice {illegal.number} breaks the rules.")
+    @dialog = open_failure_notice("Its choice {illegal.number} breaks the rules.")
     return
   }
 
@@ -71,7 +75,8 @@ pub fn Game.continue_opening(edit self) {
   }
 
   record = opening.replay.record
-  @saved = Saved { name: opening.name, record }
+  @own_files = OwnFiles.new()
+  @own_files.add(opening.name, record)
   @app = App.new(record.challenge, opening.replay.into_garden(), @app.is_preview_on)
 }
 
@@ -85,4 +90,4 @@ pub fn Game.cancel_opening(edit self) {
   @opening = none
 }
 
-fn not_opened(reason: Str) -> Dialog { :notice("The patch wasn't opened", reason) }
+fn open_failure_notice(reason: Str) -> Dialog { :notice("The patch wasn't opened", reason) }

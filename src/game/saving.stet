@@ -16,8 +16,8 @@ pub fn Game.save(edit self, typed: Str) {
 
   // A patch counts as saved only once it has been written.
   claim @app.differs_only_in_keeping(old @app)
-  claim @saved == old @saved
-    or (@is_saved() and any shelf.save_new(_, written, record) returned _ {
+  claim @own_files == old @own_files
+    or (@matches_last_record() and any shelf.save_new(_, written, record) returned _ {
       written == typed.trim() and record.describes(@app.garden, @app.challenge)
     })
 
@@ -42,41 +42,43 @@ pub fn Game.save(edit self, typed: Str) {
     @dialog = match e {
       BadName(problem) => :save(typed, problem)
       io.Error { reason: :exists, .. } => :overwrite(name, @summary_of_file(name))
-      io.Error(error) => not_saved(error)
+      io.Error(error) => save_failure_notice(error)
     }
 
     return
   }
 
-  @note_saved(name)
+  @finish_save(name)
 }
 
 fn Game.summary_of_file(self, name: Str) -> Summary? {
   record = shelf.load(@folder, name) catch _ { return none }
-  Summary { challenge: record.challenge, choices: record.choices.size }
+  record.summary()
 }
 
 pub fn Game.overwrite(edit self, name: Str) {
   claim @app.differs_only_in_keeping(old @app)
-  claim @saved == old @saved
-    or (@is_saved() and any shelf.overwrite(_, written, record) returned _ {
+  claim @own_files == old @own_files
+    or (@matches_last_record() and any shelf.overwrite(_, written, record) returned _ {
       written == name and record.describes(@app.garden, @app.challenge)
     })
 
   claim @has_verdict_after_save(old self, shelf.overwrite returned _)
 
   shelf.overwrite(@folder, name, @record()) catch e {
-    @dialog = not_saved(e)
+    @dialog = save_failure_notice(e)
     return
   }
 
-  @note_saved(name)
+  @finish_save(name)
 }
 
-fn not_saved(error: io.Error) -> Dialog { :notice("The patch wasn't saved", error.unquoted()) }
+fn save_failure_notice(error: io.Error) -> Dialog {
+  :notice("The patch wasn't saved", error.unquoted())
+}
 
-fn Game.note_saved(edit self, name: Str) {
-  @saved = @saved_as(name)
+fn Game.finish_save(edit self, name: Str) {
+  @own_files.add(name, @record())
   @app.note_save()
   @dialog = :notice("Saved", "The patch is saved as {name}. Press o in the garden to open it.")
 }

@@ -25,31 +25,34 @@ fn Game.keep_win(edit self) {
 
   // A win counts as saved only when a file has it.
   claim if @app.keeping is some(:saved) {
-    @is_saved()
+    @matches_last_record()
       and ((any shelf.save_unless_taken(_, name, record) returned true {
-        @is_win_named(name, record) and @saved?.name == name
-      }) or @is_in_file())
+        @is_win_named(name, record) and @own_files.latest() == name
+      }) or @was_found_on_disk())
   } else {
-    @app.keeping is some(:not_saved) and @saved == old @saved and shelf.save_new never returned _
+    @app.keeping is some(:not_saved)
+      and @own_files == old @own_files
+      and shelf.save_new never returned _
   }
 
   // It's called not saved only after a look for it in each of this garden's files.
   claim if @app.keeping is some(:not_saved) {
-    shelf.holds never returned true
-      and every name in (old self).own_names() { shelf.holds(_, name, (old self).record()) called }
+    shelf.holds never returned true and every name in (old self).own_files.names {
+      shelf.holds(_, name, (old self).record()) called
+    }
   }
 
   challenge = @app.challenge else panic("only a challenge is won")
   is_under_title = shelf.save_unless_taken(@folder, challenge.title, @record()) catch _ { false }
   holder: Text? = if is_under_title { challenge.title } else { @find_own_file() }
-  if holder is some(name) { @saved = @saved_as(name) }
+  if holder is some(name) { @own_files.add(name, @record()) }
   @app.note_win(holder is not none)
 }
 
 // The latest of this garden's files that holds the patch now, such as one saved in mid-growth.
 fn Game.find_own_file(self) -> Text? {
   record = @record()
-  for name in @own_names() {
+  for name in @own_files.names {
     if (shelf.holds(@folder, name, record) catch _ { false }) { return name }
   }
 
