@@ -30,8 +30,15 @@ type Pace = steady | hurried
 // What has come of asking for a hint.
 pub type Advice = thinking(Search) | given(Hint) | needs_challenge
 
-// How far the latest choice has got with being saved as a win. It's awaited from when it's laid.
-pub type Keeping = awaited | saved | not_saved
+// Where the latest choice stands with being kept as a win.
+pub type Keeping =
+  // The player laid it on a patch that hadn't won, so it's to be kept if it wins. That promises no
+  // win: a free garden's choices are eligible too, and one that settles without winning stays so.
+  | eligible
+  // It won, and a file was written with it or found to have it.
+  | kept
+  // It won, but it couldn't be written, and none of the garden's files had it.
+  | unkept
 
 pub type App {
   pub readonly garden: Garden,
@@ -51,7 +58,7 @@ pub type App {
   pub readonly is_preview_on: Bool,
   preview: Preview? = none,
   pub readonly advice: Advice? = none,
-  // Only a choice that the player has laid has this, and not one on top of a win.
+  // This is none in a new or opened garden, after an undo, and for a choice on top of a win.
   pub readonly keeping: Keeping? = none,
 }
   // No earlier preview is ever kept.
@@ -61,22 +68,22 @@ pub type App {
       and @garden.rim().get(@cursor) == ahead.choice.edge
       and @shape == ahead.choice.shape
   }
-  // What's said of saving a win is about this very patch.
-  claim if @keeping is some(:saved | :not_saved) {
+  // What's said of keeping a win is about this very patch.
+  claim if @keeping is some(:kept | :unkept) {
     @challenge is some(challenge) and challenge.is_won(@garden)
   }
-  claim every method except [note_win, note_save] {
-    if @keeping is some(:saved | :not_saved) {
+  claim every method except [judge_new_win, count_win_as_kept] {
+    if @keeping is some(:kept | :unkept) {
       @keeping == old @keeping and identical(@garden, old @garden) and @challenge == old @challenge
     }
   }
-  // A win is awaited just after a choice that's laid on a patch that hasn't won. Only another
-  // choice or an undo ends that, or takes away what's said of saving it.
-  claim every method except [note_win, note_save] {
+  // A choice is eligible just when it's laid on a patch that hasn't won. Only another choice or an
+  // undo ends that, or takes away what's said of keeping it.
+  claim every method except [judge_new_win, count_win_as_kept] {
     if @garden.turns == old @garden.turns {
       @keeping == old @keeping
     } else if @garden.turns.size > old @garden.turns.size and not (old self).is_won() {
-      @keeping is some(:awaited)
+      @keeping is some(:eligible)
     } else {
       @keeping is none
     }
@@ -103,24 +110,25 @@ pub fn App.is_won(self) -> Bool {
   @challenge is some(challenge) and challenge.is_won(@garden)
 }
 
-// The player's choice has just won, and there has been no attempt to save it.
-pub fn App.has_new_win(self) -> Bool { @keeping is some(:awaited) and @is_won() }
+// The player's choice has just won, and there has been no attempt to keep it.
+pub fn App.has_new_win(self) -> Bool { @keeping is some(:eligible) and @is_won() }
 
-pub fn App.note_win(edit self, is_saved: Bool) {
+pub fn App.judge_new_win(edit self, is_kept: Bool) {
   proved require @has_new_win()
 
-  @keeping = if is_saved { :saved } else { :not_saved }
+  @keeping = if is_kept { :kept } else { :unkept }
 }
 
 pub spec fn App.differs_only_in_keeping(self, other: App) -> Bool {
   identical(self, App { ..other, keeping: @keeping })
 }
 
-// The player has just saved this patch herself. A win that's still awaited is judged as it settles.
-pub fn App.note_save(edit self) {
+// The player has just saved this patch herself. A win whose tiles are still growing is judged
+// once they settle.
+pub fn App.count_win_as_kept(edit self) {
   claim @differs_only_in_keeping(old self)
 
-  if @keeping is some(:not_saved) { @keeping = :saved }
+  if @keeping is some(:unkept) { @keeping = :kept }
 }
 
 // The choice that `proceed` would make. There's none unless the garden is settled.
@@ -172,7 +180,7 @@ fn App.allow_more_growth(edit self) { @pause_at = @garden.patch.tiles.size + til
 fn App.lay(edit self, choice: Choice) {
   count = @garden.patch.tiles.size
   @forget_previews()
-  @keeping = if @is_won() { none } else { :awaited }
+  @keeping = if @is_won() { none } else { :eligible }
   @garden.choose(choice) catch _ { panic("the cursor is on the rim") }
   @include_tiles_from(count)
   @pace = :steady

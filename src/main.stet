@@ -22,15 +22,18 @@ claim never uses files except [
 
 claim never uses Game.perform except [Game.request, menus.discard_dialog]
 
-// Only a new win is saved unasked, or called saved, and no tiles settle without a look for one.
-claim never uses io.save_new except [menus.save_dialog, Game.keep_win]
-claim never uses App.note_win except [Game.keep_win]
-claim never uses App.tick except [Game.tick]
-
 // No patch is written but by these, each of which claims what the verdict then says.
 claim never uses io.save_new except [Game.save, Game.keep_win]
 claim never uses io.save except [Game.overwrite]
-claim never uses App.note_save except [Game.save, Game.overwrite]
+claim never uses App.judge_new_win except [Game.keep_win]
+claim never uses App.count_win_as_kept except [Game.save, Game.overwrite]
+
+// Game.save is only for a name that the player has entered, so nothing but a new win is saved
+// unasked.
+claim never uses Game.save except [menus.save_dialog]
+
+// No tiles settle without a look for a new win.
+claim never uses App.tick except [Game.tick]
 
 // Grows a floor of Penrose tiles, one choice at a time.
 data Options {

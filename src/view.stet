@@ -88,9 +88,9 @@ fn words_of(advice: Advice) -> Text {
 fn verdict(choices: Size, par: Size, keeping: Keeping?) -> Text {
   remark = if choices <= par { "Nobody could do it in fewer!" } else { "It can be done in {par}." }
   ending = match keeping {
-    some(:saved) => "Saved. Press c for another."
-    some(:not_saved) => "Not saved. Press s to save."
-    some(:awaited) | none => "Press c for another."
+    some(:kept) => "Saved. Press c for another."
+    some(:unkept) => "Not saved. Press s to save."
+    some(:eligible) | none => "Press c for another."
   }
 
   "Covered in {choices} choices. {remark} {ending}"

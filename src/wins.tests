@@ -337,10 +337,10 @@ fn keeping_after_tick(take game: Game) -> Keeping? {
 test "whatever fails, a win that's called saved outlasts a power cut, and none is left in part" {
   game = game_with_new_win(true)
   keeping = simulate(() => sim.with_crashes(() => keeping_after_tick(game)))
-  expect keeping is some(:saved | :not_saved)
+  expect keeping is some(:kept | :unkept)
 
   Disk.restart(Sim.below(9))
-  if keeping is some(:saved) or not saved_names().is_empty() {
+  if keeping is some(:kept) or not saved_names().is_empty() {
     expect saved_names() == ["First flower"]
     expect shelf.load("gardens", "First flower") == record_of(game)
   }
@@ -353,7 +353,7 @@ test "when three players win at once, each is told truly whether the file has he
     kept = shelf.load("gardens", "First flower")
     expect games.any(game => record_of(game) == kept)
     for index, game in games {
-      expected: Keeping = if record_of(game) == kept { :saved } else { :not_saved }
+      expected: Keeping = if record_of(game) == kept { :kept } else { :unkept }
       expect keepings[index] == expected
     }
   })
@@ -371,10 +371,10 @@ test "whatever fails, a win that's called saved under a name of her own outlasts
   game = game_with_new_win(true)
   is_early = each(false, true)
   keeping = simulate(() => sim.with_crashes(() => keeping_after_save(game, is_early)))
-  expect keeping is some(:saved | :not_saved)
+  expect keeping is some(:kept | :unkept)
 
   Disk.restart(Sim.below(9))
-  if keeping is some(:saved) { expect shelf.load("gardens", "rose") == record_of(game) }
+  if keeping is some(:kept) { expect shelf.load("gardens", "rose") == record_of(game) }
 }
 
 test "when two players save their wins under one name at once, only the one who got it is told so" {
@@ -385,7 +385,7 @@ test "when two players save their wins under one name at once, only the one who 
     keepings = tasks.map(games, game => keeping_after_save(game, is_early))
     kept = shelf.load("gardens", "rose")
     for index, game in games {
-      expected: Keeping = if record_of(game) == kept { :saved } else { :not_saved }
+      expected: Keeping = if record_of(game) == kept { :kept } else { :unkept }
       expect keepings[index] == expected
     }
   })

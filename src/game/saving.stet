@@ -3,8 +3,8 @@ part of game
 
 // Only a patch that has just been written turns "Not saved." into "Saved.", and it always does.
 spec fn Game.has_verdict_after_save(self, before: Game, is_written: Bool) -> Bool {
-  if is_written and before.app.keeping is some(:not_saved) {
-    @app.keeping is some(:saved)
+  if is_written and before.app.keeping is some(:unkept) {
+    @app.keeping is some(:kept)
   } else {
     @app.keeping == before.app.keeping
   }
@@ -79,6 +79,6 @@ fn save_failure_notice(error: io.Error) -> Dialog {
 
 fn Game.finish_save(edit self, name: Str) {
   @own_files.add(name, @record())
-  @app.note_save()
+  @app.count_win_as_kept()
   @dialog = :notice("Saved", "The patch is saved as {name}. Press o in the garden to open it.")
 }
