@@ -1,5 +1,5 @@
 import system { FakeDisk }
-import ./helpers { dead_end, garden_after }
+import ./helpers { garden_after, small_patch }
 import ./player { Player, ctrl_c, right }
 
 with Fs, Disk, FileInfo, FileControl = FakeDisk.new()
@@ -7,8 +7,8 @@ with Fs, Disk, FileInfo, FileControl = FakeDisk.new()
 // A player who has just made a third choice, whose tiles are about to grow.
 fn growing_player() -> Player {
   var ann = Player.new()
-  ann.play(dead_end[..2])
-  ann.game.app.cursor = dead_end[2].place
+  ann.play(small_patch[..2])
+  ann.game.app.cursor = small_patch[2].place
   ann.press(" \r")
   ann
 }
@@ -17,7 +17,7 @@ test "Enter during growth hurries it, and lays nothing of its own" {
   var ann = growing_player()
   ann.press("\r\r")
   ann.game.app.tick()
-  expect ann.game.app.garden.patch == garden_after(dead_end[..3]).patch
+  expect ann.game.app.garden.patch == garden_after(small_patch).patch
     and not ann.game.app.is_growing()
 }
 
@@ -26,7 +26,7 @@ test "f hurries growth, and does nothing once the tiles have settled" {
   expect ann.screen().contains("so far. Press f to hurry it.")
   ann.press("f")
   ann.game.app.tick()
-  expect ann.game.app.garden.patch == garden_after(dead_end[..3]).patch
+  expect ann.game.app.garden.patch == garden_after(small_patch).patch
 
   settled = ann.screen()
   ann.press("f")
@@ -53,7 +53,7 @@ test "a long growth pauses, and carries on at Enter but not at f" {
 
   ann.press("\r")
   ann.wait()
-  expect ann.game.app.garden.patch == garden_after(dead_end[..3]).patch
+  expect ann.game.app.garden.patch == garden_after(small_patch).patch
 }
 
 // The main picture's camera at 120 by 40.

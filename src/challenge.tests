@@ -1,5 +1,5 @@
 // test/pars.stet checks that no challenge can be won in fewer choices than its par.
-import ./helpers { Move, choice_for, dead_end, garden_after }
+import ./helpers { Move, choice_for, dead_end, garden_after, thin }
 import ./tile { Shape }
 
 table solution(challenge: Challenge) -> List<(u16, Shape)> {
@@ -39,7 +39,7 @@ test "a dead end doesn't win" {
 
 test "nothing is won while tiles are growing, whether they go on to settle or to a dead end" {
   is_doomed = each(false, true)
-  moves: List<Move> = if is_doomed { copy dead_end[..] } else { [dead_end[0], dead_end[0]] }
+  moves: List<Move> = if is_doomed { copy dead_end[..] } else { [thin, thin] }
   var garden = garden_after(moves[..moves.size - 1]), was_covered = false
   garden.choose(choice_for(garden, moves[moves.size - 1]))
   while garden.state is :growing(_) {

@@ -2,18 +2,16 @@ import file_details
 import system { FakeDisk }
 import /test/key
 import ./garden
-import ./helpers { Move, dead_end }
-import ./player { Player, ctrl_c, down, right, up }
+import ./helpers { Move, small_patch }
+import ./player { Player, ctrl_c, down, right, saved_choices, up }
 
 with Fs, Disk, FileInfo, FileControl = FakeDisk.new()
 
 fn player_after(choices: Size) -> Player {
   var ann = Player.new()
-  ann.play(dead_end[..choices])
+  ann.play(small_patch[..choices])
   ann
 }
-
-fn saved_choices(name: Str) -> Size { Record.decode(io.read("gardens/{name}.json")).choices.size }
 
 test "a saved patch can be left without a question, until it changes" {
   var ann = player_after(2)
@@ -29,9 +27,9 @@ test "a different choice in place of a saved one is unsaved work" {
   var ann = player_after(2)
   ann.press("srose\r\ru")
   (move, is_same) = each(
-    (dead_end[1], true),
-    (Move { ..dead_end[1], shape: :thin }, false),
-    (Move { ..dead_end[1], place: 3 }, false),
+    (small_patch[1], true),
+    (Move { ..small_patch[1], shape: :thin }, false),
+    (Move { ..small_patch[1], place: 3 }, false),
   )
   ann.play([move])
   ann.press("q")
@@ -42,7 +40,7 @@ test "a new garden doesn't inherit the last one's save" {
   var ann = player_after(2)
   ann.press("srose\r\r")
   ann.press(each("c{up}\r", "c\r"))
-  ann.play(dead_end[..2])
+  ann.play(small_patch[..2])
   ann.press("q")
   expect ann.screen().contains("This patch isn't saved")
 
@@ -103,7 +101,7 @@ test "whatever a file holds, the question says so, and only a yes replaces it" (
   says_yes: Bool,
 ) {
   var ann = Player.new()
-  ann.game.app = App.new(challenge, helpers.garden_after(dead_end[..choices]))
+  ann.game.app = App.new(challenge, helpers.garden_after(small_patch[..choices]))
   whole = held.encode()
   Fs.files["gardens/rose.json"] = copy whole.bytes[..whole.size - if is_cut_short { 1 } else { 0 }]
   ann.press("srose\r")
@@ -269,7 +267,7 @@ test "a failed save says so, keeps the old file, and doesn't count as saved" {
 test "a patch opens as it was saved, with its challenge and its undo" {
   var ann = Player.new()
   ann.press("c{down}\r")
-  ann.play(dead_end[..3])
+  ann.play(small_patch)
   ann.press("srose\r\r")
   var bo = player_after(1)
   bo.press("sdaisy\r\ro{down}\r")
@@ -405,8 +403,9 @@ test "a damaged file is explained, and the garden stays as it was" {
   ann.press("srose\r\r")
   before = ann.screen()
   saved = io.read_text("gardens/rose.json")
+  cut_short: Text = saved.first_bytes(40)  // It ends in the middle of the first choice.
   (damaged, reason) = each(
-    (saved.first_bytes(40).repeat(1), "doesn't hold a patch"),
+    (cut_short, "doesn't hold a patch"),
     (saved.replace(`"direction":0`, `"direction":10`), "doesn't hold a patch"),
     (saved.replace(`"direction":0`, `"direction":1`), "Its choice 1 breaks the rules."),
   )
@@ -481,7 +480,7 @@ test "no key on any screen ends the program with an unsaved patch, before she's 
   keys = each(screens)
   prefix = each("", "\x1b")
   var ann = Player.new((40, 12))
-  ann.play(dead_end[..2])
+  ann.play(small_patch[..2])
   ann.press("srose\r\ru{keys}")
   is_asked = ann.screen().contains("Quit anyway?")
   for byte in u8(0)..128 {
@@ -554,18 +553,19 @@ test "whatever is pressed, the garden is the one that its choices make" (steps: 
   expect ann.game.app.garden.patch == expected.patch
 }
 
-type Name = rose | daisy
+// The model of leaving: when she's asked before a patch is lost, or a file replaced.
+type LeavingFile = rose | daisy
 
-type Step =
+type LeavingStep =
   | lay(is_flipped: Bool, is_moved: Bool)
   | undo
-  | save(Name, says_yes: Bool)
+  | save(LeavingFile, says_yes: Bool)
   | start(is_free: Bool, says_yes: Bool)
   | open(says_yes: Bool)
   | quit(is_ctrl_c: Bool, says_yes: Bool)
   // These two happen in another window.
-  | delete(Name)
-  | replace(Name, is_same_patch: Bool)
+  | delete(LeavingFile)
+  | replace(LeavingFile, is_same_patch: Bool)
 
 // Reads the patch straight from the garden, without the code that saves it.
 fn patch_on_screen(ann: Player) -> Record {
@@ -603,7 +603,7 @@ fn leave(
 }
 
 // Takes the steps by their keys, and checks each against a plain model of the folder.
-fn follow(steps: [Step]) {
+fn follow_leaving_model(steps: [LeavingStep]) {
   var ann = Player.new((70, 14)), files = Map<Text, Record>(), kept: LastFile? = none
   for step in steps {
     match step {
@@ -658,7 +658,7 @@ fn follow(steps: [Step]) {
         _ = files.swap_remove(name.name)
       }
       :replace(name, is_same_patch) => {
-        other = Record.of(helpers.garden_after(dead_end[..1]), :heart)
+        other = Record.of(helpers.garden_after(small_patch[..1]), :heart)
         files[name.name] = if is_same_patch { patch_on_screen(ann) } else { other }
         io.make_folders("gardens")
         io.save("gardens/{name}.json", files[name.name].encode())
@@ -671,24 +671,29 @@ fn follow(steps: [Step]) {
   }
 }
 
-test "whatever she does, no patch is lost or replaced without a yes" (steps: List<Step>) {
+test "whatever she does, no patch is lost or replaced without a yes" (steps: List<LeavingStep>) {
   set_time_limit(120s)
-  follow(steps.first_items(25))
+  follow_leaving_model(steps.first_items(25))
 }
 
 // Few generated runs get this far.
 test "whatever happens after a save, she's asked just when the file doesn't hold the patch" {
   set_time_limit(120s)
-  changes: List<Step> = [
+  changes: List<LeavingStep> = [
     :undo,
     :delete(:rose),
     :delete(:daisy),
     :replace(:rose, false),
     :replace(:rose, true),
   ]
-  exits: List<Step> = [:quit(false, true), :quit(true, false), :start(true, true), :open(true)]
-  lay: Step = :lay(true, false)
-  follow([
+  exits: List<LeavingStep> = [
+    :quit(false, true),
+    :quit(true, false),
+    :start(true, true),
+    :open(true),
+  ]
+  lay: LeavingStep = :lay(true, false)
+  follow_leaving_model([
     lay,
     :save(:daisy, true),
     lay,

@@ -1,8 +1,8 @@
-import ./helpers { Move, choice_for, garden_after, grow_fully, play }
+import ./helpers { Move, choice_for, garden_after, grow_fully, play, thick, thin }
 
 test "a thick first tile forces nothing, and a thin one forces two" {
-  expect garden_after([Move { place: 0, shape: :thick }]).patch.tiles.size == 1
-  tiles = garden_after([Move { place: 0, shape: :thin }]).patch.tiles
+  expect garden_after([thick]).patch.tiles.size == 1
+  tiles = garden_after([thin]).patch.tiles
   expect tiles.map(laid => laid.shape) == [:thin, :thick, :thick]
 }
 
@@ -77,6 +77,6 @@ test "a choice can lead to a dead end, and undo gets out of it" {
   expect garden.patch.gap_at(edge) is :impossible and garden.rim().is_empty()
 
   _ = garden.undo()
-  before = garden_after(helpers.dead_end[..3])
+  before = garden_after(helpers.small_patch)
   expect garden.patch == before.patch and garden.rim() == before.rim()
 }

@@ -7,6 +7,10 @@ import ./tile { Shape }
 // A choice by its distance around the rim.
 pub data Move { place: u16, shape: Shape }
 
+// Each shape on the rim's first edge.
+pub const thin = Move { place: 0, shape: :thin }
+pub const thick = Move { place: 0, shape: :thick }
+
 pub fn choice_for(garden: Garden, move: Move) -> Choice {
   Choice { edge: garden.rim()[move.place % garden.rim().size], shape: move.shape }
 }
@@ -37,13 +41,12 @@ pub fn preview_of(garden: Garden, choice: Choice, limit: Size = preview.max_forc
   ahead
 }
 
-// Four legal choices, of which the last forces a gap that nothing fits.
-pub const dead_end = [
-  Move { place: 0, shape: :thin },
-  Move { place: 2, shape: :thick },
-  Move { place: 13, shape: :thin },
-  Move { place: 3, shape: :thin },
-]
+// Three choices that all settle, for a test that needs some patch. They make 3, 31 and 42 tiles.
+pub const small_patch = [thin, Move { place: 2, shape: :thick }, Move { place: 13, shape: :thin }]
+
+// After `small_patch`, this is legal, but forces a gap that nothing fits.
+pub const doomed_move = Move { place: 3, shape: :thin }
+pub const dead_end = [small_patch[0], small_patch[1], small_patch[2], doomed_move]
 
 // The number that a terminal with 256 colors is sent for this color.
 pub fn among_256(color: Color) -> u8 {

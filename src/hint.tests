@@ -1,7 +1,4 @@
-import ./helpers { Move, choice_for, dead_end, garden_after, grow_fully }
-
-const thin = Move { place: 0, shape: :thin }
-const thick = Move { place: 0, shape: :thick }
+import ./helpers { choice_for, dead_end, garden_after, grow_fully, thick, thin }
 
 fn hint_for(challenge: Challenge, garden: Garden, offer: Choice? = none) -> Hint {
   var search = Search.new(challenge, garden, offer)

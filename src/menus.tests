@@ -1,13 +1,11 @@
 import system { FakeDisk }
 import /test/key
-import ./helpers { Move }
+import ./helpers { Move, thick, thin }
 import ./player { Player, down, up }
 
 with Fs, Disk, FileInfo, FileControl = FakeDisk.new()
 
 const escape = "\x1b"
-const thin = Move { place: 0, shape: :thin }
-const thick = Move { place: 0, shape: :thick }
 
 test "the help opens and closes, and keys don't reach the garden behind it" {
   var ann = Player.new()

@@ -2,7 +2,10 @@
 import math
 import extra/tui { Style }
 import ./camera { Bounds }
-import ./helpers { Move, among_256, choice_for, dead_end, is_colorful, is_gray, play, preview_of }
+import ./helpers {
+  Move, among_256, choice_for, dead_end, doomed_move, is_colorful, is_gray, play, preview_of,
+  small_patch,
+}
 import ./plane { Golden, origin }
 import ./player { Player, left, right }
 import ./tile { Corner }
@@ -110,7 +113,7 @@ test "behind outlines, a thin tile has its own shade, or with 256 colors the thi
 }
 
 test "each tile is filled with the color of the choice that brought it" {
-  Planting { garden, owners } = plant(dead_end[..3])
+  Planting { garden, owners } = plant(small_patch)
   photo = photo_of(garden, 16.0)
   for index, laid in garden.patch.tiles {
     expect photo.color_behind(laid) == fill_of(owners[index], laid.shape, true)
@@ -132,7 +135,7 @@ test "with 256 colors, the walk's first six choices have six outlines and six fi
 }
 
 test "without outlines, each half of a cell has the color of the tile that it's on" {
-  Planting { garden, owners } = plant(dead_end[..3])
+  Planting { garden, owners } = plant(small_patch)
   photo = photo_of(garden, 2.9)
   var seen = Set<Size>()
   for row, looks in photo.rows {
@@ -162,7 +165,7 @@ fn is_inside(laid: Tile, spot: Spot, margin: F64) -> Bool {
 }
 
 test "each edge is drawn in the color of the earliest choice that touches it" {
-  Planting { garden, owners } = plant(dead_end[..3])
+  Planting { garden, owners } = plant(small_patch)
   photo = photo_of(garden, 16.0)
   var drawn = Set<Edge>()
   for index, laid in garden.patch.tiles {
@@ -179,7 +182,7 @@ test "each edge is drawn in the color of the earliest choice that touches it" {
 }
 
 test "a chosen tile has its choice's number, and a forced one has none" {
-  Planting { garden, owners } = plant(dead_end[..3])
+  Planting { garden, owners } = plant(small_patch)
   photo = photo_of(garden, each(4.0, 16.0))
   for turn in 0..3 {
     chosen = garden.patch.tiles[owners.find(turn) else panic("each choice lays a tile")]
@@ -210,7 +213,7 @@ fn expect_marks(photo: Photo, drawn: Tile) {
 }
 
 test "each edge of a laid tile shows its own arrow" {
-  garden = plant(dead_end[..3]).garden
+  garden = plant(small_patch).garden
   photo = photo_of(garden, 16.0)
   for laid in garden.patch.tiles { expect_marks(photo, laid) }
 }
@@ -222,8 +225,8 @@ test "each edge of the offered tile shows its own arrow, whichever way it faces"
 }
 
 test "a preview's tiles have gray outlines and arrows, and nothing else is gray" {
-  garden = plant(dead_end[..2]).garden
-  choice = choice_for(garden, dead_end[2])
+  garden = plant(small_patch[..2]).garden
+  choice = choice_for(garden, small_patch[2])
   ahead = preview_of(garden, choice)
   photo = photo_of(garden, 16.0, choice, ahead)
   solid = Set.of(
@@ -249,7 +252,7 @@ test "a preview's tiles have gray outlines and arrows, and nothing else is gray"
 }
 
 test "from a distance, a half of a cell is gray just when it's on a previewed tile" {
-  garden = plant(dead_end[..2]).garden
+  garden = plant(small_patch[..2]).garden
   choice = choice_for(garden, Move { place: 3, shape: :thin })
   ahead = preview_of(garden, choice)
   photo = photo_of(garden, 2.0, choice, ahead)
@@ -273,8 +276,8 @@ test "from a distance, a half of a cell is gray just when it's on a previewed ti
 }
 
 test "a dead end's cross is gray in the preview, and red in the same place once it's met" {
-  garden = plant(dead_end[..3]).garden
-  choice = choice_for(garden, dead_end[3])
+  garden = plant(small_patch).garden
+  choice = choice_for(garden, doomed_move)
   photo = photo_of(garden, each(2.0, 16.0), choice, preview_of(garden, choice))
   stuck = plant(dead_end).garden
   :stuck(edge) = stuck.state else panic("it's a dead end")
@@ -287,15 +290,12 @@ test "at 120 by 40, the preview of the walk's fourth choice is in gray outlines"
   var ann = Player.new((120, 40))
   ann.walk_to(6)
   expect ann.status_after("uuup") == "This thin tile would force 48 tiles."
-  runs = ann.frame()
-    .runs()
-    .flat_map(row => copy row[..row.find_where(run => run.text.contains("│")) else 0])
-  gray = runs.filter(run => is_gray(run.style.color)).flat_map(run => run.text.char_list())
-  expect gray.size > 48 and gray.all(symbol => symbol is '⠁'..='⣿')
+  gray = ann.main_picture().filter(cell => is_gray(cell.style.color))
+  expect gray.size > 48 and gray.all(cell => cell.symbol is '⠁'..='⣿')
 }
 
 test "an uncovered flower is on the soil's color, in place of a preview's gray or a tile's color" {
-  garden = plant(dead_end[..2]).garden
+  garden = plant(small_patch[..2]).garden
   choice = choice_for(garden, Move { place: 3, shape: :thin })
   ahead = preview_of(garden, choice)
   flowers = ahead.forced().map(forced => forced.head).filter(head => not garden.patch.covers(head))
@@ -369,15 +369,12 @@ test "whatever is under it, an uncovered flower is pink on soil, and a covered o
 test "so is each flower of a bed that's sown all over a patch, its preview and its dead end" {
   flowers = List.filled_by(25 * 25, index => flower_at(index % 25 - 12, index / 25 - 12))
   garden = plant(dead_end[..each(1..=4)]).garden
-  expect_flowers(garden, dead_end[3], each(false, true), flowers)
+  expect_flowers(garden, doomed_move, each(false, true), flowers)
 }
 
 // The flowers in the main picture that have this symbol.
-fn flower_styles(edit ann: Player, symbol: Str) -> List<Style> {
-  ann.frame()
-    .runs()
-    .flat_map(row => copy row[..row.find_where(run => run.text.contains("│")) else row.size])
-    .flat_map(run => List.filled(run.text.count(symbol), run.style))
+fn flower_styles(edit ann: Player, symbol: Char) -> List<Style> {
+  ann.main_picture().filter(cell => cell.symbol == symbol).map(cell => cell.style)
 }
 
 test "on The whole lawn, the flowers among the last preview's blocks are on the soil's color" {
@@ -386,8 +383,8 @@ test "on The whole lawn, the flowers among the last preview's blocks are on the 
   ann.start(:whole_lawn)
   for keys in ["h", "\r", "h", "\r", "h", "\r", "h", "\r", "h"] { _ = ann.status_after(keys) }
   expect ann.status_after("p") == "This thin tile would force 5,344 tiles and win."
-  expect flower_styles(edit ann, "❀") == List.filled(8, uncovered_style)
-  expect flower_styles(edit ann, "✿") == List.filled(2, covered_style)
+  expect flower_styles(edit ann, '❀') == List.filled(8, uncovered_style)
+  expect flower_styles(edit ann, '✿') == List.filled(2, covered_style)
 }
 
 test "Heart's last flower is on the soil's color, beside the eighth choice's pink tiles" {
@@ -406,8 +403,8 @@ test "Heart's last flower is on the soil's color, beside the eighth choice's pin
   for keys in moves { _ = ann.status_after("{keys}\r") }
   expect ann.screen().contains("9 of 10 covered") and ann.screen().contains("8 choices, 447 tiles")
   expect ann.screen().lines()[11].char_list()[43] == '❀'
-  expect flower_styles(edit ann, "❀") == [uncovered_style]
-  expect flower_styles(edit ann, "✿") == List.filled(9, covered_style)
+  expect flower_styles(edit ann, '❀') == [uncovered_style]
+  expect flower_styles(edit ann, '✿') == List.filled(9, covered_style)
   expect among_256(uncovered_style.color) != among_256(uncovered_style.background)
 }
 
@@ -417,5 +414,5 @@ test "Fairy ring's flowers are on the soil's color, beside the third choice's co
   for edges in [0, 7, 2] { _ = ann.status_after("{right.repeat(edges)}\r") }
   expect ann.screen().contains("0 of 10 covered") and ann.screen().contains("3 choices, 31 tiles")
   expect ann.screen().lines()[13].char_list()[39] == '❀'
-  expect flower_styles(edit ann, "❀") == List.filled(10, uncovered_style)
+  expect flower_styles(edit ann, '❀') == List.filled(10, uncovered_style)
 }

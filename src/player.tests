@@ -1,4 +1,5 @@
 // Plays the program through its keys, with no terminal.
+import io
 import extra/term_ui as ui
 import extra/tui { Frame, Style }
 import /test/key
@@ -6,6 +7,7 @@ import ./challenge { Challenge }
 import ./game { Game }
 import ./helpers { Move }
 import ./menus
+import ./record { Record }
 
 pub const right = "\x1b[C"
 pub const left = "\x1b[D"
@@ -17,6 +19,11 @@ pub type Player { pub game: Game, pub session: ui.Session }
 
 pub fn Player.new(size: (Int, Int) = (80, 24)) -> Player {
   Player { game: Game.new("gardens"), session: ui.Session.new(size) }
+}
+
+// How many choices are in the player's file of this name.
+pub fn saved_choices(name: Str) -> Size {
+  Record.decode(io.read("gardens/{name}.json")).choices.size
 }
 
 pub fn Player.frame(edit self) -> Frame {

@@ -1,5 +1,7 @@
 import ./challenge { Challenge }
-import ./helpers { Move, choice_for, dead_end, garden_after, grow_fully, preview_of }
+import ./helpers {
+  Move, choice_for, dead_end, doomed_move, garden_after, grow_fully, preview_of, small_patch,
+}
 import ./tile { Shape }
 
 fn expect_true_preview(before: Garden, choice: Choice) {
@@ -26,12 +28,12 @@ test "a preview has just the tiles that the choice brings" (moves: List<Move>, l
 
 test "so has the preview of each choice on a rim, even one that leads to a dead end" {
   set_time_limit(120s)
-  garden = garden_after(dead_end[..3])
+  garden = garden_after(small_patch)
   for edge in garden.rim() {
     for shape in Shape.all { expect_true_preview(garden, Choice { edge, shape }) }
   }
 
-  expect preview_of(garden, choice_for(garden, dead_end[3])).outlook is :dead_end(_)
+  expect preview_of(garden, choice_for(garden, doomed_move)).outlook is :dead_end(_)
 }
 
 test "a preview stops short only if there are more tiles than its limit" {

@@ -1,4 +1,4 @@
-import ./helpers { Move, dead_end, garden_after, grow_fully }
+import ./helpers { Move, dead_end, garden_after, grow_fully, small_patch }
 import ./plane { Golden }
 
 fn regrown(bytes: [u8]) -> Garden {
@@ -30,7 +30,7 @@ test "a dead end is saved too, but no choice can follow it" {
 }
 
 test "a choice that's moved off the rim is refused" {
-  var record = Record.of(garden_after(dead_end[..3]), none)
+  var record = Record.of(garden_after(small_patch), none)
   record.choices[1].edge.start.x = Golden { whole: each(77, Int.max_value(), Int.min_value()) }
   expect regrown(record.encode()) fails IllegalChoice { number: 2 }
 }

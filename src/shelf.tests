@@ -1,11 +1,11 @@
 import sim
 import system { FakeDisk }
 import tasks
-import ./helpers { dead_end, garden_after }
+import ./helpers { garden_after, small_patch }
 
 with Fs, Disk, FileInfo, FileControl = FakeDisk.new()
 
-fn record_after(choices: Size) -> Record { Record.of(garden_after(dead_end[..choices]), none) }
+fn record_after(choices: Size) -> Record { Record.of(garden_after(small_patch[..choices]), none) }
 
 test "whatever fails, a patch that's being replaced is the old one or the new one" {
   (earlier, later) = (record_after(1), record_after(2))

@@ -1,7 +1,7 @@
 import system { FakeDisk }
 import extra/tui
 import /test/key
-import ./helpers { among_256, dead_end, is_colorful, is_gray }
+import ./helpers { Move, among_256, dead_end, is_colorful, is_gray, small_patch, thin }
 import ./menus
 import ./player { Player, down, left, right, up }
 
@@ -20,7 +20,7 @@ test "forced tiles appear one by one" {
 
 test "the cursor walks and runs around the rim, both ways" {
   var ann = Player.new()
-  ann.play(dead_end[..2])
+  ann.play(small_patch[..2])
   start = ann.game.app.pending() else panic("there's a cursor")
   ann.press(right)
   expect ann.game.app.pending()?.edge.start == start.edge.end()
@@ -32,7 +32,7 @@ test "the cursor walks and runs around the rim, both ways" {
 
 test "undo brings back the picture and the offered tile, even during growth" {
   var ann = Player.new()
-  ann.play(dead_end[..2])
+  ann.play(small_patch[..2])
   ann.press("{up} ")
   before = ann.frame().runs()
   ann.press("\r")
@@ -44,7 +44,7 @@ test "undo brings back the picture and the offered tile, even during growth" {
 
 test "each choice's tiles have its color" {
   var ann = Player.new()
-  ann.play(dead_end[..2])
+  ann.play(small_patch[..2])
   colors = ann.frame().runs().flat_map(row => row.map(run => run.style.color))
   expect colors.has(picture.color_of(0)) and colors.has(picture.color_of(1))
   expect not colors.has(picture.color_of(2))
@@ -85,13 +85,13 @@ test "a dead end is marked, and takes no more tiles until it's undone" {
 
 test "it can be drawn at any size" {
   var ann = Player.new((each(0, 1, 7, 200), each(0, 1, 5, 60)))
-  ann.play(dead_end[..2])
+  ann.play(small_patch[..2])
   expect ann.game.app.garden.turns.size == 2
 }
 
 test "the legend says what each choice forced" {
   var ann = Player.new()
-  ann.play(dead_end[..2])
+  ann.play(small_patch[..2])
   forced = ann.game.app.garden.patch.tiles.size - 4
   expect ann.screen().contains("1 thin  +2 ") and ann.screen().contains("2 thick +{forced} ")
 }
@@ -110,7 +110,7 @@ test "at 80 by 24, the legend has room for every count below a billion" {
 
 test "zooming follows the cursor, and steps back to the whole patch" {
   var ann = Player.new()
-  ann.play(dead_end[..3])
+  ann.play(small_patch)
   whole = ann.screen()
   ann.press("+")
   expect ann.screen() != whole and ann.game.app.camera(51, 21).center == ann.game.app.focus()
@@ -134,13 +134,13 @@ test "= zooms in just as + does" {
 
 test "a patch that's too large for outlines shows its shape without colors" {
   var ann = Player.new()
-  ann.play([dead_end[0], dead_end[1], helpers.Move { place: 3, shape: :thin }])
+  ann.play([small_patch[0], small_patch[1], Move { place: 3, shape: :thin }])
   expect ann.screen().contains("298 tiles") and ann.screen().count("█") > 100
 }
 
 test "outlined tiles have no blocks inside, which would hide them if there were no colors" {
   var ann = Player.new()
-  ann.play(dead_end[..2])
+  ann.play(small_patch[..2])
   expect ann.screen().count("█") == 2  // These are in the legend.
 }
 
@@ -168,7 +168,7 @@ test "the line says that it's looking ahead after each change, until the timer h
 
 test "a key that comes partway through a preview does its job at once" {
   var ann = Player.new()
-  ann.play([dead_end[0], dead_end[1], helpers.Move { place: 3, shape: :thin }])
+  ann.play([small_patch[0], small_patch[1], Move { place: 3, shape: :thin }])
   ann.press("p")
   while ann.status_after(right) != "This thin tile would force 2,000 tiles." {}
   ann.press("  ")
@@ -182,7 +182,7 @@ test "in a challenge the preview counts flowers, and only laying the tile wins" 
   var ann = Player.new()
   ann.start(:border)
   expect ann.status_after("p") == "This thick tile would force nothing and cover 0 of 5."
-  ann.play([dead_end[0], dead_end[0]])
+  ann.play([thin, thin])
   while ann.game.app.pending()?.edge != ann.game.app.garden.rim()[6] { ann.press(right) }
   expect ann.status_after(" ") == "This thick tile would force 85 tiles and win."
   expect ann.screen().contains("1 of 5 covered") and not ann.screen().contains("Covered in")
@@ -204,18 +204,8 @@ test "a dead end is foreseen, promises no flowers, and can still be laid" {
 
 // Counts the gray cells in the main picture, and in the close-up.
 fn gray_cells(edit ann: Player) -> (Size, Size) {
-  var counts = [0, 0]
-  for row in ann.frame().runs() {
-    var is_past_border = false
-    for run in row {
-      if run.text.contains("│") { is_past_border = true }
-      if is_gray(run.style.color) {
-        counts[if is_past_border { 1 } else { 0 }] += run.text.char_count()
-      }
-    }
-  }
-
-  (counts[0], counts[1])
+  in_main = ann.main_picture().count(cell => is_gray(cell.style.color))
+  (in_main, ann.panels().count(cell => is_gray(cell.style.color)))
 }
 
 test "both pictures show a preview in gray, but only while it's on and ready" {

@@ -9,7 +9,7 @@ import ./challenge { Challenge }
 import ./game { Game }
 import ./helpers { dead_end }
 import ./menus
-import ./player { Player, down, right }
+import ./player { Player, down, right, saved_choices }
 import ./record { Record }
 import ./shelf
 
@@ -41,8 +41,6 @@ fn player_who_opened(row: Size) -> Player {
 }
 
 fn saved_names() -> List<Text> { shelf.names("gardens") }
-
-fn saved_choices(name: Str) -> Size { shelf.load("gardens", name).choices.size }
 
 test "a win is saved under its challenge's title, as an ordinary save" {
   var ann = Player.new()
@@ -391,21 +389,22 @@ test "when two players save their wins under one name at once, only the one who 
   })
 }
 
-table Name  | title: Str {
-  challenge | "First flower"
-  rose      | "rose"
-  lily      | "lily"
+// The model of the verdict: which wins are saved unasked, and what each is then called.
+table VerdictFile | title: Str {
+  challenge       | "First flower"
+  rose            | "rose"
+  lily            | "lily"
 }
 
 // These leave the patch as it is, so they can happen while its tiles grow.
 type Errand =
-  | save(Name, says_yes: Bool)
+  | save(VerdictFile, says_yes: Bool)
   | fill_disk(Bool)
   // These two happen in another window.
-  | delete(Name)
-  | replace(Name)
+  | delete(VerdictFile)
+  | replace(VerdictFile)
 
-type Step =
+type VerdictStep =
   | lay(is_flipped: Bool, meanwhile: List<Errand>)
   | lay_and_undo
   | undo
@@ -413,7 +412,7 @@ type Step =
   | run(Errand)
 
 // What the folder should hold, and how the verdict should end.
-data Model {
+data VerdictModel {
   files: Map<Text, Record> = Map(),
   // Those that this garden has been saved to or opened from.
   own_files: List<Text> = [],
@@ -421,7 +420,7 @@ data Model {
   ending: Text = plain,
 }
 
-fn Model.run(edit self, edit ann: Player, errand: Errand) {
+fn VerdictModel.run(edit self, edit ann: Player, errand: Errand) {
   match errand {
     :save(name, says_yes) => {
       ann.save_as(name.title)
@@ -448,7 +447,7 @@ fn Model.run(edit self, edit ann: Player, errand: Errand) {
   Fs.free_bytes = if @is_full { 0 } else { 1_000_000 }
 }
 
-fn Model.win(edit self, win: Record) {
+fn VerdictModel.win(edit self, win: Record) {
   title = "First flower"
   if not @files.has(title) and not @is_full { @files[title] = win }
   if @files.get(title) == win { @own_files.push(title) }
@@ -456,8 +455,8 @@ fn Model.win(edit self, win: Record) {
 }
 
 // Takes the steps in First flower, and checks each against the model.
-fn follow(steps: [Step]) {
-  var ann = player_in(:first_flower), model = Model {}
+fn follow_verdict_model(steps: [VerdictStep]) {
+  var ann = player_in(:first_flower), model = VerdictModel {}
   _ = ann.status_after(" \r")
   for step in steps {
     was_won = ann.status().starts_with("Covered in")
@@ -496,10 +495,10 @@ fn follow(steps: [Step]) {
 }
 
 test "whatever she does, just the choices that win are saved unasked, and the verdict is true" (
-  steps: List<Step>,
+  steps: List<VerdictStep>,
 ) {
   set_time_limit(120s)
-  follow(steps.first_items(20))
+  follow_verdict_model(steps.first_items(20))
 }
 
 // Few generated runs get this far.
@@ -514,12 +513,12 @@ test "whatever happens around a win whose title is taken, the verdict is true" {
     :replace(:lily),
   ]
   others = [each(errands), each(errands)]
-  win: Step = :lay(false, [])
-  steps: List<Step> = match each("in mid-growth", "afterward", "before it's laid again") {
+  win: VerdictStep = :lay(false, [])
+  steps: List<VerdictStep> = match each("in mid-growth", "afterward", "before it's laid again") {
     "in mid-growth" => [:lay(false, [:save(:rose, false), others[0], others[1]])]
     "afterward" => [win, :run(others[0]), :run(others[1])]
     else => [win, :run(:save(:rose, false)), :undo, :run(others[0]), :run(others[1]), win]
   }
 
-  follow([Step.run(:replace(:challenge))] + steps)
+  follow_verdict_model([VerdictStep.run(:replace(:challenge))] + steps)
 }
