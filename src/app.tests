@@ -56,53 +56,6 @@ test "a long growth pauses, and carries on at Enter but not at f" {
   expect ann.game.app.garden.patch == garden_after(small_patch).patch
 }
 
-// The main picture's camera at 120 by 40.
-fn whole_camera(ann: Player) -> Camera { ann.game.app.camera(77, 36) }
-
-fn expect_preview_in_sight(ann: Player) {
-  camera = whole_camera(ann)
-  for forced in ann.game.app.finished_preview()?.forced() else panic("it's ready") {
-    for side in forced.sides() {
-      (column, row) = camera.locate(side.start.spot())
-      expect 0.0 < column < 77.0 and 0.0 < row < 36.0
-    }
-  }
-}
-
-test "the whole view widens to hold each preview, and doesn't narrow as the cursor walks" {
-  var ann = Player.new((120, 40))
-  ann.walk_to(6)
-  expect ann.status_after("uuup") == "This thin tile would force 48 tiles."
-  for keys in ["", " "] + List.filled(ann.game.app.garden.rim().size, "{right}") {
-    before = whole_camera(ann)
-    ann.press(keys)
-    expect whole_camera(ann) == before
-    ann.wait()
-    expect whole_camera(ann).scale <= before.scale
-    expect_preview_in_sight(ann)
-  }
-}
-
-test "the whole view narrows when the patch changes, or on 0 or p" {
-  var ann = Player.new((120, 40))
-  ann.walk_to(3)
-
-  // Only Ann sees the thin tile's preview, which is the larger.
-  var bo = copy ann
-  _ = ann.status_after("p")
-  _ = ann.status_after(" ")
-  _ = bo.status_after(" p")
-  expect whole_camera(ann).scale < whole_camera(bo).scale
-  ann.press("+-")
-  expect whole_camera(ann).scale < whole_camera(bo).scale
-
-  keys = each("0", "p", "pp", "\r", "u")
-  _ = ann.status_after(keys)
-  _ = bo.status_after(keys)
-  expect whole_camera(ann) == whole_camera(bo)
-  if keys != "p" { expect_preview_in_sight(ann) }
-}
-
 // Asks for a hint. Returns its words, and how many edges it moved the cursor by.
 fn ask(edit ann: Player) -> (Text, Int) {
   before = copy ann.game.app

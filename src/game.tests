@@ -3,7 +3,7 @@ import system { FakeDisk }
 import /test/key
 import ./garden
 import ./helpers { Move, small_patch }
-import ./player { Player, ctrl_c, down, right, saved_choices, up }
+import ./player { Player, ctrl_c, down, player_who_saved_rose, right, saved_choices, up }
 
 with Fs, Disk, FileInfo, FileControl = FakeDisk.new()
 
@@ -119,13 +119,6 @@ test "whatever a file holds, the question says so, and only a yes replaces it" (
 }
 
 const file_warning = "gone or has changed"
-
-fn player_who_saved_rose() -> Player {
-  var ann = Player.new()
-  ann.walk_to(3)
-  ann.press("srose\r\r")
-  ann
-}
 
 test "a patch is unsaved once another window replaces its file" {
   var ann = player_who_saved_rose(), bo = Player.new()
@@ -278,35 +271,6 @@ test "a patch opens as it was saved, with its challenge and its undo" {
   ann.press("u")
   bo.press("u")
   expect bo.screen() == ann.screen()
-}
-
-test "previewed tiles aren't counted, saved or asked about" {
-  var ann = player_who_saved_rose()
-  saved = io.read_text("gardens/rose.json")
-  expect ann.status_after("p") == "This thin tile would force 102 tiles."
-  expect ann.status_after(" ") == "This thick tile would force 48 tiles."
-  expect ann.screen().contains("3 choices, 50 tiles") and not ann.screen().contains("+48")
-  ann.press("s\ry\r")
-  expect io.read_text("gardens/rose.json") == saved
-
-  previewed = copy ann.game.app.finished_preview()?.forced()
-  expect ann.status_after("\r").starts_with("This thick tile would")
-  expect ann.screen().contains("4 choices, 99 tiles")
-  expect previewed == ann.game.app.garden.patch.tiles[51..]
-  expect ann.status_after("u") == "This thick tile would force 48 tiles."
-  ann.press("q")
-  expect ann.session.has_quit()
-}
-
-test "the preview stays as it's set through new gardens and openings, and isn't saved" {
-  var ann = Player.new(), bo = Player.new()
-  ann.press("p")
-  ann.walk_to(2)
-  ann.press("srose\r\r")
-  is_on = each(false, true)
-  if not is_on { ann.press("p") }
-  expect ann.status_after(each("c\r", "c{up}\r", "o\r")).contains("tile would force") == is_on
-  expect bo.status_after("o\r").starts_with("Choice 2 forced")
 }
 
 test "opening asks before it discards a patch, and can be stopped" {

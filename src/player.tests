@@ -158,3 +158,10 @@ pub fn Player.walk_to(edit self, choices: Size) {
 pub fn walk_keys(number: Size) -> Text {
   if number == 1 { " \r" } else { "{up}{up}\r" }
 }
+
+pub fn player_who_saved_rose() -> Player {
+  var ann = Player.new()
+  ann.walk_to(3)
+  ann.press("srose\r\r")
+  ann
+}

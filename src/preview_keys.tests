@@ -1,10 +1,89 @@
 // The preview as the player meets it: its keys, its line, and its place in the pictures.
+import io
 import system { FakeDisk }
 import /test/key
-import ./helpers { is_gray }
-import ./player { Player }
+import ./app { App }
+import ./camera { Camera }
+import ./helpers { Move, is_gray, small_patch, thin }
+import ./player { Player, down, player_who_saved_rose, right, up }
+import ./view
 
 with Fs, Disk, FileInfo, FileControl = FakeDisk.new()
+
+test "the preview starts off, and says what the offered tile would force" {
+  var ann = Player.new()
+  before = ann.screen()
+  expect ann.status_after("p") == "This thick tile would force nothing."
+  expect ann.status_after(" ") == "This thin tile would force 2 tiles."
+  expect ann.screen().contains("0 choices, 0 tiles")
+  ann.press("p ")
+  expect ann.screen() == before
+  ann.press("pq")
+  expect ann.session.has_quit()
+}
+
+test "the line says that it's looking ahead after each change, until the timer has run" {
+  var ann = Player.new()
+  ann.walk_to(2)
+  _ = ann.status_after("p")
+  ann.press(each(" ", right, down, "u", "pp"))
+  expect ann.status() == "Looking ahead…" and ann.game.app.finished_preview() is none
+  ann.session.advance(1ms)
+  expect ann.status().contains("tile would force")
+}
+
+test "a key that comes partway through a preview does its job at once" {
+  var ann = Player.new()
+  ann.play([small_patch[0], small_patch[1], Move { place: 3, shape: :thin }])
+  ann.press("p")
+  while ann.status_after(right) != "This thin tile would force 2,000 tiles." {}
+  ann.press("  ")
+  ann.session.advance(1ms)
+  expect ann.status() == "Looking ahead…"
+  ann.press("\r")
+  expect ann.status().starts_with("Choice 4 has forced 0 tiles so far")
+}
+
+test "in a challenge the preview counts flowers, and only laying the tile wins" {
+  var ann = Player.new()
+  ann.start(:border)
+  expect ann.status_after("p") == "This thick tile would force nothing and cover 0 of 5."
+  ann.play([thin, thin])
+  while ann.game.app.pending()?.edge != ann.game.app.garden.rim()[6] { ann.press(right) }
+  expect ann.status_after(" ") == "This thick tile would force 85 tiles and win."
+  expect ann.screen().contains("1 of 5 covered") and not ann.screen().contains("Covered in")
+  expect ann.status_after("\r").starts_with("Covered in 3 choices.")
+  ann.press(right)
+  expect ann.status().starts_with("Covered in 3 choices.")
+  expect ann.status_after("").starts_with("Covered in 3 choices.")
+}
+
+test "a dead end is foreseen, promises no flowers, and can still be laid" {
+  var ann = Player.new()
+  ann.start(:heart)
+  for keys in [" \r", "{right.repeat(3)}\r", "{right.repeat(14)}\r"] { _ = ann.status_after(keys) }
+
+  expect ann.screen().contains("3 choices, 42 tiles")
+  expect ann.status_after("p{right.repeat(17)}") == "This thin tile would lead to a dead end."
+  expect ann.status_after("\r").starts_with("Dead end")
+}
+
+// Counts the gray cells in the main picture, and in the close-up.
+fn gray_cells(edit ann: Player) -> (Size, Size) {
+  in_main = ann.main_picture().count(cell => is_gray(cell.style.color))
+  (in_main, ann.panels().count(cell => is_gray(cell.style.color)))
+}
+
+test "both pictures show a preview in gray, but only while it's on and ready" {
+  var ann = Player.new()
+  _ = ann.status_after("p")
+  expect gray_cells(edit ann) == (0, 0)
+  _ = ann.status_after(" ")
+  (in_main, in_close_up) = gray_cells(edit ann)
+  expect in_main > 0 and in_close_up > 0
+  ann.press(each("p", "  ", "\r"))
+  expect gray_cells(edit ann) == (0, 0)
+}
 
 test "the main picture shows both tiles of the first preview whole, with their gray arrows" {
   var ann = Player.new()
@@ -12,4 +91,96 @@ test "the main picture shows both tiles of the first preview whole, with their g
   arrows = ann.main_picture().filter(cell => is_gray(cell.style.color) and cell.symbol is '←'..='⇙')
   expect arrows.map(cell => (cell.symbol, cell.row, cell.column))
     == [('⇒', 8, 24), ('⇖', 9, 33), ('↑', 10, 18), ('⇑', 10, 27), ('↑', 13, 35)]
+}
+
+test "the walk's tenth choice is previewed in full, and its eleventh as far as 20,000 tiles" {
+  set_time_limit(120s)
+  var ann = Player.new()
+  ann.press("p")
+  ann.walk_to(9)
+  expect ann.status_after("{up}{up}") == "This thin tile would force 13,093 tiles."
+  _ = ann.status_after("\r")
+  expect ann.screen().contains("10 choices, 16,465 tiles")
+  expect ann.status_after("{up}{up}") == "This thin tile would force more than 20,000 tiles."
+  ahead = ann.game.app.finished_preview() else panic("it's ready")
+  expect ahead.forced().size == 20_000
+
+  // It promises no flowers or win.
+  expect view.forecast(App.new(:far_away), ahead) == "force more than 20,000 tiles"
+}
+
+// The main picture's camera at 120 by 40.
+fn whole_camera(ann: Player) -> Camera { ann.game.app.camera(77, 36) }
+
+fn expect_preview_in_sight(ann: Player) {
+  camera = whole_camera(ann)
+  for forced in ann.game.app.finished_preview()?.forced() else panic("it's ready") {
+    for side in forced.sides() {
+      (column, row) = camera.locate(side.start.spot())
+      expect 0.0 < column < 77.0 and 0.0 < row < 36.0
+    }
+  }
+}
+
+test "the whole view widens to hold each preview, and doesn't narrow as the cursor walks" {
+  var ann = Player.new((120, 40))
+  ann.walk_to(6)
+  expect ann.status_after("uuup") == "This thin tile would force 48 tiles."
+  for keys in ["", " "] + List.filled(ann.game.app.garden.rim().size, "{right}") {
+    before = whole_camera(ann)
+    ann.press(keys)
+    expect whole_camera(ann) == before
+    ann.wait()
+    expect whole_camera(ann).scale <= before.scale
+    expect_preview_in_sight(ann)
+  }
+}
+
+test "the whole view narrows when the patch changes, or on 0 or p" {
+  var ann = Player.new((120, 40))
+  ann.walk_to(3)
+
+  // Only Ann sees the thin tile's preview, which is the larger.
+  var bo = copy ann
+  _ = ann.status_after("p")
+  _ = ann.status_after(" ")
+  _ = bo.status_after(" p")
+  expect whole_camera(ann).scale < whole_camera(bo).scale
+  ann.press("+-")
+  expect whole_camera(ann).scale < whole_camera(bo).scale
+
+  keys = each("0", "p", "pp", "\r", "u")
+  _ = ann.status_after(keys)
+  _ = bo.status_after(keys)
+  expect whole_camera(ann) == whole_camera(bo)
+  if keys != "p" { expect_preview_in_sight(ann) }
+}
+
+test "previewed tiles aren't counted, saved or asked about" {
+  var ann = player_who_saved_rose()
+  saved = io.read_text("gardens/rose.json")
+  expect ann.status_after("p") == "This thin tile would force 102 tiles."
+  expect ann.status_after(" ") == "This thick tile would force 48 tiles."
+  expect ann.screen().contains("3 choices, 50 tiles") and not ann.screen().contains("+48")
+  ann.press("s\ry\r")
+  expect io.read_text("gardens/rose.json") == saved
+
+  previewed = copy ann.game.app.finished_preview()?.forced()
+  expect ann.status_after("\r").starts_with("This thick tile would")
+  expect ann.screen().contains("4 choices, 99 tiles")
+  expect previewed == ann.game.app.garden.patch.tiles[51..]
+  expect ann.status_after("u") == "This thick tile would force 48 tiles."
+  ann.press("q")
+  expect ann.session.has_quit()
+}
+
+test "the preview stays as it's set through new gardens and openings, and isn't saved" {
+  var ann = Player.new(), bo = Player.new()
+  ann.press("p")
+  ann.walk_to(2)
+  ann.press("srose\r\r")
+  is_on = each(false, true)
+  if not is_on { ann.press("p") }
+  expect ann.status_after(each("c\r", "c{up}\r", "o\r")).contains("tile would force") == is_on
+  expect bo.status_after("o\r").starts_with("Choice 2 forced")
 }

@@ -127,7 +127,7 @@ fn status(app: App) -> Text {
   }
 }
 
-fn forecast(app: App, ahead: Preview) -> Text {
+pub fn forecast(app: App, ahead: Preview) -> Text {
   count = ahead.forced().size
   if ahead.outlook is :dead_end(_) { return "lead to a dead end" }
   if ahead.outlook is :too_far { return "force more than {tile_count(count)}" }

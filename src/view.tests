@@ -1,7 +1,7 @@
 import system { FakeDisk }
 import extra/tui
 import /test/key
-import ./helpers { Move, among_256, dead_end, is_colorful, is_gray, small_patch, thin }
+import ./helpers { Move, among_256, dead_end, is_colorful, small_patch }
 import ./menus
 import ./player { Player, down, left, right, up }
 
@@ -142,95 +142,4 @@ test "outlined tiles have no blocks inside, which would hide them if there were 
   var ann = Player.new()
   ann.play(small_patch[..2])
   expect ann.screen().count("█") == 2  // These are in the legend.
-}
-
-test "the preview starts off, and says what the offered tile would force" {
-  var ann = Player.new()
-  before = ann.screen()
-  expect ann.status_after("p") == "This thick tile would force nothing."
-  expect ann.status_after(" ") == "This thin tile would force 2 tiles."
-  expect ann.screen().contains("0 choices, 0 tiles")
-  ann.press("p ")
-  expect ann.screen() == before
-  ann.press("pq")
-  expect ann.session.has_quit()
-}
-
-test "the line says that it's looking ahead after each change, until the timer has run" {
-  var ann = Player.new()
-  ann.walk_to(2)
-  _ = ann.status_after("p")
-  ann.press(each(" ", right, down, "u", "pp"))
-  expect ann.status() == "Looking ahead…" and ann.game.app.finished_preview() is none
-  ann.session.advance(1ms)
-  expect ann.status().contains("tile would force")
-}
-
-test "a key that comes partway through a preview does its job at once" {
-  var ann = Player.new()
-  ann.play([small_patch[0], small_patch[1], Move { place: 3, shape: :thin }])
-  ann.press("p")
-  while ann.status_after(right) != "This thin tile would force 2,000 tiles." {}
-  ann.press("  ")
-  ann.session.advance(1ms)
-  expect ann.status() == "Looking ahead…"
-  ann.press("\r")
-  expect ann.status().starts_with("Choice 4 has forced 0 tiles so far")
-}
-
-test "in a challenge the preview counts flowers, and only laying the tile wins" {
-  var ann = Player.new()
-  ann.start(:border)
-  expect ann.status_after("p") == "This thick tile would force nothing and cover 0 of 5."
-  ann.play([thin, thin])
-  while ann.game.app.pending()?.edge != ann.game.app.garden.rim()[6] { ann.press(right) }
-  expect ann.status_after(" ") == "This thick tile would force 85 tiles and win."
-  expect ann.screen().contains("1 of 5 covered") and not ann.screen().contains("Covered in")
-  expect ann.status_after("\r").starts_with("Covered in 3 choices.")
-  ann.press(right)
-  expect ann.status().starts_with("Covered in 3 choices.")
-  expect ann.status_after("").starts_with("Covered in 3 choices.")
-}
-
-test "a dead end is foreseen, promises no flowers, and can still be laid" {
-  var ann = Player.new()
-  ann.start(:heart)
-  for keys in [" \r", "{right.repeat(3)}\r", "{right.repeat(14)}\r"] { _ = ann.status_after(keys) }
-
-  expect ann.screen().contains("3 choices, 42 tiles")
-  expect ann.status_after("p{right.repeat(17)}") == "This thin tile would lead to a dead end."
-  expect ann.status_after("\r").starts_with("Dead end")
-}
-
-// Counts the gray cells in the main picture, and in the close-up.
-fn gray_cells(edit ann: Player) -> (Size, Size) {
-  in_main = ann.main_picture().count(cell => is_gray(cell.style.color))
-  (in_main, ann.panels().count(cell => is_gray(cell.style.color)))
-}
-
-test "both pictures show a preview in gray, but only while it's on and ready" {
-  var ann = Player.new()
-  _ = ann.status_after("p")
-  expect gray_cells(edit ann) == (0, 0)
-  _ = ann.status_after(" ")
-  (in_main, in_close_up) = gray_cells(edit ann)
-  expect in_main > 0 and in_close_up > 0
-  ann.press(each("p", "  ", "\r"))
-  expect gray_cells(edit ann) == (0, 0)
-}
-
-test "the walk's tenth choice is previewed in full, and its eleventh as far as 20,000 tiles" {
-  set_time_limit(120s)
-  var ann = Player.new()
-  ann.press("p")
-  ann.walk_to(9)
-  expect ann.status_after("{up}{up}") == "This thin tile would force 13,093 tiles."
-  _ = ann.status_after("\r")
-  expect ann.screen().contains("10 choices, 16,465 tiles")
-  expect ann.status_after("{up}{up}") == "This thin tile would force more than 20,000 tiles."
-  ahead = ann.game.app.finished_preview() else panic("it's ready")
-  expect ahead.forced().size == 20_000
-
-  // It promises no flowers or win.
-  expect forecast(App.new(:far_away), ahead) == "force more than 20,000 tiles"
 }
