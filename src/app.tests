@@ -1,6 +1,7 @@
 import system { FakeDisk }
+import /test/key
 import ./helpers { garden_after, small_patch }
-import ./player { Player, ctrl_c, right }
+import ./player { Player, player_near_dead_end }
 
 with Fs, Disk, FileInfo, FileControl = FakeDisk.new()
 
@@ -9,13 +10,13 @@ fn growing_player() -> Player {
   var ann = Player.new()
   ann.play(small_patch[..2])
   ann.game.app.cursor = small_patch[2].place
-  ann.press(" \r")
+  ann.press(key.space + key.enter)
   ann
 }
 
 test "Enter during growth hurries it, and lays nothing of its own" {
   var ann = growing_player()
-  ann.press("\r\r")
+  ann.press(key.enter.repeat(2))
   ann.game.app.tick()
   expect ann.game.app.garden.patch == garden_after(small_patch).patch
     and not ann.game.app.is_growing()
@@ -24,18 +25,18 @@ test "Enter during growth hurries it, and lays nothing of its own" {
 test "f hurries growth, and does nothing once the tiles have settled" {
   var ann = growing_player()
   expect ann.screen().contains("so far. Press f to hurry it.")
-  ann.press("f")
+  ann.press(key.hurry)
   ann.game.app.tick()
   expect ann.game.app.garden.patch == garden_after(small_patch).patch
 
   settled = ann.screen()
-  ann.press("f")
+  ann.press(key.hurry)
   expect settled.contains("Choice 3 forced") and ann.screen() == settled
 }
 
 test "an f that comes too late doesn't hurry the next choice" {
   var ann = Player.new()
-  ann.press("f \r")
+  ann.press(key.hurry + key.space + key.enter)
   ann.game.app.tick()
   expect ann.screen().contains("1 choice, 2 tiles")
 }
@@ -44,14 +45,14 @@ test "a long growth pauses, and carries on at Enter but not at f" {
   var ann = growing_player()
   pause_at = ann.game.app.garden.patch.tiles.size + 5
   ann.game.app.pause_at = pause_at
-  ann.press(each("", "\r"))
+  ann.press(each("", key.enter))
   ann.wait()
-  ann.press(each("", "f"))
+  ann.press(each("", key.hurry))
   ann.wait()
   expect ann.game.app.garden.patch.tiles.size == pause_at
     and ann.screen().contains("Paused after 5 tiles")
 
-  ann.press("\r")
+  ann.press(key.enter)
   ann.wait()
   expect ann.game.app.garden.patch == garden_after(small_patch).patch
 }
@@ -59,7 +60,7 @@ test "a long growth pauses, and carries on at Enter but not at f" {
 // Asks for a hint. Returns its words, and how many edges it moved the cursor by.
 fn ask(edit ann: Player) -> (Text, Int) {
   before = copy ann.game.app
-  words = ann.status_after("h")
+  words = ann.status_after(key.hint)
   expect ann.game.app.garden == before.garden
   (words, (ann.game.app.cursor - before.cursor).floor_mod(max(before.garden.rim().size, 1)))
 }
@@ -81,26 +82,26 @@ test "the hints win Far away, and a second h moves nothing" {
     words = "Hint: lay this tile. {to_go} to go."
     expect ask(edit ann) == (words, edges) and ask(edit ann) == (words, 0)
     expect ann.game.app.shape is :thin
-    _ = ann.status_after("\r")
+    ann.press_and_wait(key.enter)
     expect last_forced(ann) == forced
   }
 
   won = ann.screen()
-  ann.press("h")
+  ann.press(key.hint)
   expect won.contains("Covered in 4 choices. Nobody") and ann.screen() == won
 }
 
 test "the hints win The whole lawn, and the preview follows them" {
   set_time_limit(120s)
   var ann = Player.new()
-  ann.press("p")
+  ann.press(key.preview)
   ann.start(:whole_lawn)
   for made, edges in [0, 0, 5, 5, 14] {
     (words, moved) = ask(edit ann)
     expect words.starts_with("Hint: lay this tile. {5 - made} choice") and moved == edges
     expect (ann.game.app.shape is :thick) == (made == 2)
     expect ann.game.app.finished_preview()?.choice == ann.game.app.pending()
-    line = ann.status_after("  ")
+    line = ann.status_after(key.space.repeat(2))
     if made == 3 {
       expect line == "This thin tile would force 738 tiles and cover 2 of 10."
     }
@@ -110,7 +111,7 @@ test "the hints win The whole lawn, and the preview follows them" {
       expect ann.screen().contains("2 of 10 covered")
     }
 
-    _ = ann.status_after("\r")
+    ann.press_and_wait(key.enter)
   }
 
   expect ann.screen().contains("5 choices, 6,183 tiles")
@@ -125,7 +126,7 @@ test "when par is lost, a hint says how much to undo, and moves nothing" {
   )
   var ann = Player.new()
   ann.start(challenge)
-  if walked == 0 { _ = ann.status_after("\r") } else { ann.walk_to(walked) }
+  if walked == 0 { ann.press_and_wait(key.enter) } else { ann.walk_to(walked) }
   expect ann.status().starts_with("Covered in 4") == (challenge is :border)
   offer = ann.game.app.pending()
   expect ask(edit ann) == ("Hint: undo {count} to reach par.", 0)
@@ -133,31 +134,29 @@ test "when par is lost, a hint says how much to undo, and moves nothing" {
 }
 
 test "a hint leads back from a dead end" {
-  var ann = Player.new()
-  ann.start(:heart)
-  for keys in [" \r", "{right.repeat(3)}\r", "{right.repeat(14)}\r"] { _ = ann.status_after(keys) }
+  var ann = player_near_dead_end()
   expect ask(edit ann) == ("Hint: undo 1 choice to reach par.", 0)
-  expect ann.status_after("p{right.repeat(17)}\r").starts_with("Dead end")
+  expect ann.status_after(key.preview + key.right.repeat(17) + key.enter).starts_with("Dead end")
   expect ask(edit ann) == ("Hint: undo 2 choices to reach par.", 0)
 }
 
 test "a free garden has no hints, even while tiles grow" {
   var ann = Player.new()
-  keys = each("p ", " \r")
-  ann.press("{keys}h")
+  keys = each(key.preview + key.space, key.space + key.enter)
+  ann.press(keys + key.hint)
   expect ann.status() == "Hints are for challenges."
   expect ann.status_after("") == "Hints are for challenges."
-  ann.press("q")
-  expect ann.session.has_quit() == (keys == "p ")
+  ann.press(key.quit)
+  expect ann.session.has_quit() == (keys == key.preview + key.space)
 }
 
 test "h does nothing while growth is running or paused" {
   var ann = Player.new()
   ann.start(:heart)
-  ann.press(" \r")
+  ann.press(key.space + key.enter)
   if each(false, true) { ann.game.app.pause_at = 1 }
   before = ann.screen()
-  ann.press("h")
+  ann.press(key.hint)
   expect ann.screen() == before and ann.game.app.advice is none
 }
 
@@ -165,19 +164,34 @@ test "any other key abandons a hint or clears its words, and does its usual job"
   set_time_limit(120s)
   var ann = Player.new()
   ann.start(:far_away)
-  _ = ann.status_after(" \r")
+  ann.press_and_wait(key.space + key.enter)
   var bo = copy ann
-  ann.press("h")
+  ann.press(key.hint)
   ann.session.advance(1ms)
   expect ann.status() == "Thinking…"
   if each(false, true) {
     expect ann.status_after("").starts_with("Hint: lay")
-    bo.press(right.repeat(4))
+    bo.press(key.right.repeat(4))
   }
 
-  key = each(right, " ", "\r", "u", "f", "p", "0", "?", "q", "x", "\x1b", "\x1bh", ctrl_c)
-  _ = ann.status_after(key)
-  _ = bo.status_after(key)
+  alt_h = key.escape + key.hint
+  pressed = each(
+    key.right,
+    key.space,
+    key.enter,
+    key.undo,
+    key.hurry,
+    key.preview,
+    key.show_whole,
+    key.help,
+    key.quit,
+    "x",
+    key.escape,
+    alt_h,
+    key.ctrl_c,
+  )
+  ann.press_and_wait(pressed)
+  bo.press_and_wait(pressed)
   expect ann.screen() == bo.screen() and ann.game.app.pending() == bo.game.app.pending()
 }
 
@@ -185,7 +199,7 @@ test "a hint comes by the timer, and another h doesn't start it again" {
   var ann = Player.new()
   ann.start(:far_away)
   for _ in 0..100 {
-    ann.press("h")
+    ann.press(key.hint)
     ann.session.advance(1ms)
     if ann.status() != "Thinking…" { break }
   }

@@ -1,17 +1,15 @@
 import system { FakeDisk }
 import /test/key
 import ./helpers { Move, thick, thin }
-import ./player { Player, down, up }
+import ./player { Player }
 
 with Fs, Disk, FileInfo, FileControl = FakeDisk.new()
 
-const escape = "\x1b"
-
 test "the help opens and closes, and keys don't reach the garden behind it" {
   var ann = Player.new()
-  ann.press("? ")
+  ann.press(key.help + key.space)
   expect ann.screen().contains("How to play") and ann.screen().contains("q       quit")
-  ann.press(each(escape, "\r", "?"))
+  ann.press(each(key.escape, key.enter, key.help))
   expect ann.screen() == Player.new().screen()
 }
 
@@ -27,7 +25,7 @@ test "at 80 by 24, the key lines name every key, with nothing cut off" {
 
 test "at 80 by 24, the help names every key, with nothing cut off" {
   var ann = Player.new((80, 24))
-  ann.press("?")
+  ann.press(key.help)
   screen = ann.screen()
   expect screen.contains("How to play") and screen.contains("Enter close")
   expect not screen.contains("…")
@@ -69,7 +67,7 @@ test "once the last challenge is won, the menu offers a free garden, which start
 
 test "a challenge is won at par, and the menu then offers the next" {
   var ann = Player.new()
-  ann.press("c\r")
+  ann.press(key.challenges + key.enter)
   expect ann.screen().contains("First flower: 0 of 1 covered, par 2")
   ann.play([thin])
   expect ann.screen().contains("❀") and not ann.screen().contains("Covered")
@@ -77,13 +75,13 @@ test "a challenge is won at par, and the menu then offers the next" {
   expect ann.screen().contains("Covered in 2 choices. Nobody could do it in fewer!")
   expect ann.screen().contains("✿") and not ann.screen().contains("❀")
 
-  ann.press("c\r")
+  ann.press(key.challenges + key.enter)
   expect ann.game.app.challenge == :border and ann.game.app.garden.turns.is_empty()
 }
 
 test "the heading counts the covered flowers, and only all of them win" {
   var ann = Player.new(), counts = List<Size>()
-  ann.press("c{down}\r")
+  ann.press(key.challenges + key.down + key.enter)
   for move in [thin, thin, Move { place: 6, shape: :thick }] {
     ann.play([move])
     tiles = ann.game.app.garden.patch.tiles
@@ -98,9 +96,9 @@ test "the heading counts the covered flowers, and only all of them win" {
 
 test "a win isn't announced until the tiles have settled" {
   var ann = Player.new()
-  ann.press("c\r")
+  ann.press(key.challenges + key.enter)
   ann.play([thin, thin])
-  ann.press("\r")
+  ann.press(key.enter)
   expect ann.screen().contains("1 of 1 covered") and not ann.screen().contains("Covered in")
   ann.wait()
   expect ann.screen().contains("Covered in 3 choices")
@@ -108,7 +106,7 @@ test "a win isn't announced until the tiles have settled" {
 
 test "a win over par says so" {
   var ann = Player.new()
-  ann.press("c\r")
+  ann.press(key.challenges + key.enter)
   ann.play([thin, thick, thick])
   expect ann.screen().contains("Covered in 3 choices. It can be done in 2.")
 }
@@ -116,7 +114,7 @@ test "a win over par says so" {
 test "every flower is in sight when a challenge starts" {
   challenge = each(Challenge.all)
   var ann = Player.new()
-  ann.press("c{down.repeat(Int(challenge))}\r")
+  ann.press(key.challenges + key.down.repeat(Int(challenge)) + key.enter)
 
   // The message has one too, and the close-up may have more.
   expect ann.screen().count("❀") > challenge.flowers().size
@@ -124,7 +122,7 @@ test "every flower is in sight when a challenge starts" {
 
 test "the menu's first row starts a free garden" {
   var ann = Player.new()
-  ann.press("c\rc{up}\r")
+  ann.press(key.challenges + key.enter + key.challenges + key.up + key.enter)
   expect ann.game.app.challenge is none and ann.game.dialog is none
 }
 
@@ -132,16 +130,16 @@ test "a patch isn't discarded without a yes" {
   var ann = Player.new()
   ann.play([thin])
   before = ann.screen()
-  ann.press(each("q", "c\r"))
+  ann.press(each(key.quit, key.challenges + key.enter))
   expect ann.screen().contains("This patch isn't saved")
-  ann.press(each("n", escape, "\rn"))
+  ann.press(each(key.no, key.escape, key.enter + key.no))
   expect ann.screen() == before and not ann.session.has_quit()
-  ann.press("qy")
+  ann.press(key.quit + key.yes)
   expect ann.session.has_quit()
 }
 
 test "an empty garden quits at once" {
   var ann = Player.new()
-  ann.press("q")
+  ann.press(key.quit)
   expect ann.session.has_quit()
 }

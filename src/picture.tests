@@ -1,13 +1,14 @@
 // These tests read the picture back cell by cell, with no legend or message around it.
 import math
 import extra/tui { Style }
+import /test/key
 import ./camera { Bounds }
 import ./helpers {
   Move, among_256, choice_for, dead_end, doomed_move, is_colorful, is_gray, play, preview_of,
   small_patch,
 }
 import ./plane { Golden, origin }
-import ./player { Player, left, right }
+import ./player { Player }
 import ./tile { Corner }
 
 // `owners` has the choice that brought each tile, as noted while the choices were made.
@@ -289,7 +290,8 @@ test "a dead end's cross is gray in the preview, and red in the same place once 
 test "at 120 by 40, the preview of the walk's fourth choice is in gray outlines" {
   var ann = Player.new((120, 40))
   ann.walk_to(6)
-  expect ann.status_after("uuup") == "This thin tile would force 48 tiles."
+  expect ann.status_after(key.undo.repeat(3) + key.preview)
+    == "This thin tile would force 48 tiles."
   gray = ann.main_picture().filter(cell => is_gray(cell.style.color))
   expect gray.size > 48 and gray.all(cell => cell.symbol is '⠁'..='⣿')
 }
@@ -381,8 +383,9 @@ test "on The whole lawn, the flowers among the last preview's blocks are on the 
   set_time_limit(120s)
   var ann = Player.new()
   ann.start(:whole_lawn)
-  for keys in ["h", "\r", "h", "\r", "h", "\r", "h", "\r", "h"] { _ = ann.status_after(keys) }
-  expect ann.status_after("p") == "This thin tile would force 5,344 tiles and win."
+  ann.lay_hinted(4)
+  ann.press_and_wait(key.hint)
+  expect ann.status_after(key.preview) == "This thin tile would force 5,344 tiles and win."
   expect flower_styles(edit ann, '❀') == List.filled(8, uncovered_style)
   expect flower_styles(edit ann, '✿') == List.filled(2, covered_style)
 }
@@ -392,15 +395,15 @@ test "Heart's last flower is on the soil's color, beside the eighth choice's pin
   ann.start(:heart)
   moves: List<Text> = [
     "",
-    right,
-    right,
-    left.repeat(3),
-    "{left.repeat(5)} ",
-    left.repeat(13),
-    right.repeat(9),
-    "{left.repeat(3)} ",
+    key.right,
+    key.right,
+    key.left.repeat(3),
+    key.left.repeat(5) + key.space,
+    key.left.repeat(13),
+    key.right.repeat(9),
+    key.left.repeat(3) + key.space,
   ]
-  for keys in moves { _ = ann.status_after("{keys}\r") }
+  for keys in moves { ann.press_and_wait(keys + key.enter) }
   expect ann.screen().contains("9 of 10 covered") and ann.screen().contains("8 choices, 447 tiles")
   expect ann.screen().lines()[11].char_list()[43] == '❀'
   expect flower_styles(edit ann, '❀') == [uncovered_style]
@@ -411,7 +414,7 @@ test "Heart's last flower is on the soil's color, beside the eighth choice's pin
 test "Fairy ring's flowers are on the soil's color, beside the third choice's coral tiles" {
   var ann = Player.new()
   ann.start(:fairy_ring)
-  for edges in [0, 7, 2] { _ = ann.status_after("{right.repeat(edges)}\r") }
+  for edges in [0, 7, 2] { ann.press_and_wait(key.right.repeat(edges) + key.enter) }
   expect ann.screen().contains("0 of 10 covered") and ann.screen().contains("3 choices, 31 tiles")
   expect ann.screen().lines()[13].char_list()[39] == '❀'
   expect flower_styles(edit ann, '❀') == List.filled(10, uncovered_style)

@@ -106,6 +106,9 @@ pub fn Player.save_as(edit self, name: Str) {
   @press(key.backspace.repeat(offered.char_count()) + name + key.enter)
 }
 
+// Takes the name that's offered.
+pub fn Player.save_again(edit self) { @press(key.save + key.enter) }
+
 // Looks at the name in the dialog for saving, and backs out.
 pub fn Player.offered_name(edit self) -> Text {
   offered = @begin_save()
@@ -163,5 +166,14 @@ pub fn player_who_saved_rose() -> Player {
   var ann = Player.new()
   ann.walk_to(3)
   ann.press("srose\r\r")
+  ann
+}
+
+// She has made three choices in Heart. The thin tile 17 edges to the right leads to a dead end.
+pub fn player_near_dead_end() -> Player {
+  var ann = Player.new()
+  ann.start(:heart)
+  ann.press(key.space)
+  for edges in [0, 3, 14] { ann.press_and_wait(key.right.repeat(edges) + key.enter) }
   ann
 }

@@ -3,13 +3,13 @@ import extra/tui
 import /test/key
 import ./helpers { Move, among_256, dead_end, is_colorful, small_patch }
 import ./menus
-import ./player { Player, down, left, right, up }
+import ./player { Player }
 
 with Fs, Disk, FileInfo, FileControl = FakeDisk.new()
 
 test "forced tiles appear one by one" {
   var ann = Player.new()
-  ann.press(" \r")
+  ann.press(key.space + key.enter)
   for count in ["1 tile", "2 tiles", "3 tiles"] {
     expect ann.screen().contains("1 choice, {count}")
     ann.session.advance(menus.tick)
@@ -22,23 +22,23 @@ test "the cursor walks and runs around the rim, both ways" {
   var ann = Player.new()
   ann.play(small_patch[..2])
   start = ann.game.app.pending() else panic("there's a cursor")
-  ann.press(right)
+  ann.press(key.right)
   expect ann.game.app.pending()?.edge.start == start.edge.end()
-  ann.press("{left}{up}")
+  ann.press(key.left + key.up)
   expect ann.game.app.pending() != start
-  ann.press(down + right.repeat(ann.game.app.garden.rim().size))
+  ann.press(key.down + key.right.repeat(ann.game.app.garden.rim().size))
   expect ann.game.app.pending() == start
 }
 
 test "undo brings back the picture and the offered tile, even during growth" {
   var ann = Player.new()
   ann.play(small_patch[..2])
-  ann.press("{up} ")
+  ann.press(key.up + key.space)
   before = ann.frame().runs()
-  ann.press("\r")
+  ann.press(key.enter)
   if each(true, false) { ann.wait() }
   expect ann.frame().runs() != before
-  ann.press(" u")
+  ann.press(key.space + key.undo)
   expect ann.frame().runs() == before
 }
 
@@ -74,12 +74,12 @@ test "the offered tile shows its marks" {
 test "a dead end is marked, and takes no more tiles until it's undone" {
   var ann = Player.new()
   ann.play(dead_end)
-  ann.press("{right}\r")
+  ann.press(key.right + key.enter)
 
   // The cross is in the main picture, the close-up and the message.
   expect ann.screen().contains("Dead end") and ann.screen().count("✗") == 3
   expect ann.game.app.garden.turns.size == 4
-  ann.press("u")
+  ann.press(key.undo)
   expect ann.game.app.garden.turns.size == 3 and ann.game.app.pending() is not none
 }
 
@@ -112,9 +112,16 @@ test "zooming follows the cursor, and steps back to the whole patch" {
   var ann = Player.new()
   ann.play(small_patch)
   whole = ann.screen()
-  ann.press("+")
+  ann.press(key.zoom_in)
   expect ann.screen() != whole and ann.game.app.camera(51, 21).center == ann.game.app.focus()
-  ann.press(each("-", "+--", "+++++++++++0", "-----"))
+  ann.press(
+    each(
+      key.zoom_out,
+      key.zoom_in + key.zoom_out.repeat(2),
+      key.zoom_in.repeat(11) + key.show_whole,
+      key.zoom_out.repeat(5),
+    )
+  )
   expect ann.screen() == whole
 }
 
