@@ -3,7 +3,7 @@ import system { FakeDisk }
 import /test/key
 import ./garden
 import ./helpers { Move, small_patch }
-import ./player { Player, ctrl_c, down, player_who_saved_rose, right, saved_choices, up }
+import ./player { Player, player_who_saved_rose, saved_choices }
 
 with Fs, Disk, FileInfo, FileControl = FakeDisk.new()
 
@@ -13,50 +13,68 @@ fn player_after(choices: Size) -> Player {
   ann
 }
 
+// She has saved this many choices as rose, and then undone the last.
+fn player_who_undid_rose(choices: Size) -> Player {
+  var ann = player_after(choices)
+  ann.save_as("rose")
+  ann.close_notice()
+  ann.press(key.undo)
+  ann
+}
+
 test "a saved patch can be left without a question, until it changes" {
   var ann = player_after(2)
-  ann.press("s quince \r")
+  ann.save_as(" quince ")
   expect ann.screen().contains("The patch is saved as quince.") and saved_choices("quince") == 2
 
   is_changed = each(false, true)
-  ann.press(if is_changed { "\ruq" } else { "\rq" })
+  ann.close_notice()
+  if is_changed { ann.press(key.undo) }
+  ann.press(key.quit)
   expect ann.session.has_quit() == not is_changed
 }
 
 test "a different choice in place of a saved one is unsaved work" {
-  var ann = player_after(2)
-  ann.press("srose\r\ru")
+  var ann = player_who_undid_rose(2)
   (move, is_same) = each(
     (small_patch[1], true),
     (Move { ..small_patch[1], shape: :thin }, false),
     (Move { ..small_patch[1], place: 3 }, false),
   )
   ann.play([move])
-  ann.press("q")
+  ann.press(key.quit)
   expect ann.session.has_quit() == is_same
 }
 
 test "a new garden doesn't inherit the last one's save" {
   var ann = player_after(2)
-  ann.press("srose\r\r")
-  ann.press(each("c{up}\r", "c\r"))
+  ann.save_as("rose")
+  ann.close_notice()
+  ann.press(each(key.challenges + key.up + key.enter, key.challenges + key.enter))
   ann.play(small_patch[..2])
-  ann.press("q")
+  ann.press(key.quit)
   expect ann.screen().contains("This patch isn't saved")
 
-  // If the old name were offered, this would ask to replace rose.
-  ann.press("nsdaisy\r")
+  ann.press(key.no)
+  expect ann.offered_name() == ""
+  ann.save_as("daisy")
   expect shelf.names("gardens") == ["daisy", "rose"]
 }
 
 test "another player's patch is replaced only after a yes" {
   var ann = player_after(2), bo = player_after(3)
-  ann.press("srose\r")
-  bo.press("srose\r")
+  ann.save_as("rose")
+  bo.save_as("rose")
   expect bo.screen().contains("Replace the patch that's saved as rose?")
-  bo.press("\rn2\r\r")
+
+  // Enter is no answer, and a no leaves the name to be added to.
+  bo.press(key.enter + key.no)
+  bo.press("2" + key.enter)
+  bo.close_notice()
   expect saved_choices("rose") == 2 and saved_choices("rose2") == 3
-  bo.press("s\x7f\ry")
+  expect bo.offered_name() == "rose2"
+  bo.save_as("rose")
+  bo.press(key.yes)
   expect saved_choices("rose") == 3
 }
 
@@ -64,15 +82,17 @@ const unreadable = "That one: can't be read as a patch"
 
 test "the question about a name says what its file holds each time that it's asked" {
   var ann = Player.new()
-  _ = ann.status_after("\r")
-  ann.press("srose\r\r")
+  ann.press_and_wait(key.enter)
+  ann.save_as("rose")
+  ann.close_notice()
   ann.start(:first_flower)
-  _ = ann.status_after(" \r")
-  ann.press("srose\r")
+  ann.press_and_wait(key.space + key.enter)
+  expect ann.offered_name() == ""
+  ann.save_as("rose")
   this_one = "This one: First flower, 1 choice"
   expect ann.comparison() == ["That one: Free garden, 1 choice", this_one]
 
-  ann.press("n")
+  ann.press(key.no)
   io.remove("gardens/rose.json")
   if each(true, false) {
     io.save("gardens/rose.json", "notes")
@@ -80,7 +100,7 @@ test "the question about a name says what its file holds each time that it's ask
     io.make_folders("gardens/rose.json")
   }
 
-  ann.press("\r")
+  ann.press(key.enter)
   expect ann.comparison() == [unreadable, this_one]
 }
 
@@ -104,7 +124,7 @@ test "whatever a file holds, the question says so, and only a yes replaces it" (
   ann.game.app = App.new(challenge, helpers.garden_after(small_patch[..choices]))
   whole = held.encode()
   Fs.files["gardens/rose.json"] = copy whole.bytes[..whole.size - if is_cut_short { 1 } else { 0 }]
-  ann.press("srose\r")
+  ann.save_as("rose")
   expected: List<Text> = [
     if is_cut_short { unreadable } else { "That one: {words_for(held)}" },
     "This one: {words_for(patch_on_screen(ann))}",
@@ -113,7 +133,7 @@ test "whatever a file holds, the question says so, and only a yes replaces it" (
 
   io.save("gardens/rose.json", "notes")
   expect ann.comparison() == expected
-  ann.press(if says_yes { "y" } else { "n" })
+  ann.press(if says_yes { key.yes } else { key.no })
   expect io.read_text("gardens/rose.json")
     == if says_yes { patch_on_screen(ann).encode() } else { "notes" }
 }
@@ -123,15 +143,17 @@ const file_warning = "gone or has changed"
 test "a patch is unsaved once another window replaces its file" {
   var ann = player_who_saved_rose(), bo = Player.new()
   bo.walk_to(2)
-  bo.press("srose\ry\r")
-  for keys in ["q", "c\r", "o\r", ctrl_c] {
+  bo.save_as("rose")
+  bo.press(key.yes)
+  bo.close_notice()
+  for keys in [key.quit, key.challenges + key.enter, key.open + key.enter, key.ctrl_c] {
     ann.press(keys)
     expect ann.screen().contains("This patch isn't saved") and ann.screen().contains(file_warning)
-    ann.press("n")
+    ann.press(key.no)
     expect ann.screen().contains("3 choices, 50 tiles") and not ann.session.has_quit()
   }
 
-  bo.press("q")
+  bo.press(key.quit)
   expect bo.session.has_quit()
 }
 
@@ -144,27 +166,27 @@ test "a patch is unsaved while its file is gone or unreadable, and saved once th
     else => Fs.denied.push("gardens/rose.json")
   }
 
-  ann.press("q")
+  ann.press(key.quit)
   expect ann.screen().contains("Quit anyway?") and ann.screen().contains(file_warning)
 
   // It's the patch that counts, and not how the file spells it.
   Fs.denied.clear()
   io.save("gardens/rose.json", each(saved, saved.replace(",", ",\n")))
-  ann.press("nq")
+  ann.press(key.no + key.quit)
   expect ann.session.has_quit()
 }
 
 test "a file that goes while another patch is opening is asked about too" {
   var ann = player_who_saved_rose()
   io.save("gardens/daisy.json", player_after(2).game.record().encode())
-  ann.press("o\r")
+  ann.press(key.open + key.enter)
   expect ann.screen().contains("Opening daisy")
   io.remove("gardens/rose.json")
   ann.wait()
   expect ann.screen().contains(file_warning) and ann.screen().contains("3 choices, 50 tiles")
 
   says_yes = each(false, true)
-  ann.press(if says_yes { "y" } else { "n" })
+  ann.press(if says_yes { key.yes } else { key.no })
   ann.wait()
   expect ann.game.app.garden.turns.size == if says_yes { 2 } else { 3 }
   expect ann.game.dialog is none
@@ -172,7 +194,7 @@ test "a file that goes while another patch is opening is asked about too" {
 
 test "a blank name isn't taken" {
   var ann = player_after(1)
-  ann.press("s  \r")
+  ann.save_as("  ")
   expect ann.screen().contains("Save the patch as") and Fs.files.is_empty()
 }
 
@@ -182,26 +204,26 @@ const is_too_long = "That name is too long."
 test "a name with a slash is explained, and can be corrected" {
   var ann = Player.new()
   ann.walk_to(2)
-  ann.press("sa/b\r")
+  ann.save_as("a/b")
   expect ann.screen().contains(has_slash) and ann.screen().contains("a/b")
   expect Fs.files.is_empty() and not Fs.is_folder("gardens")
-  ann.press("\x7f\x7f")
+  ann.press(key.backspace.repeat(2))
   expect not ann.screen().contains(has_slash)
-  ann.press("b\r")
+  ann.press("b" + key.enter)
   expect ann.screen().contains("The patch is saved as ab.") and saved_choices("ab") == 2
 }
 
 test "a name of 300 letters is too long, and one of 100 saves" {
   var ann = Player.new((40, 12))
   ann.walk_to(2)
-  ann.press("s{"a".repeat(300)}\r")
+  ann.save_as("a".repeat(300))
   expect ann.screen().contains(is_too_long) and Fs.files.is_empty() and not Fs.is_folder("gardens")
   if each(false, true) {
-    ann.press("\x1b")
-    ann.press("q")
+    ann.press(key.escape)
+    ann.press(key.quit)
     expect ann.screen().contains("Quit anyway?")
   } else {
-    ann.press("{"\x7f".repeat(200)}\r")
+    ann.press(key.backspace.repeat(200) + key.enter)
     expect saved_choices("a".repeat(100)) == 2
   }
 }
@@ -209,7 +231,7 @@ test "a name of 300 letters is too long, and one of 100 saves" {
 // Pastes the name into the dialog and presses Enter. The disk itself says which names can be saved.
 fn try_name(pasted: Str) {
   var ann = player_after(1)
-  ann.press("s\x1b[200~{pasted}\x1b[201~")
+  ann.press(key.save + key.paste(pasted))
   some(:save(typed, _)) = copy ann.game.dialog else panic("she's typing")
   name = typed.trim()
   if name.is_empty() { return }
@@ -222,7 +244,7 @@ fn try_name(pasted: Str) {
     false
   }
 
-  ann.press("\r")
+  ann.press(key.enter)
   if is_possible {
     expect shelf.names("gardens") == [name] and ann.game.own_files.latest() == name
   } else {
@@ -243,45 +265,53 @@ test "so does a name that's odd, or close to the disk's limit" {
 
 test "a name can't lead out of the folder" {
   var ann = player_after(1)
-  ann.press("s{each("../rose", "/rose", "a/b")}\r")
+  ann.save_as(each("../rose", "/rose", "a/b"))
   expect ann.screen().contains(has_slash) and Fs.files.is_empty()
 }
 
 test "a failed save says so, keeps the old file, and doesn't count as saved" {
-  var ann = player_after(2)
-  ann.press("srose\r\ru")
+  var ann = player_who_undid_rose(2)
   Fs.free_bytes = 0
-  ann.press(each("s\ry", "s2\r"))
+  if each(true, false) {
+    ann.save_again()
+    ann.press(key.yes)
+  } else {
+    ann.save_as("rose2")
+  }
+
   expect ann.screen().contains("The patch wasn't saved") and saved_choices("rose") == 2
-  ann.press("\rq")
+  ann.close_notice()
+  ann.press(key.quit)
   expect ann.screen().contains("This patch isn't saved")
 }
 
 test "a patch opens as it was saved, with its challenge and its undo" {
   var ann = Player.new()
-  ann.press("c{down}\r")
+  ann.start(:border)
   ann.play(small_patch)
-  ann.press("srose\r\r")
+  ann.save_as("rose")
+  ann.close_notice()
   var bo = player_after(1)
-  bo.press("sdaisy\r\ro{down}\r")
+  bo.save_as("daisy")
+  bo.close_notice()
+  bo.press(key.open + key.down + key.enter)
   bo.wait()
   expect bo.game.app.garden.patch == ann.game.app.garden.patch
   expect bo.screen().contains("The border") and bo.game.question_before(:quit) is none
 
-  ann.press("u")
-  bo.press("u")
+  ann.press(key.undo)
+  bo.press(key.undo)
   expect bo.screen() == ann.screen()
 }
 
 test "opening asks before it discards a patch, and can be stopped" {
-  var ann = player_after(3)
-  ann.press("srose\r\ru")
+  var ann = player_who_undid_rose(3)
   before = ann.screen()
-  ann.press("o\r")
+  ann.press(key.open + key.enter)
   expect ann.screen().contains("This patch isn't saved")
-  ann.press("y")
+  ann.press(key.yes)
   expect ann.screen().contains("Opening rose")
-  ann.press("\x1b")
+  ann.press(key.escape)
   ann.wait()
   expect ann.screen() == before
 }
@@ -296,7 +326,7 @@ fn player_who_is_opening(between: Size, is_damaged: Bool) -> Player {
   shelf.save_new("gardens", "large", record)
   ann.game.tiles_between_pauses = between
   ann.walk_to(3)
-  ann.press("o\ry")
+  ann.press(key.open + key.enter + key.yes)
   ann
 }
 
@@ -315,14 +345,14 @@ test "opening pauses again and again, and giving up changes nothing" {
   before = copy ann.game.app
 
   // An Enter that comes early doesn't skip a pause.
-  ann.press("\r")
+  ann.press(key.enter)
   expect watch(edit ann).contains("Paused after 100 tiles")
-  ann.press("\r\r")
+  ann.press(key.enter.repeat(2))
   expect watch(edit ann).contains("Paused after 200 tiles")
-  ann.press(each("\x1b", "{ctrl_c}n"))
+  ann.press(each(key.escape, key.ctrl_c + key.no))
   expect watch(edit ann).contains("3 choices, 50 tiles") and ann.game.opening is none
   expect ann.game.app.garden.patch == before.garden.patch and ann.game.own_files.names.is_empty()
-  ann.press("q")
+  ann.press(key.quit)
   expect ann.screen().contains("Quit anyway?")
 }
 
@@ -333,7 +363,7 @@ test "an opening that's carried on through every pause ends as it would with non
   while ann.game.opening is not none {
     pauses += 1
     expect ann.screen().contains("Paused after {pauses * between} tiles")
-    ann.press("\r")
+    ann.press(key.enter)
     ann.wait()
   }
 
@@ -348,23 +378,26 @@ test "an opening that's carried on through every pause ends as it would with non
 
 test "an opening's pauses are a million tiles apart" {
   var ann = player_who_saved_rose()
-  ann.press("o\r")
+  ann.press(key.open + key.enter)
   replay = ann.game.opening?.replay else panic("it's opening")
   expect replay.pause_at == 1_000_000 and replay.tiles_between_pauses == 1_000_000
 }
 
 test "while a patch is opening, no key changes the one that it will replace" {
   var ann = player_after(3)
-  ann.press("srose\r\ro\r")
+  ann.save_as("rose")
+  ann.close_notice()
+  ann.press(key.open + key.enter)
   before = patch_on_screen(ann)
-  ann.press(each("\r", "u", "c\r", "q"))
+  ann.press(each(key.enter, key.undo, key.challenges + key.enter, key.quit))
   expect ann.screen().contains("Opening rose") and patch_on_screen(ann) == before
   expect ann.game.dialog is none and not ann.session.has_quit()
 }
 
 test "a damaged file is explained, and the garden stays as it was" {
   var ann = player_after(3)
-  ann.press("srose\r\r")
+  ann.save_as("rose")
+  ann.close_notice()
   before = ann.screen()
   saved = io.read_text("gardens/rose.json")
   cut_short: Text = saved.first_bytes(40)  // It ends in the middle of the first choice.
@@ -374,19 +407,19 @@ test "a damaged file is explained, and the garden stays as it was" {
     (saved.replace(`"direction":0`, `"direction":1`), "Its choice 1 breaks the rules."),
   )
   io.save("gardens/rose.json", damaged)
-  ann.press("o\r")
+  ann.press(key.open + key.enter)
   expect ann.screen().contains(file_warning)
-  ann.press("y")
+  ann.press(key.yes)
   ann.wait()
   expect ann.screen().contains(reason)
-  ann.press("\r")
+  ann.press(key.enter)
   expect ann.screen() == before
 }
 
 test "with nothing saved, opening says so" {
   var ann = Player.new()
   if each(false, true) { Fs.files["gardens/notes.txt"] = [] }
-  ann.press("o")
+  ann.press(key.open)
   expect ann.screen().contains("No patches are saved yet")
 }
 
@@ -435,41 +468,63 @@ test "a link that leads out of the folder is neither opened nor replaced" {
 
 // The keys that lead to each screen, from an unsaved patch that was once saved as rose.
 const screens: List<Text> = [
-  "", " \r", "?", "c", "c\r", "q", "s", "s\r", "s/\r", "o", "o\r", "o\ry",
+  "",
+  key.space + key.enter,
+  key.help,
+  key.challenges,
+  key.challenges + key.enter,
+  key.quit,
+  key.save,
+  key.save + key.enter,
+  key.save + "/" + key.enter,
+  key.open,
+  key.open + key.enter,
+  key.open + key.enter + key.yes,
 ]
 
 // The terminal library has keys of its own, so this tries them all, and not just ours.
 test "no key on any screen ends the program with an unsaved patch, before she's been asked" {
   set_time_limit(120s)
   keys = each(screens)
-  prefix = each("", "\x1b")
+  prefix = each("", key.escape)  // A terminal sends that for Alt.
   var ann = Player.new((40, 12))
   ann.play(small_patch[..2])
-  ann.press("srose\r\ru{keys}")
+  ann.save_as("rose")
+  ann.close_notice()
+  ann.press(key.undo + keys)
   is_asked = ann.screen().contains("Quit anyway?")
   for byte in u8(0)..128 {
     var bo = copy ann
-    key = "{prefix}{Char(byte)}"
-    bo.press(key)
-    expect bo.session.has_quit() == (is_asked and (key == "y" or key == ctrl_c))
+    pressed = "{prefix}{Char(byte)}"
+    bo.press(pressed)
+    expect bo.session.has_quit() == (is_asked and (pressed == key.yes or pressed == key.ctrl_c))
   }
 }
 
 test "on any screen, Ctrl-C gives way to the question, and a no goes back to the garden" {
-  var ann = player_after(2)
-  ann.press("srose\r\ru")
+  var ann = player_who_undid_rose(2)
   before = ann.screen()
-  ann.press(each(screens.filter(keys => keys != "q" and keys != " \r")))
-  ann.press(ctrl_c)
+  ann.press(each(screens.filter(keys => keys != key.quit and keys != key.space + key.enter)))
+  ann.press(key.ctrl_c)
   expect ann.screen().contains("Quit anyway?") and ann.game.opening is none
-  ann.press(each("n", "\x1b"))
+  ann.press(each(key.no, key.escape))
   expect ann.screen() == before and not ann.session.has_quit()
 }
 
 test "every dialog outlasts a window that's too small for it" {
-  var ann = player_after(2)
-  ann.press("srose\r\ru")
-  ann.press(each("?", "c", "q", "s", "s\r", "s/\r", "o", "o\ry"))
+  var ann = player_who_undid_rose(2)
+  ann.press(
+    each(
+      key.help,
+      key.challenges,
+      key.quit,
+      key.save,
+      key.save + key.enter,
+      key.save + "/" + key.enter,
+      key.open,
+      key.open + key.enter + key.yes,
+    )
+  )
   before = ann.screen()
   ann.session.resize((each(0, 1, 7), each(0, 1, 5)))
   _ = ann.frame()
@@ -477,33 +532,36 @@ test "every dialog outlasts a window that's too small for it" {
   expect ann.screen() == before
 }
 
-table Key    | bytes: Str {
-  enter      | "\r"
-  space      | " "
-  right      | "\x1b[C"
-  left       | "\x1b[D"
-  up         | "\x1b[A"
-  down       | "\x1b[B"
-  escape     | "\x1b"
-  undo       | "u"
-  hurry      | "f"
-  preview    | "p"
-  hint       | "h"
-  zoom_in    | "+"
-  zoom_out   | "-"
-  challenges | "c"
-  save       | "s"
-  open       | "o"
-  yes        | "y"
-  no         | "n"
+// The keys that a generated player presses. None of them quits.
+table RandomKey | bytes: Str {
+  enter         | key.enter
+  space         | key.space
+  right         | key.right
+  left          | key.left
+  up            | key.up
+  down          | key.down
+  escape        | key.escape
+  undo          | key.undo
+  hurry         | key.hurry
+  preview       | key.preview
+  hint          | key.hint
+  zoom_in       | key.zoom_in
+  zoom_out      | key.zoom_out
+  challenges    | key.challenges
+  save          | key.save
+  open          | key.open
+  yes           | key.yes
+  no            | key.no
 }
 
-test "whatever is pressed, the garden is the one that its choices make" (steps: List<(Key, Bool)>) {
+test "whatever is pressed, the garden is the one that its choices make" (
+  steps: List<(RandomKey, Bool)>,
+) {
   set_time_limit(120s)
   var ann = Player.new((40, 12))
-  for (key, waits) in steps.first_items(30) {
+  for (pressed, waits) in steps.first_items(30) {
     if ann.game.app.garden.patch.tiles.size > 100 { break }
-    ann.press(key.bytes)
+    ann.press(pressed.bytes)
     if waits { ann.wait() }
   }
 
@@ -558,7 +616,7 @@ fn leave(
 
   expect ann.screen().contains(file_warning) == (in_file != kept?.record)
   expect patch_on_screen(ann) == before and not ann.session.has_quit()
-  ann.press(if says_yes { "y" } else { "n" })
+  ann.press(if says_yes { key.yes } else { key.no })
   if not says_yes {
     expect patch_on_screen(ann) == before and ann.game.opening is none
   }
@@ -572,7 +630,9 @@ fn follow_leaving_model(steps: [LeavingStep]) {
   for step in steps {
     match step {
       :lay(is_flipped, is_moved) => if ann.game.app.garden.turns.size < 2 {
-        ann.press("{if is_flipped { " " } else { "" }}{if is_moved { right } else { "" }}\r")
+        if is_flipped { ann.press(key.space) }
+        if is_moved { ann.press(key.right) }
+        ann.press(key.enter)
 
         // No challenge is won in one choice, so this one can't be on top of a win.
         if ann.status_after("").starts_with("Covered in") {
@@ -580,9 +640,9 @@ fn follow_leaving_model(steps: [LeavingStep]) {
           if files.get_or_insert(won.name, won.record) == won.record { kept = won }
         }
       }
-      :undo => ann.press("u")
+      :undo => ann.press(key.undo)
       :save(name, says_yes) => {
-        ann.press("s{"\x7f".repeat(12)}{name}\r")
+        ann.save_as(name.name)
         is_taken = files.has(name.name)
         expect ann.screen().contains("That name is taken") == is_taken
         if files.get(name.name) is some(held) {
@@ -590,30 +650,30 @@ fn follow_leaving_model(steps: [LeavingStep]) {
             == ["That one: {words_for(held)}", "This one: {words_for(patch_on_screen(ann))}"]
         }
 
-        if is_taken and says_yes { ann.press("y") }
+        if is_taken and says_yes { ann.press(key.yes) }
         if says_yes or not is_taken {
           files[name.name] = patch_on_screen(ann)
           kept = LastFile { name: name.name, record: patch_on_screen(ann) }
         }
 
-        ann.press("\x1b")
+        ann.press(key.escape)
       }
       :start(is_free, says_yes) => {
-        keys = "c{up.repeat(8)}{if is_free { "" } else { down }}\r"
+        keys = key.start_row(if is_free { 0 } else { 1 })
         if leave(edit ann, keys, says_yes, kept, files) {
           kept = none
           expect ann.game.app.garden.turns.is_empty()
         }
       }
       :open(says_yes) => if files.keys().min() is some(first) {
-        if leave(edit ann, "o\r", says_yes, kept, files) {
+        if leave(edit ann, key.open + key.enter, says_yes, kept, files) {
           ann.wait()
           kept = LastFile { name: first, record: files[first] }
           expect patch_on_screen(ann) == files[first]
         }
       }
       :quit(is_ctrl_c, says_yes) => {
-        expect leave(edit ann, if is_ctrl_c { ctrl_c } else { "q" }, says_yes, kept, files)
+        expect leave(edit ann, if is_ctrl_c { key.ctrl_c } else { key.quit }, says_yes, kept, files)
           == ann.session.has_quit()
         if ann.session.has_quit() { return }
       }

@@ -25,3 +25,9 @@ pub const help: Text = "?"
 pub const quit: Text = "q"
 pub const yes: Text = "y"
 pub const no: Text = "n"
+
+// Opens the menu of challenges, and starts what's in this row. Row 0 is the free garden.
+pub fn start_row(row: Size) -> Text { challenges + up.repeat(8) + down.repeat(row) + enter }
+
+// Text that arrives all at once, as the terminal marks it.
+pub fn paste(text: Str) -> Text { "\x1b[200~{text}\x1b[201~" }
