@@ -2,6 +2,7 @@
 import sockets { FakeSignals }
 import system { FakeEnv, FakeLog, FakeStdin, FakeStdout }
 import unix { FakeTerminal }
+import /test/key
 
 with Env = FakeEnv.new(),
   Log = FakeLog.new(),
@@ -13,15 +14,15 @@ with Env = FakeEnv.new(),
 test "q quits, and the terminal is put back" {
   // If the q were lost, the program would rightly keep running.
   run_as_written()
-  Stdin.after(1s, " \r")
-  Stdin.after(2s, "qy")
+  Stdin.after(1s, key.space + key.enter)
+  Stdin.after(2s, key.quit + key.yes)
   expect main() == 0 and Terminal.mode is :normal
   expect Stdout.out.contains("forced")
 }
 
 test "Ctrl-C isn't a success" {
   run_as_written()
-  Stdin.after(1s, "\x03")
+  Stdin.after(1s, key.ctrl_c)
   expect main() == 130
 }
 

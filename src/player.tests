@@ -9,12 +9,6 @@ import ./helpers { Move }
 import ./menus
 import ./record { Record }
 
-pub const right = "\x1b[C"
-pub const left = "\x1b[D"
-pub const up = "\x1b[A"
-pub const down = "\x1b[B"
-pub const ctrl_c = "\x03"
-
 pub type Player { pub game: Game, pub session: ui.Session }
 
 pub fn Player.new(size: (Int, Int) = (80, 24)) -> Player {
@@ -129,9 +123,7 @@ pub fn Player.close_notice(edit self) {
 }
 
 // From an empty garden.
-pub fn Player.start(edit self, challenge: Challenge) {
-  @press("c{up.repeat(8)}{down.repeat(Int(challenge) + 1)}\r")
-}
+pub fn Player.start(edit self, challenge: Challenge) { @press(key.start_row(Int(challenge) + 1)) }
 
 pub fn Player.lay_hinted(edit self, choices: Size) {
   for _ in 0..choices {
@@ -144,7 +136,7 @@ pub fn Player.play(edit self, moves: [Move]) {
   for move in moves {
     choice = helpers.choice_for(@game.app.garden, move)
     while @game.app.pending()?.edge != choice.edge { @game.app.walk(1) }
-    @press(if @game.app.shape == move.shape { "\r" } else { " \r" })
+    @press(if @game.app.shape == move.shape { key.enter } else { key.space + key.enter })
     @wait()
   }
 }
@@ -152,20 +144,16 @@ pub fn Player.play(edit self, moves: [Move]) {
 // Carries on "the walk" until it has made this many choices. After 3 it has 50 tiles.
 pub fn Player.walk_to(edit self, choices: Size) {
   for made in @game.app.garden.turns.size..choices {
-    @press(walk_keys(made + 1))
+    @press(key.walk(made + 1))
     @wait()
   }
-}
-
-// The keys for the walk's choice of this number.
-pub fn walk_keys(number: Size) -> Text {
-  if number == 1 { " \r" } else { "{up}{up}\r" }
 }
 
 pub fn player_who_saved_rose() -> Player {
   var ann = Player.new()
   ann.walk_to(3)
-  ann.press("srose\r\r")
+  ann.save_as("rose")
+  ann.close_notice()
   ann
 }
 

@@ -1,8 +1,8 @@
 // Runs the real main on a simulated machine.
 import extra/tui
 import server/scenarios { HostProcess, becomes_true, main_host, start_command }
+import /test/key
 import ./main
-import ./player { ctrl_c, walk_keys }
 
 fn screen(program: HostProcess) -> Text {
   var pane = tui.Pane.new(80, 24, 0)
@@ -20,7 +20,7 @@ fn press(program: HostProcess, keys: Str, expected: Str) {
 fn start_walk(choices: Size) -> HostProcess {
   program = start_command("", has_terminal: true)
   press(program, "", "0 choices")
-  for number in 1..=choices { press(program, walk_keys(number), "Choice {number} forced") }
+  for number in 1..=choices { press(program, key.walk(number), "Choice {number} forced") }
   program
 }
 
@@ -28,14 +28,14 @@ test "a saved patch outlives the program" with scenarios {
   scenarios.run(main.main, autostart: false, () => {
     folder = each("", "my/beds")
     first = start_command(folder, has_terminal: true)
-    press(first, " \r", "Choice 1 forced 2 tiles. ")
-    press(first, "\r", "Choice 2 forced 9 tiles. ")
-    press(first, "srose\r", "The patch is saved")
+    press(first, key.space + key.enter, "Choice 1 forced 2 tiles. ")
+    press(first, key.enter, "Choice 2 forced 9 tiles. ")
+    press(first, key.save + "rose" + key.enter, "The patch is saved")
     first.signal(:kill)
 
     second = start_command(folder, has_terminal: true)
-    press(second, "o\r", "2 choices, 13 tiles")
-    second.type_text("q")
+    press(second, key.open + key.enter, "2 choices, 13 tiles")
+    second.type_text(key.quit)
     expect second.wait_for_exit(1s) == 0
   })
 }
@@ -45,22 +45,22 @@ test "a win is kept without asking, unless the folder is an ordinary file" with 
     is_blocked = each(false, true)
     if is_blocked { scenarios.write_file("beds", "notes") }
     first = start_command("beds", has_terminal: true)
-    press(first, "c\r \r", "Choice 1 forced 2 tiles. ")
+    press(first, key.challenges + key.enter + key.space + key.enter, "Choice 1 forced 2 tiles. ")
     verdict = "Covered in 2 choices. Nobody could do it in fewer!"
     if is_blocked {
-      press(first, "\r", "{verdict} Not saved. Press s to save.")
-      press(first, "q", "Quit anyway?")
+      press(first, key.enter, "{verdict} Not saved. Press s to save.")
+      press(first, key.quit, "Quit anyway?")
       expect scenarios.read_file("beds") == "notes"
       return
     }
 
-    press(first, "\r", "{verdict} Saved. Press c for another.")
-    first.type_text("q")
+    press(first, key.enter, "{verdict} Saved. Press c for another.")
+    first.type_text(key.quit)
     expect first.wait_for_exit(1s) == 0
 
     second = start_command("beds", has_terminal: true)
-    press(second, "o", "Open a patch")
-    press(second, "\r", "{verdict} Press c for another.")
+    press(second, key.open, "Open a patch")
+    press(second, key.enter, "{verdict} Press c for another.")
     expect screen(second).contains("2 choices, 13 tiles")
   })
 }
@@ -68,14 +68,14 @@ test "a win is kept without asking, unless the folder is an ordinary file" with 
 test "Ctrl-C asks about an unsaved patch, and a second one ends the program" with scenarios {
   scenarios.run(main.main, autostart: false, () => {
     program = start_walk(3)
-    press(program, ctrl_c, "Quit anyway?")
-    press(program, "n?", "How to play")
+    press(program, key.ctrl_c, "Quit anyway?")
+    press(program, key.no + key.help, "How to play")
     expect screen(program).contains("3 choices, 50 tiles")
-    press(program, ctrl_c, "Quit anyway?")
+    press(program, key.ctrl_c, "Quit anyway?")
     expect not screen(program).contains("How to play")
 
-    (key, status) = each((ctrl_c, 130), ("y", 0))
-    program.type_text(key)
+    (answer, status) = each((key.ctrl_c, 130), (key.yes, 0))
+    program.type_text(answer)
     expect program.wait_for_exit(1s) == status
     expect not main_host().edit_disk((edit disk) => disk.is_folder("gardens"))
   })
@@ -85,8 +85,11 @@ test "Ctrl-C ends the program at once if the patch is saved or empty" with scena
   scenarios.run(main.main, autostart: false, () => {
     choices = each(0, 3)
     program = start_walk(choices)
-    if choices > 0 { press(program, "srose\r", "The patch is saved") }
-    program.type_text(if choices > 0 { "\r{ctrl_c}" } else { "{ctrl_c}" })
+    if choices > 0 {
+      press(program, key.save + "rose" + key.enter, "The patch is saved")
+    }
+
+    program.type_text(if choices > 0 { key.enter + key.ctrl_c } else { key.ctrl_c })
     expect program.wait_for_exit(1s) == 130
   })
 }

@@ -9,7 +9,7 @@ import ./challenge { Challenge }
 import ./game { Game }
 import ./helpers { dead_end }
 import ./menus
-import ./player { Player, down, right, saved_choices }
+import ./player { Player, saved_choices }
 import ./record { Record }
 import ./shelf
 
@@ -29,14 +29,14 @@ fn player_in(challenge: Challenge) -> Player {
 // Returns the verdict.
 fn Player.win_first_flower(edit self) -> Text {
   @start(:first_flower)
-  _ = @status_after(" \r")
-  @status_after("\r")
+  @press_and_wait(key.space + key.enter)
+  @status_after(key.enter)
 }
 
 // Runs the game again, and opens the patch that's in this row of the list.
 fn player_who_opened(row: Size) -> Player {
   var bo = Player.new()
-  _ = bo.status_after("o{down.repeat(row)}\r")
+  bo.press_and_wait(key.open + key.down.repeat(row) + key.enter)
   bo
 }
 
@@ -46,13 +46,13 @@ test "a win is saved under its challenge's title, as an ordinary save" {
   var ann = Player.new()
   expect ann.win_first_flower() == "{at_par} {saved}"
   expect ann.game.dialog is none and Fs.files.keys() == ["gardens/First flower.json"]
-  ann.press("q")
+  ann.press(key.quit)
   expect ann.session.has_quit()
 
   var bo = Player.new()
-  bo.press("o")
+  bo.press(key.open)
   expect bo.screen().contains("Open a patch") and bo.screen().contains("First flower")
-  expect bo.status_after("\r") == "{at_par} {plain}"
+  expect bo.status_after(key.enter) == "{at_par} {plain}"
   expect bo.screen().contains("2 choices, 13 tiles")
 }
 
@@ -65,10 +65,10 @@ test "a win over par is saved, but not a choice on top of it" {
   expect saved_choices("The border") == 4
   ann.walk_to(5)
   expect ann.status() == "Covered in 5 choices. It can be done in 3. {plain}"
-  ann.press("q")
+  ann.press(key.quit)
   expect saved_choices("The border") == 4 and ann.screen().contains("Quit anyway?")
-  expect ann.status_after("nu") == "Covered in 4 choices. It can be done in 3. {plain}"
-  ann.press("q")
+  expect ann.status_after(key.no + key.undo) == "Covered in 4 choices. It can be done in 3. {plain}"
+  ann.press(key.quit)
   expect ann.session.has_quit()
 }
 
@@ -76,26 +76,27 @@ test "with the win's file gone, neither a choice on top nor an undo back to it w
   var ann = Player.new()
   _ = ann.win_first_flower()
   io.remove("gardens/First flower.json")
-  expect ann.status_after("\r").starts_with("Covered in 3") and Fs.files.is_empty()
-  if each(false, true) { ann.press("\r") } else { _ = ann.status_after("\r") }
-  expect ann.status_after("uu") == "{at_par} {plain}" and Fs.files.is_empty()
+  expect ann.status_after(key.enter).starts_with("Covered in 3") and Fs.files.is_empty()
+  if each(false, true) { ann.press(key.enter) } else { ann.press_and_wait(key.enter) }
+  expect ann.status_after(key.undo.repeat(2)) == "{at_par} {plain}" and Fs.files.is_empty()
 
   // Laying the winning choice again does.
-  expect ann.status_after("u\r") == "{at_par} {saved}" and saved_choices("First flower") == 2
+  expect ann.status_after(key.undo + key.enter) == "{at_par} {saved}"
+    and saved_choices("First flower") == 2
 }
 
 test "a preview that wins isn't saved, and the win leaves an earlier save as it was" {
   set_time_limit(120s)
   var ann = player_in(:far_away)
   ann.lay_hinted(2)
-  ann.press("srose\r\r")
+  ann.save_as("rose")
+  ann.close_notice()
   ann.lay_hinted(1)
-  _ = ann.status_after("h")
-  expect ann.status_after("p") == "This thin tile would force 2,000 tiles and win."
+  ann.press_and_wait(key.hint)
+  expect ann.status_after(key.preview) == "This thin tile would force 2,000 tiles and win."
   expect saved_names() == ["rose"]
-  _ = ann.status_after("\r")
-  ann.press("s")
-  expect ann.game.dialog is some(:save(offered, _)) and offered == "Far away"
+  ann.press_and_wait(key.enter)
+  expect ann.offered_name() == "Far away"
 
   var far = player_who_opened(0), rose = player_who_opened(1)
   expect far.screen().contains("4 choices, 2,299 tiles")
@@ -106,14 +107,14 @@ test "a win that's undone as it grows isn't saved, and one that settles behind t
   set_time_limit(120s)
   var ann = player_in(:far_away)
   ann.lay_hinted(3)
-  _ = ann.status_after("h")
-  ann.press("\r")
+  ann.press_and_wait(key.hint)
+  ann.press(key.enter)
   ann.session.advance(menus.tick)
   expect ann.status().contains("so far")
-  _ = ann.status_after("u")
+  ann.press_and_wait(key.undo)
   expect Fs.files.is_empty()
 
-  ann.press("\r?")
+  ann.press(key.enter + key.help)
   while ann.game.app.is_growing() {
     expect Fs.files.is_empty()
     ann.session.advance(menus.tick)
@@ -125,8 +126,22 @@ test "a win that's undone as it grows isn't saved, and one that settles behind t
 
 test "any dialog stays as it is while a win is saved" {
   var ann = player_in(:first_flower)
-  _ = ann.status_after(" \r")
-  ann.press("srose\r\r\r{each("?", "c", "c\r", "q", "sa", "s/\r", "s\r", "o")}")
+  ann.press_and_wait(key.space + key.enter)
+  ann.save_as("rose")
+  ann.close_notice()
+  ann.press(key.enter)
+  ann.press(
+    each(
+      key.help,
+      key.challenges,
+      key.challenges + key.enter,
+      key.quit,
+      key.save + "a",
+      key.save + "/" + key.enter,
+      key.save + key.enter,
+      key.open,
+    )
+  )
   before = copy ann.game.dialog
   ann.wait()
   expect before is not none and ann.game.dialog == before
@@ -137,7 +152,8 @@ test "opening a win writes nothing, though its last choice grows in the garden" 
   var ann = Player.new()
   _ = ann.win_first_flower()
   ann.save_as("rose")
-  ann.press("\rq")
+  ann.close_notice()
+  ann.press(key.quit)
   expect ann.session.has_quit()
   io.remove("gardens/First flower.json")
 
@@ -155,17 +171,25 @@ test "neither a dead end nor a free garden is saved" {
 test "a win never replaces what has its name, without a yes" {
   var ann = Player.new(), bo = player_in(:first_flower)
   match each("a worse win", "a free garden", "no patch") {
-    "a worse win" => for keys in [" \r", " \r", "\r"] { _ = bo.status_after(keys) }
-    "a free garden" => ann.press("sFirst flower\r\r")
+    "a worse win" => for keys in [key.space + key.enter, key.space + key.enter, key.enter] {
+      bo.press_and_wait(keys)
+    }
+    "a free garden" => {
+      ann.save_as("First flower")
+      ann.close_notice()
+    }
     else => Fs.files["gardens/First flower.json"] = copy "notes".bytes
   }
 
   before = io.read("gardens/First flower.json")
   expect ann.win_first_flower() == "{at_par} {not_saved}"
   expect ann.game.dialog is none and io.read("gardens/First flower.json") == before
-  ann.press("q")
+  ann.press(key.quit)
   expect ann.screen().contains("Quit anyway?") and saved_names() == ["First flower"]
-  ann.press("nsFirst flower\ry")
+  ann.press(key.no)
+  expect ann.offered_name() == ""
+  ann.save_as("First flower")
+  ann.press(key.yes)
   expect saved_choices("First flower") == 2
 }
 
@@ -173,7 +197,7 @@ test "a win that its file already holds counts as saved" {
   var ann = Player.new(), bo = Player.new()
   _ = ann.win_first_flower()
   expect bo.win_first_flower() == "{at_par} {saved}"
-  bo.press("q")
+  bo.press(key.quit)
   expect bo.session.has_quit() and saved_names() == ["First flower"]
 }
 
@@ -186,7 +210,7 @@ test "a win that can't be written says so, and is unsaved" {
 
   var ann = Player.new()
   expect ann.win_first_flower() == "{at_par} {not_saved}" and ann.game.dialog is none
-  ann.press("q")
+  ann.press(key.quit)
   expect ann.screen().contains("Quit anyway?") and not Fs.files.has("gardens/First flower.json")
 }
 
@@ -197,22 +221,34 @@ test "either ending lasts until the patch next changes, except that a save ends 
   verdict = ann.win_first_flower()
   expect verdict.ends_with(if is_full { not_saved } else { saved })
   Fs.free_bytes = 1_000_000
-  for keys in [right, " ", "p", "h", "f", "+", "?\r", "s2\x1b"] {
-    expect ann.status_after(keys) == verdict
-  }
+  idle_keys = [
+    key.right,
+    key.space,
+    key.preview,
+    key.hint,
+    key.hurry,
+    key.zoom_in,
+    key.help + key.enter,
+  ]
+  for keys in idle_keys { expect ann.status_after(keys) == verdict }
+  expect ann.status_after(key.save + "2" + key.escape) == verdict
 
-  for keys in ["s2\r\r", right, " ", "p", "h", "f", "+", "?\r", "s3\r\r"] {
-    expect ann.status_after(keys) == "{at_par} {saved}"
-  }
+  ann.save_as("rose")
+  ann.close_notice()
+  expect ann.status() == "{at_par} {saved}"
+  for keys in idle_keys { expect ann.status_after(keys) == "{at_par} {saved}" }
+  ann.save_as("lily")
+  ann.close_notice()
+  expect ann.status() == "{at_par} {saved}"
 
-  expect ann.status_after(each("\ru", "o\r")) == "{at_par} {plain}"
+  expect ann.status_after(each(key.enter + key.undo, key.open + key.enter)) == "{at_par} {plain}"
 }
 
 // The border's file has her win in 4 choices, and she has just won in 3.
 fn player_with_better_win() -> Player {
   var ann = player_in(:border)
   ann.walk_to(4)
-  ann.press("uuuu")
+  ann.press(key.undo.repeat(4))
   ann.lay_hinted(3)
   ann
 }
@@ -229,23 +265,32 @@ test "a win is called saved once it has replaced another, and not if she backs o
   var ann = player_with_better_win()
   verdict = "Covered in 3 choices. Nobody could do it in fewer!"
   expect ann.status() == "{verdict} {not_saved}"
-  ann.press("s\rn")
-  expect ann.status_after("\x1b") == "{verdict} {not_saved}" and saved_choices("The border") == 4
-  expect ann.status_after("s\ry\r") == "{verdict} {saved}" and saved_choices("The border") == 3
-  ann.press("q")
+  ann.save_again()
+  ann.press(key.no)
+  expect ann.status_after(key.escape) == "{verdict} {not_saved}"
+    and saved_choices("The border") == 4
+  ann.save_again()
+  ann.press(key.yes)
+  ann.close_notice()
+  expect ann.status() == "{verdict} {saved}" and saved_choices("The border") == 3
+  ann.press(key.quit)
   expect ann.session.has_quit()
 }
 
 test "a win is called saved once it's saved under another name, but an opened one never is" {
   var ann = player_with_worse_win()
   verdict = "Covered in 4 choices. It can be done in 3."
-  ann.press("sThe border\rn\x1b")
+  expect ann.offered_name() == ""
+  ann.save_as("The border")
+  ann.press(key.no + key.escape)
   ann.save_as("rose")
-  expect ann.status_after("\r") == "{verdict} {saved}" and saved_choices("The border") == 3
+  ann.close_notice()
+  expect ann.status() == "{verdict} {saved}" and saved_choices("The border") == 3
 
-  expect ann.status_after("o{down}\r") == "{verdict} {plain}"
+  expect ann.status_after(key.open + key.down + key.enter) == "{verdict} {plain}"
   ann.save_as("lily")
-  expect ann.status_after("\r") == "{verdict} {plain}" and saved_choices("lily") == 4
+  ann.close_notice()
+  expect ann.status() == "{verdict} {plain}" and saved_choices("lily") == 4
 }
 
 test "the question about replacing a win says which is the better" {
@@ -262,19 +307,20 @@ test "a save in mid-growth counts, if its file still holds the win when the tile
   set_time_limit(120s)
   var ann = player_in(:far_away)
   ann.lay_hinted(2)
-  ann.press("sFar away\r\r")
+  ann.save_as("Far away")
+  ann.close_notice()
   ann.lay_hinted(1)
-  _ = ann.status_after("h")
-  ann.press("\r")
+  ann.press_and_wait(key.hint)
+  ann.press(key.enter)
   ann.save_as("rose")
-  ann.press("\r")
+  ann.close_notice()
   expect ann.game.app.is_growing() and saved_choices("rose") == 4
 
   is_deleted = each(false, true)
   if is_deleted { io.remove("gardens/rose.json") }
   expect ann.status_after("").ends_with(if is_deleted { not_saved } else { saved })
   expect ann.screen().contains("2,299 tiles") and saved_choices("Far away") == 2
-  ann.press("q")
+  ann.press(key.quit)
   expect ann.screen().contains("Quit anyway?") == is_deleted
   expect ann.session.has_quit() == not is_deleted
 }
@@ -305,8 +351,9 @@ test "a save that fails leaves the win called not saved" {
   _ = ann.win_first_flower()
   ann.save_as("rose")
   expect ann.screen().contains("The patch wasn't saved")
-  expect ann.status_after("\r") == "{at_par} {not_saved}"
-  ann.press("q")
+  ann.close_notice()
+  expect ann.status() == "{at_par} {not_saved}"
+  ann.press(key.quit)
   expect ann.screen().contains("Quit anyway?")
 }
 
@@ -425,8 +472,8 @@ fn VerdictModel.run(edit self, edit ann: Player, errand: Errand) {
     :save(name, says_yes) => {
       ann.save_as(name.title)
       is_taken = @files.has(name.title)
-      if is_taken and says_yes { ann.press("y") }
-      ann.press("\x1b")
+      if is_taken and says_yes { ann.press(key.yes) }
+      ann.press(key.escape)
       if not @is_full and (says_yes or not is_taken) {
         @files[name.title] = record_of(ann.game)
         @own_files.push(name.title)
@@ -457,28 +504,28 @@ fn VerdictModel.win(edit self, win: Record) {
 // Takes the steps in First flower, and checks each against the model.
 fn follow_verdict_model(steps: [VerdictStep]) {
   var ann = player_in(:first_flower), model = VerdictModel {}
-  _ = ann.status_after(" \r")
+  ann.press_and_wait(key.space + key.enter)
   for step in steps {
     was_won = ann.status().starts_with("Covered in")
     can_lay = ann.game.app.garden.turns.size < 3
     match step {
       :lay(is_flipped, meanwhile) => if can_lay {
-        ann.press(if is_flipped { " \r" } else { "\r" })
+        ann.press(if is_flipped { key.space + key.enter } else { key.enter })
         model.ending = plain
         for errand in meanwhile.first_items(4) { model.run(edit ann, errand) }
         is_won = ann.status_after("").starts_with("Covered in")
         if is_won and not was_won { model.win(record_of(ann.game)) }
       }
       :lay_and_undo => if can_lay {
-        ann.press("\ru")
+        ann.press(key.enter + key.undo)
         model.ending = plain
       }
       :undo => {
-        ann.press("u")
+        ann.press(key.undo)
         model.ending = plain
       }
       :open => if model.files.keys().min() is some(first) {
-        ann.press("o\ry")
+        ann.press(key.open + key.enter + key.yes)
         (model.ending, model.own_files) = (plain, [first])
       }
       :run(errand) => model.run(edit ann, errand)

@@ -29,5 +29,10 @@ pub const no: Text = "n"
 // Opens the menu of challenges, and starts what's in this row. Row 0 is the free garden.
 pub fn start_row(row: Size) -> Text { challenges + up.repeat(8) + down.repeat(row) + enter }
 
+// Makes the choice of this number in "the walk", whose patch grows fast.
+pub fn walk(number: Size) -> Text {
+  if number == 1 { space + enter } else { up + up + enter }
+}
+
 // Text that arrives all at once, as the terminal marks it.
 pub fn paste(text: Str) -> Text { "\x1b[200~{text}\x1b[201~" }

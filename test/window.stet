@@ -3,6 +3,7 @@ import exec
 import settings
 import tasks
 import extra/tui
+import ./key
 
 // `screen` is a terminal emulator, on which the program's output is played.
 pub type Window { child: exec.Child, screen: tui.Pane }
@@ -43,8 +44,8 @@ pub fn Window.press(edit self, keys: Str, expected: Str) {
 
 // Makes the first choices of "the walk", and lets each one's tiles settle.
 pub fn Window.walk(edit self, choices: Size) {
-  @press(" \r", "Choice 1 forced 2 tiles")
-  for number in 2..=choices { @press("\x1b[A\x1b[A\r", "Choice {number} forced") }
+  @press(key.walk(1), "Choice 1 forced 2 tiles")
+  for number in 2..=choices { @press(key.walk(number), "Choice {number} forced") }
 }
 
 // Types the keys, which have to end the program cleanly.
