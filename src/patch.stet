@@ -1,4 +1,5 @@
 // The tiles that have been laid, and the rule for what may join them.
+import hint
 import ./plane { Direction, Golden, Point, Spot, origin }
 import ./ring { Ring, Wedge }
 import ./rules
@@ -86,35 +87,46 @@ pub fn Patch.is_covered(self, edge: Edge) -> Bool {
 }
 
 // The matching rules. A closed ring's marks all match, so checking the corners checks the edges.
-pub fn Patch.fits(self, tile: Tile) -> Bool {
-  claim result == rules.is_legal(@tiles, tile)
+// The `extra` tiles count as if they were in the patch.
+pub fn Patch.fits(self, tile: Tile, extra: Patch = Patch.new()) -> Bool {
+  claim result == rules.is_legal(@tiles + extra.tiles, tile)
   claim tile.head.is_on_floor()
 
   if not tile.head.is_on_floor() { panic("no patch reaches the end of the floor") }
-  @corners_accept(tile) and @has_room_for(tile)
+
+  // Only a preview has extra tiles. Testing for none saves the garden a search of nine squares.
+  @corners_accept(tile, extra)
+    and @has_room_for(tile)
+    and (extra.tiles.is_empty() or extra.has_room_for(tile))
 }
 
-fn Patch.corners_accept(self, tile: Tile) -> Bool {
-  claim result == rules.corners_close(@tiles, tile)
+fn Patch.corners_accept(self, tile: Tile, extra: Patch) -> Bool {
+  claim result == rules.corners_close(@tiles + extra.tiles, tile)
 
   Corner.all.all(corner => {
     side = tile.side(corner)
-    @accepts(side.start, side.direction, Wedge { shape: tile.shape, corner })
+    @accepts(side.start, side.direction, Wedge { shape: tile.shape, corner }, extra)
   })
 }
 
-fn Patch.accepts(self, point: Point, direction: Direction, wedge: Wedge) -> Bool {
-  claim result == rules.can_close(@tiles, point, direction, wedge)
+// A point can have wedges from both patches, which have to close one ring together.
+fn Patch.accepts(self, point: Point, direction: Direction, wedge: Wedge, extra: Patch) -> Bool {
+  claim result == rules.can_close(@tiles + extra.tiles, point, direction, wedge)
 
+  proof rules.wedges_of_both(@tiles, extra.tiles)
   proof ring.a_lone_wedge_closes(direction, wedge)
-
-  around = @rings.get(point) else return true
-  around.accepts(direction, wedge)
+  match (@rings.get(point), extra.rings.get(point)) {
+    (some(ours), some(theirs)) => ours.joined(theirs).accepts(direction, wedge)
+    (some(only), none) | (none, some(only)) => only.accepts(direction, wedge)
+    (none, none) => true
+  }
 }
 
 fn Patch.has_room_for(self, tile: Tile) -> Bool {
   proved require tile.head.is_on_floor()
   claim result == every laid in @tiles { not laid.overlaps(tile) }
+
+  hint.no_inline()  // With two copies of this in `fits`, a preview took 7% longer.
 
   prove every laid in @tiles {
     if laid.overlaps(tile) { are_neighbors(square_of(laid), square_of(tile)) }
@@ -161,47 +173,6 @@ fn Patch.any_tile_around(self, home: Square, is_wanted: fn(Tile) -> Bool) -> Boo
   false
 }
 
-// Returns whether the tile would fit if the `extra` tiles were in the patch too.
-fn Patch.fits_with(self, extra: Patch, tile: Tile) -> Bool {
-  claim result == rules.is_legal(@tiles + extra.tiles, tile)
-  claim tile.head.is_on_floor()
-
-  if extra.tiles.is_empty() { return @fits(tile) }
-  if not tile.head.is_on_floor() { panic("no patch reaches the end of the floor") }
-  @corners_accept_with(extra, tile) and @has_room_for(tile) and extra.has_room_for(tile)
-}
-
-fn Patch.corners_accept_with(self, extra: Patch, tile: Tile) -> Bool {
-  claim result == rules.corners_close(@tiles + extra.tiles, tile)
-
-  Corner.all.all(corner => {
-    side = tile.side(corner)
-    @accepts_with(extra, side.start, side.direction, Wedge { shape: tile.shape, corner })
-  })
-}
-
-// A point can have wedges from both patches, which have to close one ring together.
-fn Patch.accepts_with(
-  self,
-  extra: Patch,
-  point: Point,
-  direction: Direction,
-  wedge: Wedge,
-) -> Bool {
-  claim result == rules.can_close(@tiles + extra.tiles, point, direction, wedge)
-
-  proof rules.wedges_of_both(@tiles, extra.tiles)
-  @ring_at(point).joined(extra.ring_at(point)).accepts(direction, wedge)
-}
-
-fn Patch.ring_at(self, point: Point) -> Ring {
-  claim every direction: Direction {
-    result.wedges[direction] == rules.wedge_among(@tiles, point, direction)
-  }
-
-  @rings.get(point) else Ring.new()
-}
-
 // The `extra` tiles count as if they were in the patch.
 pub fn Patch.gap_at(self, edge: Edge, extra: Patch = Patch.new()) -> Gap {
   claim (result is :covered) == rules.is_covered(@tiles + extra.tiles, edge)
@@ -212,7 +183,7 @@ pub fn Patch.gap_at(self, edge: Edge, extra: Patch = Patch.new()) -> Gap {
   proof rules.wedges_of_both(@tiles, extra.tiles)
   if @is_covered(edge) or extra.is_covered(edge) { return :covered }
   (thick, thin) = (edge.tile(:thick), edge.tile(:thin))
-  (thick_fits, thin_fits) = (@fits_with(extra, thick), @fits_with(extra, thin))
+  (thick_fits, thin_fits) = (@fits(thick, extra), @fits(thin, extra))
   proof rules.tile_fills_its_edge(edge, :thick)
   proof rules.tile_fills_its_edge(edge, :thin)
   match (thick_fits, thin_fits) {
@@ -223,6 +194,10 @@ pub fn Patch.gap_at(self, edge: Edge, extra: Patch = Patch.new()) -> Gap {
   }
 }
 
+// Every caller is proved to pass a legal tile, and yet it's checked again as the program runs. The
+// proofs don't cover tests, or a build that hasn't been proved, and one illegal tile would silently
+// spoil the rings for good. The check is also what shows the proofs that the tile is on the floor.
+// allow(slow-guard): it looks at four corners and nine squares, however large the patch is
 pub fn Patch.lay(edit self, tile: Tile) {
   require @fits(tile)
   proved require rules.is_legal(@tiles, tile)
