@@ -1,11 +1,12 @@
 // What the player can do, apart from any keys or screen.
-import ./camera { Bounds, Camera }
+import ./camera { Camera }
 import ./challenge { Challenge }
+import ./framing { Framing }
 import ./garden { Choice, Garden }
 import ./hint { Hint, Search }
-import ./plane { Point, Spot, origin }
+import ./plane { Point, Spot }
 import ./preview { Preview }
-import ./tile { Shape, Tile }
+import ./tile { Shape }
 
 // Each tick lays this share of the patch's size, so that a small growth can be followed tile by
 // tile and a large one takes about as long. The cap keeps the keys responsive.
@@ -21,9 +22,6 @@ const tiles_per_look = 500
 
 // Running takes about this many strides to go around the rim.
 const strides_per_lap = 16
-
-const zoom_step = 1.6
-const max_zoom = 16.0
 
 type Pace = steady | hurried
 
@@ -49,16 +47,11 @@ pub type App {
   pace: Pace = :steady,
   // Growth waits for the player once the patch has this many tiles.
   pause_at: Size = 0,
-  // Holds every tile and flower.
-  bounds: Bounds,
-  // Holds earlier previews too, so that the whole view doesn't jump about as the cursor moves.
-  widened: Bounds? = none,
-  // The main picture's scale while it follows the cursor, or none to show the whole patch.
-  zoom: F64? = none,
+  framing: Framing,
   pub readonly is_preview_on: Bool,
   preview: Preview? = none,
   pub readonly advice: Advice? = none,
-  // This is none in a new or opened garden, after an undo, and for a choice on top of a win.
+  // This is none until the player lays a choice, after an undo, and for a choice on top of a win.
   pub readonly keeping: Keeping? = none,
 }
   // No earlier preview is ever kept.
@@ -96,8 +89,8 @@ pub fn App.new(
 ) -> App {
   claim result.keeping is none
 
-  var app = App { garden, challenge, is_preview_on, bounds: Bounds.around(origin.spot()) }
-  app.measure_bounds()
+  framing = Framing.new(challenge?.flowers() else [], garden.patch.tiles)
+  var app = App { garden, challenge, framing, is_preview_on }
   app.allow_more_growth()
   app
 }
@@ -182,7 +175,7 @@ fn App.lay(edit self, choice: Choice) {
   @forget_previews()
   @keeping = if @is_won() { none } else { :eligible }
   @garden.choose(choice) catch _ { panic("the cursor is on the rim") }
-  @include_tiles_from(count)
+  @framing.include(@garden.patch.tiles[count..])
   @pace = :steady
   @allow_more_growth()
 }
@@ -193,7 +186,7 @@ pub fn App.tick(edit self) {
   count = @garden.patch.tiles.size
   steps = if @pace is :hurried { max_tiles_per_tick } else { count / growth_divisor + 1 }
   for _ in 0..min(min(steps, max_tiles_per_tick), @pause_at - count) { @garden.grow() }
-  @include_tiles_from(count)
+  @framing.include(@garden.patch.tiles[count..])
   if @garden.turns.last() is some(turn) { @move_cursor_near(turn.choice.edge.middle()) }
 }
 
@@ -205,7 +198,7 @@ pub fn App.undo(edit self) {
   _ = @garden.undo()
   @move_cursor_near(undone.edge.middle())
   @shape = undone.shape
-  @measure_bounds()
+  @framing.measure(@flowers(), @garden.patch.tiles)
 }
 
 pub fn App.toggle_preview(edit self) {
@@ -215,7 +208,10 @@ pub fn App.toggle_preview(edit self) {
   @is_preview_on = not @is_preview_on
 }
 
-fn App.forget_previews(edit self) { (@preview, @widened) = (none, none) }
+fn App.forget_previews(edit self) {
+  @preview = none
+  @framing.narrow()
+}
 
 pub fn App.finished_preview(self) -> read Preview? {
   if @preview is some(ahead) and ahead.is_finished() { ahead } else { none }
@@ -238,11 +234,8 @@ pub fn App.look_ahead(edit self) {
 }
 
 fn App.widen_for_preview(edit self) {
-  ahead = @finished_preview() else return
-  @widened = holding(@whole_view(), ahead.forced())
+  if @preview is some(ahead) and ahead.is_finished() { @framing.widen(ahead.forced()) }
 }
-
-fn App.whole_view(self) -> Bounds { @widened else @bounds }
 
 pub fn App.ask_for_hint(edit self) {
   claim identical(@garden, old @garden)
@@ -273,25 +266,6 @@ pub fn App.think(edit self) {
 
 pub fn App.drop_hint(edit self) { @advice = none }
 
-fn App.measure_bounds(edit self) {
-  @bounds = Bounds.around(origin.spot())
-  for flower in @flowers() { @bounds.include(flower.spot()) }
-  @include_tiles_from(0)
-}
-
-fn App.include_tiles_from(edit self, first: Size) {
-  @bounds = holding(@bounds, @garden.patch.tiles[first..])
-}
-
-fn holding(bounds: Bounds, tiles: [Tile]) -> Bounds {
-  var wider = bounds
-  for tile in tiles {
-    for side in tile.sides() { wider.include(side.start.spot()) }
-  }
-
-  wider
-}
-
 fn App.move_cursor_near(edit self, spot: Spot) {
   nearest = @garden.rim().find_min_by(edge => edge.middle().distance_to(spot)) else return
   @offer(nearest, @shape)
@@ -308,30 +282,14 @@ pub fn App.focus(self) -> Spot {
 
 // The camera for a main picture of this size.
 pub fn App.camera(self, columns: Size, rows: Size) -> Camera {
-  whole = Camera.fitting(@whole_view(), columns, rows)
-  if @zoom is some(scale) and scale > whole.scale {
-    Camera { ..whole, center: @focus(), scale }
-  } else {
-    whole
-  }
+  @framing.camera(@focus(), columns, rows)
 }
 
-pub fn App.zoom_in(edit self, columns: Size, rows: Size) {
-  @zoom = min(@camera(columns, rows).scale * zoom_step, max_zoom)
-}
+pub fn App.zoom_in(edit self, columns: Size, rows: Size) { @framing.zoom_in(columns, rows) }
 
-pub fn App.zoom_out(edit self, columns: Size, rows: Size) {
-  scale = @camera(columns, rows).scale / zoom_step
-
-  // The slack is for rounding, so that each step out undoes a step in.
-  @zoom = if scale > 1.01 * Camera.fitting(@whole_view(), columns, rows).scale {
-    scale
-  } else {
-    none
-  }
-}
+pub fn App.zoom_out(edit self, columns: Size, rows: Size) { @framing.zoom_out(columns, rows) }
 
 pub fn App.show_whole(edit self) {
-  (@zoom, @widened) = (none, none)
+  @framing.show_whole()
   @widen_for_preview()
 }
