@@ -5,6 +5,7 @@ import ./challenge { Challenge }
 import ./game { Action, Game }
 import ./record { Summary }
 import ./shelf { BadName }
+import ./status
 import ./view
 
 pub const tick = 33ms
@@ -136,7 +137,7 @@ fn overwrite_dialog(edit game: Game, name: Str, held: Summary?) {
 }
 
 fn summary_label(summary: Summary) -> Text {
-  "{summary.challenge?.title else free_garden}, {view.choice_count(summary.choices)}"
+  "{summary.challenge?.title else free_garden}, {status.choice_count(summary.choices)}"
 }
 
 fn open_dialog(edit game: Game, names: [Text], selected: Size) {

@@ -6,7 +6,7 @@ import ./app { App }
 import ./camera { Camera }
 import ./helpers { Move, is_gray, small_patch, thin }
 import ./player { Player, player_near_dead_end, player_who_saved_rose }
-import ./view
+import ./status
 
 with Fs, Disk, FileInfo, FileControl = FakeDisk.new()
 
@@ -104,7 +104,7 @@ test "the walk's tenth choice is previewed in full, and its eleventh as far as 2
   expect ahead.forced().size == 20_000
 
   // It promises no flowers or win.
-  expect view.forecast(App.new(:far_away), ahead) == "force more than 20,000 tiles"
+  expect status.forecast(App.new(:far_away), ahead) == "force more than 20,000 tiles"
 }
 
 // The main picture's camera at 120 by 40.

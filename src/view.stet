@@ -1,10 +1,10 @@
 // The garden's screen, and the keys that play in it.
 import extra/term_ui as ui
 import extra/tui { Color, Frame, Style }
-import ./app { Advice, App, Keeping }
+import ./app { App }
 import ./camera { Camera }
 import ./picture
-import ./preview { Preview }
+import ./status { choice_count, tile_count }
 import ./tile { Shape }
 
 const close_up_scale = 9.0
@@ -22,7 +22,8 @@ pub fn show(edit app: App) {
     })
   })
 
-  status_line(app)
+  line = status.line(app)
+  ui.label(line.text, style: line.style)
   handle_keys(edit app)
   if app.is_looking_ahead() and ui.every("preview", 1ms) { app.look_ahead() }
   if app.is_thinking() and ui.every("hint", 1ms) { app.think() }
@@ -60,87 +61,6 @@ fn title(app: App) -> Text {
   flowers = challenge.flowers()
   covered = flowers.count(flower => app.garden.patch.covers(flower))
   "{challenge.title}: {covered} of {flowers.size} covered, par {challenge.par}"
-}
-
-fn status_line(app: App) {
-  if app.advice is some(advice) {
-    ui.label(words_of(advice))
-  } else if app.challenge is some(challenge) and challenge.is_won(app.garden) {
-    ui.label(verdict(app.garden.turns.size, challenge.par, app.keeping), style: Style {
-      color: :green,
-      bold: true,
-    })
-  } else {
-    color: Color = if app.garden.state is :stuck(_) { :red } else { :usual }
-    ui.label(status(app), style: Style { color })
-  }
-}
-
-fn words_of(advice: Advice) -> Text {
-  match advice {
-    :thinking(_) => "Thinking…"
-    :given(:lay(_, to_go)) => "Hint: lay this tile. {choice_count(to_go)} to go."
-    :given(:undo(count)) => "Hint: undo {choice_count(count)} to reach par."
-    :needs_challenge => "Hints are for challenges."
-  }
-}
-
-fn verdict(choices: Size, par: Size, keeping: Keeping?) -> Text {
-  remark = if choices <= par { "Nobody could do it in fewer!" } else { "It can be done in {par}." }
-  ending = match keeping {
-    some(:kept) => "Saved. Press c for another."
-    some(:unkept) => "Not saved. Press s to save."
-    some(:eligible) | none => "Press c for another."
-  }
-
-  "Covered in {choices} choices. {remark} {ending}"
-}
-
-pub fn choice_count(count: Size) -> Text { count.with_noun("choice", "choices") }
-
-fn tile_count(count: Size) -> Text {
-  if count == 1 { "1 tile" } else { "{count.with_commas()} tiles" }
-}
-
-fn status(app: App) -> Text {
-  if app.is_looking_ahead() { return "Looking ahead…" }
-  if app.finished_preview() is some(ahead) {
-    return "This {ahead.choice.shape.name} tile would {forecast(app, ahead)}."
-  }
-
-  garden = app.garden
-  number = garden.turns.size
-  offer = "Enter lays a {app.shape.name} tile."
-  if number == 0 {
-    goal = if app.challenge is none { "" } else { "Cover every ❀ with few choices. " }
-    return "{goal}{offer} Space changes it."
-  }
-
-  forced = garden.tiles_brought_by(number - 1) - 1
-  match garden.state {
-    :growing(_) if app.is_paused() =>
-      "Paused after {tile_count(forced)}. Enter grows more, and u undoes them."
-    :growing(_) => "Choice {number} has forced {tile_count(forced)} so far. Press f to hurry it."
-    :stuck(_) => "Dead end: nothing fits at the ✗. Press u to undo choice {number}."
-    :settled(_) if forced == 0 => "Choice {number} forced nothing. {offer}"
-    :settled(_) => "Choice {number} forced {tile_count(forced)}. {offer}"
-  }
-}
-
-pub fn forecast(app: App, ahead: Preview) -> Text {
-  count = ahead.forced().size
-  if ahead.outlook is :dead_end(_) { return "lead to a dead end" }
-  if ahead.outlook is :too_far { return "force more than {tile_count(count)}" }
-
-  forces = if count == 0 { "force nothing" } else { "force {tile_count(count)}" }
-  if app.challenge is none { return forces }
-  flowers = app.flowers()
-  covered = ahead.count_covered(app.garden.patch, flowers)
-  if covered == flowers.size {
-    "{forces} and win"
-  } else {
-    "{forces} and cover {covered} of {flowers.size}"
-  }
 }
 
 fn garden_picture(edit app: App) {
