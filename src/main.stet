@@ -9,6 +9,7 @@ import extra/term_ui as ui
 import ./app { App }
 import ./game { Game }
 import ./menus
+import ./screen
 
 // Only the question about a name that's taken can replace a file, and only the one about an unsaved
 // patch can skip the check for one.
@@ -47,11 +48,11 @@ const time_to_stop = 5s
 
 // Takes over the terminal, runs the view until it ends, and then puts the terminal back.
 fn run_on_screen(edit game: Game) -> ui.Ending {
-  (ending, received) = terminal.full_screen(time_to_stop, screen => with ScreenIo = screen.io() {
+  (ending, received) = terminal.full_screen(time_to_stop, tty => with ScreenIo = tty.io() {
     // `ui.run` would copy the whole patch for every key and every frame of growth.
     options = ui.Options { uses_mouse: false }
     ui.run_without_undo(options, (edit provider) => with ui.View = edit provider {
-      menus.show(edit game)
+      screen.show(edit game)
     })
   })
 

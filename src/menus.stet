@@ -1,4 +1,4 @@
-// The whole screen: the garden, with any dialog over it.
+// The dialogs that open over the garden, each with its own keys.
 import extra/term_ui as ui
 import extra/tui { Style }
 import ./challenge { Challenge }
@@ -6,9 +6,6 @@ import ./game { Action, Game }
 import ./record { Summary }
 import ./shelf { BadName }
 import ./status
-import ./view
-
-pub const tick = 33ms
 
 const free_garden = "Free garden"
 
@@ -31,19 +28,6 @@ const help_text = """
   """
 
 pub fn show(edit game: Game) {
-  view.show(edit game.app)
-  if game.app.is_growing() and ui.every("growth", tick) { game.tick() }
-
-  // A Ctrl-C that isn't taken here ends the program. The view sees it first, to abandon any hint.
-  ui.intercept_keys(event => event is :key(:char('c'), :ctrl) and not game.interrupt())
-  key_line("← → walk  ↑ ↓ run  Space shape  Enter lay  f hurry  u undo  p preview  h hint")
-  key_line("+ - zoom  0 whole patch  c challenges  s save  o open  ? help  q quit")
-  if ui.is_pressed(:char('?')) { game.dialog = :help }
-  if ui.is_pressed(:char('c')) { game.dialog = :challenges(next_challenge_row(game)) }
-  if ui.is_pressed(:char('s')) { game.dialog = :save(game.own_files.latest() else "", none) }
-  if ui.is_pressed(:char('o')) { game.list_saved() }
-  if ui.is_pressed(:char('q')) { game.request(:quit) }
-
   match copy game.dialog {
     none => {}
     some(:help) => notice_dialog(edit game, "How to play", help_text)
@@ -56,10 +40,9 @@ pub fn show(edit game: Game) {
   }
 
   opening_dialog(edit game)
-  if game.has_quit { ui.quit() }
 }
 
-fn key_line(keys: Str) { ui.label(keys, style: Style { dim: true }) }
+pub fn key_line(keys: Str) { ui.label(keys, style: Style { dim: true }) }
 
 // A dialog that Escape closes.
 fn dialog(edit game: Game, title: Str, keys: Str, content: fn(edit Game)) {
@@ -82,7 +65,7 @@ fn notice_dialog(edit game: Game, title: Str, message: Str) {
 fn challenge_at(row: Size) -> Challenge? { Challenge.all.get(row - 1) }
 
 // The menu opens at the present challenge, or at the next one once that's won.
-fn next_challenge_row(game: Game) -> Size {
+pub fn next_challenge_row(game: Game) -> Size {
   challenge = game.app.challenge else return 1
   row = Int(challenge) + 1
   if challenge.is_won(game.app.garden) { (row + 1) % (Challenge.all.size + 1) } else { row }

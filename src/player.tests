@@ -6,8 +6,8 @@ import /test/key
 import ./challenge { Challenge }
 import ./game { Game }
 import ./helpers { Move }
-import ./menus
 import ./record { Record }
+import ./screen
 
 pub type Player { pub game: Game, pub session: ui.Session }
 
@@ -22,7 +22,7 @@ pub fn saved_choices(name: Str) -> Size {
 
 pub fn Player.frame(edit self) -> Frame {
   edit game = @game
-  @session.render((edit provider) => with ui.View = edit provider { menus.show(edit game) })
+  @session.render((edit provider) => with ui.View = edit provider { screen.show(edit game) })
 }
 
 pub fn Player.screen(edit self) -> Text { @frame().text() }

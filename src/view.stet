@@ -1,6 +1,6 @@
-// The garden's screen, and the keys that play in it.
+// Draws the garden: its heading, pictures, legend and status line. It changes nothing.
 import extra/term_ui as ui
-import extra/tui { Color, Frame, Style }
+import extra/tui { Frame, Style }
 import ./app { App }
 import ./camera { Camera }
 import ./picture
@@ -10,12 +10,16 @@ import ./tile { Shape }
 const close_up_scale = 9.0
 const legend_rows = 5
 
-// This runs again after every key or timer, so change the state only inside a handler, such as
-// `if ui.is_pressed(…)` or `if ui.every(…)`.
-pub fn show(edit app: App) {
+// Returns the main picture's columns and rows, which zooming needs.
+pub fn show(app: App) -> (Size, Size) {
+  var picture_size: (Size, Size) = (0, 0)
   heading(app)
   ui.row(height: :fill, gap: 1, () => {
-    garden_picture(edit app)
+    ui.with_size((columns, rows) => {
+      picture_size = (columns, rows)
+      ui.canvas((edit frame) => draw(edit frame, app, app.camera(frame.columns, frame.rows)))
+    })
+
     ui.column(width: :percent(35), () => {
       close_up(app)
       legend(app)
@@ -24,28 +28,7 @@ pub fn show(edit app: App) {
 
   line = status.line(app)
   ui.label(line.text, style: line.style)
-  handle_keys(edit app)
-  if app.is_looking_ahead() and ui.every("preview", 1ms) { app.look_ahead() }
-  if app.is_thinking() and ui.every("hint", 1ms) { app.think() }
-}
-
-fn handle_keys(edit app: App) {
-  // This sees every key, even one that has no job, and then passes it on.
-  ui.intercept_keys(event => {
-    if event is :key(_, _) and event is not :key(:char('h'), :plain) { app.drop_hint() }
-    false
-  })
-
-  if ui.is_pressed(:left) { app.walk(-1) }
-  if ui.is_pressed(:right) { app.walk(1) }
-  if ui.is_pressed(:down) { app.run(-1) }
-  if ui.is_pressed(:up) { app.run(1) }
-  if ui.is_pressed(:char(' ')) { app.flip_shape() }
-  if ui.is_pressed(:enter) { app.proceed() }
-  if ui.is_pressed(:char('f')) { app.hurry() }
-  if ui.is_pressed(:char('u')) { app.undo() }
-  if ui.is_pressed(:char('p')) { app.toggle_preview() }
-  if ui.is_pressed(:char('h')) { app.ask_for_hint() }
+  picture_size
 }
 
 fn heading(app: App) {
@@ -61,15 +44,6 @@ fn title(app: App) -> Text {
   flowers = challenge.flowers()
   covered = flowers.count(flower => app.garden.patch.covers(flower))
   "{challenge.title}: {covered} of {flowers.size} covered, par {challenge.par}"
-}
-
-fn garden_picture(edit app: App) {
-  ui.with_size((columns, rows) => {
-    ui.canvas((edit frame) => draw(edit frame, app, app.camera(frame.columns, frame.rows)))
-    if ui.is_pressed(:char('+')) or ui.is_pressed(:char('=')) { app.zoom_in(columns, rows) }
-    if ui.is_pressed(:char('-')) { app.zoom_out(columns, rows) }
-    if ui.is_pressed(:char('0')) { app.show_whole() }
-  })
 }
 
 fn close_up(app: App) {

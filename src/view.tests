@@ -1,8 +1,8 @@
 import system { FakeDisk }
 import extra/tui
 import /test/key
+import ./controls
 import ./helpers { Move, among_256, dead_end, is_colorful, small_patch }
-import ./menus
 import ./player { Player }
 
 with Fs, Disk, FileInfo, FileControl = FakeDisk.new()
@@ -12,7 +12,7 @@ test "forced tiles appear one by one" {
   ann.press(key.space + key.enter)
   for count in ["1 tile", "2 tiles", "3 tiles"] {
     expect ann.screen().contains("1 choice, {count}")
-    ann.session.advance(menus.tick)
+    ann.session.advance(controls.growth_period)
   }
 
   expect ann.screen().contains("Choice 1 forced 2 tiles. Enter lays a thin tile.")

@@ -6,9 +6,9 @@ import tasks
 import /test/key
 import ./app { App, Keeping }
 import ./challenge { Challenge }
+import ./controls
 import ./game { Game }
 import ./helpers { dead_end }
-import ./menus
 import ./player { Player, saved_choices }
 import ./record { Record }
 import ./shelf
@@ -109,7 +109,7 @@ test "a win that's undone as it grows isn't saved, and one that settles behind t
   ann.lay_hinted(3)
   ann.press_and_wait(key.hint)
   ann.press(key.enter)
-  ann.session.advance(menus.tick)
+  ann.session.advance(controls.growth_period)
   expect ann.status().contains("so far")
   ann.press_and_wait(key.undo)
   expect Fs.files.is_empty()
@@ -117,7 +117,7 @@ test "a win that's undone as it grows isn't saved, and one that settles behind t
   ann.press(key.enter + key.help)
   while ann.game.app.is_growing() {
     expect Fs.files.is_empty()
-    ann.session.advance(menus.tick)
+    ann.session.advance(controls.growth_period)
     _ = ann.frame()
   }
 
