@@ -1,5 +1,5 @@
 // A patch together with the choices that made it: choosing, growing what's forced, and undoing.
-import ./patch { Gap, Patch }
+import ./patch { Fillings, Patch }
 import ./plane { Point, origin }
 import ./rules
 import ./tile { Edge, Shape, Tile }
@@ -7,7 +7,7 @@ import ./tile { Edge, Shape, Tile }
 part proofs/garden, proofs/stages
 
 // Where the first tile goes.
-const opening = Edge { start: origin, direction: 0, mark: :double_backward }
+const first_edge = Edge { start: origin, direction: 0, mark: :double_backward }
 
 pub data Choice { edge: Edge, shape: Shape }
 
@@ -57,7 +57,7 @@ pub type Garden {
 spec fn is_rim(tiles: [Tile], rim: [Edge]) -> Bool {
   (every edge in rim { rules.allows_both(tiles, edge) })
     and if tiles.is_empty() {
-      rim == [opening]
+      rim == [first_edge]
     } else {
       every edge: Edge { rim.has(edge) == rules.is_open(tiles, edge) }
     }
@@ -101,9 +101,9 @@ spec fn Growth.has_gaps_besides(self, tiles: [Tile], gap: Edge) -> Bool {
 pub fn Garden.new() -> Garden {
   claim result.patch.tiles.is_empty() and result.turns.is_empty()
 
-  proof rules.any_first_tile_is_legal(opening.tile(:thick))
-  proof rules.any_first_tile_is_legal(opening.tile(:thin))
-  Garden { patch: Patch.new(), turns: [], state: :settled([opening]) }
+  proof rules.any_first_tile_is_legal(first_edge.tile(:thick))
+  proof rules.any_first_tile_is_legal(first_edge.tile(:thin))
+  Garden { patch: Patch.new(), turns: [], state: :settled([first_edge]) }
 }
 
 // The edges where a tile can be chosen now.
@@ -241,13 +241,13 @@ pub fn Growth.next(edit self, patch: Patch, extra: Patch = Patch.new()) -> Findi
     prove waiting.size > 0 and edge == waiting[0] and @unchecked.items() == waiting[1..]
     prove @touches(tiles) and @has_gaps_besides(tiles, edge)
     spec checking = round(patch, extra, waiting, @free)
-    spec found = known_gap(patch, extra, edge)
+    spec found = known_fillings(patch, extra, edge)
     prove if found is some(:covered) { checking == round(patch, extra, waiting[1..], @free) }
     prove if found is some(:free) {
       checking == round(patch, extra, waiting[1..], @free + [edge])
     }
 
-    match patch.gap_at(edge, extra) {
+    match patch.fillings_at(edge, extra) {
       :covered => {}
       :free => @free.push(edge)
       :forced(forced) => return :forced(edge, forced)

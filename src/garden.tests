@@ -8,9 +8,9 @@ test "a thick first tile forces nothing, and a thin one forces two" {
 
 test "a choice is refused away from the rim, and while tiles are growing" {
   var garden = Garden.new()
-  expect garden.choose(Choice { edge: opening.reversed(), shape: :thin }) fails NotOnRim {}
-  garden.choose(Choice { edge: opening, shape: :thin })
-  expect garden.choose(Choice { edge: opening.reversed(), shape: :thin }) fails NotOnRim {}
+  expect garden.choose(Choice { edge: first_edge.reversed(), shape: :thin }) fails NotOnRim {}
+  garden.choose(Choice { edge: first_edge, shape: :thin })
+  expect garden.choose(Choice { edge: first_edge.reversed(), shape: :thin }) fails NotOnRim {}
   expect garden.patch.tiles.size == 1 and garden.turns.size == 1
 }
 
@@ -26,7 +26,7 @@ test "the rim is one closed walk over every open edge, and both shapes fit each"
   expect rim.size == open.size and Set.of(rim) == Set.of(open)
   for index, edge in rim {
     expect edge.end() == rim[(index + 1) % rim.size].start
-    expect garden.patch.gap_at(edge) is :free
+    expect garden.patch.fillings_at(edge) is :free
   }
 }
 
@@ -54,7 +54,7 @@ test "undo puts the whole garden back, at any point in the growth" (
 
 test "there's nothing to undo in a new garden" {
   var garden = Garden.new()
-  expect garden.undo() is none and garden.rim() == [opening]
+  expect garden.undo() is none and garden.rim() == [first_edge]
 }
 
 test "each tile belongs to the choice that brought it" (moves: List<Move>) {
@@ -74,7 +74,7 @@ test "each tile belongs to the choice that brought it" (moves: List<Move>) {
 test "a choice can lead to a dead end, and undo gets out of it" {
   var garden = garden_after(helpers.dead_end)
   :stuck(edge) = garden.state else panic("the garden isn't stuck")
-  expect garden.patch.gap_at(edge) is :impossible and garden.rim().is_empty()
+  expect garden.patch.fillings_at(edge) is :impossible and garden.rim().is_empty()
 
   _ = garden.undo()
   before = garden_after(helpers.small_patch)

@@ -73,7 +73,7 @@ test "scattered tiles fit just when the model allows, also after some are lifted
   expect overlaps > 10
 }
 
-test "a gap is the same, however the tiles are split between a patch and its extra ones" (
+test "a gap's fillings are the same, however the tiles are split between a patch and its extra ones" (
   seed: u16,
 ) {
   var rng = random.new(seed), whole = Patch.new(), halves = [Patch.new(), Patch.new()]
@@ -84,7 +84,7 @@ test "a gap is the same, however the tiles are split between a patch and its ext
       mark: tile.Mark.all[rng.below(4)],
     }
 
-    expect halves[0].gap_at(edge, extra: halves[1]) == whole.gap_at(edge)
+    expect halves[0].fillings_at(edge, extra: halves[1]) == whole.fillings_at(edge)
     offered = edge.tile(Shape.all[rng.below(2)])
     if whole.fits(offered) {
       whole.lay(offered)

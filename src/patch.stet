@@ -36,7 +36,7 @@ fn square_at(spot: Spot) -> Square {
 }
 
 // What could be laid along an edge.
-pub type Gap = covered | free | forced(Tile) | impossible
+pub type Fillings = covered | free | forced(Tile) | impossible
 
 pub type Patch {
   // In the order that they were laid.
@@ -174,7 +174,7 @@ fn Patch.any_tile_around(self, home: Square, is_wanted: fn(Tile) -> Bool) -> Boo
 }
 
 // The `extra` tiles count as if they were in the patch.
-pub fn Patch.gap_at(self, edge: Edge, extra: Patch = Patch.new()) -> Gap {
+pub fn Patch.fillings_at(self, edge: Edge, extra: Patch = Patch.new()) -> Fillings {
   claim (result is :covered) == rules.is_covered(@tiles + extra.tiles, edge)
   claim if result is :forced(tile) { rules.forces(@tiles + extra.tiles, edge, tile) }
   claim if result is :free { rules.allows_both(@tiles + extra.tiles, edge) }

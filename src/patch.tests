@@ -12,13 +12,13 @@ fn patch_of(tiles: [Tile]) -> Patch {
 test "either shape fits on every side of a lone thick tile" {
   patch = patch_of([thick])
   for side in thick.sides() {
-    expect patch.gap_at(side) is :covered and patch.gap_at(side.reversed()) is :free
+    expect patch.fillings_at(side) is :covered and patch.fillings_at(side.reversed()) is :free
   }
 }
 
 test "a thin tile forces thick ones beside its tail" {
   edge = thin.side(each(Corner.right, :tail)).reversed()
-  expect patch_of([thin]).gap_at(edge) == :forced(edge.tile(:thick))
+  expect patch_of([thin]).fillings_at(edge) == :forced(edge.tile(:thick))
 }
 
 test "a neighbor whose mark differs doesn't fit" {

@@ -25,8 +25,14 @@ fn point_of(counts: Counts, from: Counts) -> Point {
 data Diamond { shape: tile.Shape, head: Counts, facing: plane.Direction }
 
 // The tile where two lines of the grid cross. `second` is one or two axes after `first`.
-fn diamond_at(offsets: [F64], first: Int, gap: Int, first_line: Int, second_line: Int) -> Diamond {
-  second = (first + gap) % 5
+fn diamond_at(
+  offsets: [F64],
+  first: Int,
+  apart: Int,
+  first_line: Int,
+  second_line: Int,
+) -> Diamond {
+  second = (first + apart) % 5
   (a, b) = (F64(first) * tau / 5.0, F64(second) * tau / 5.0)
   (p, q) = (F64(first_line) - offsets[first], F64(second_line) - offsets[second])
   x = (p * b.sin() - q * a.sin()) / (b - a).sin()
@@ -43,7 +49,7 @@ fn diamond_at(offsets: [F64], first: Int, gap: Int, first_line: Int, second_line
   counts[second] = second_line
 
   // The counts at a head add up to 1 or 4.
-  shape: tile.Shape = if gap == 1 { :thick } else { :thin }
+  shape: tile.Shape = if apart == 1 { :thick } else { :thin }
   if counts.sum() == 1 {
     return Diamond { shape, head: counts, facing: turned(0, 2 * first) }
   }
@@ -60,10 +66,10 @@ fn floor(edit rng: random.Rng) -> List<Tile> {
 
   var diamonds = List<Diamond>()
   for first in 0..5 {
-    for gap in 1..=2 {
+    for apart in 1..=2 {
       for first_line in -22..=22 {
         for second_line in -22..=22 {
-          diamonds.push(diamond_at(offsets, first, gap, first_line, second_line))
+          diamonds.push(diamond_at(offsets, first, apart, first_line, second_line))
         }
       }
     }

@@ -108,7 +108,7 @@ fn color_at(garden: Garden, ahead: read Preview?, spot: Spot, has_outlines: Bool
 }
 
 fn find_tile_at(patch: Patch, spot: Spot) -> Size? {
-  patch.tiles_near(spot, 0.0).first_where(index => holds(patch.tiles[index], spot))
+  patch.tiles_near(spot, 0.0).first_where(index => is_on_tile(spot, patch.tiles[index]))
 }
 
 fn draw_preview_outlines(edit canvas: Canvas, ahead: Preview) {
@@ -144,7 +144,7 @@ fn draw_flowers(edit canvas: Canvas, patch: Patch, flowers: [Point]) {
 }
 
 // A spot on an edge belongs to both tiles, so that rounding never opens a crack between them.
-fn holds(tile: Tile, spot: Spot) -> Bool {
+fn is_on_tile(spot: Spot, tile: Tile) -> Bool {
   head = tile.head.spot()
   right = tile.corner(:right).spot()
   left = tile.corner(:left).spot()

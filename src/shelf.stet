@@ -40,12 +40,13 @@ pub fn save_unless_taken(folder: Path, name: Str, record: Record) -> Bool {
     save_new(folder, name, record)
     true
   } catch io.Error { reason: :exists, .. } {
-    holds(folder, name, record)
+    confirm_on_disk(folder, name, record)
   }
 }
 
-// Whether the file has the record, and would still have it after a power cut.
-pub fn holds(folder: Path, name: Str, record: Record) -> Bool {
+// Returns whether the file has the record. If it has, this syncs the folder, so that it would still
+// have it after a power cut.
+pub fn confirm_on_disk(folder: Path, name: Str, record: Record) -> Bool {
   claim if succeeds {
     any load(_, loaded) returned found { loaded == name and result == (found == record) }
   }

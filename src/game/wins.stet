@@ -37,8 +37,8 @@ fn Game.keep_win(edit self) {
 
   // It's called unkept only after a look for it in each of this garden's files.
   claim if @app.keeping is some(:unkept) {
-    shelf.holds never returned true and every name in (old self).own_files.names {
-      shelf.holds(_, name, (old self).record()) called
+    shelf.confirm_on_disk never returned true and every name in (old self).own_files.names {
+      shelf.confirm_on_disk(_, name, (old self).record()) called
     }
   }
 
@@ -53,7 +53,7 @@ fn Game.keep_win(edit self) {
 fn Game.find_own_file(self) -> Text? {
   record = @record()
   for name in @own_files.names {
-    if (shelf.holds(@folder, name, record) catch _ { false }) { return name }
+    if (shelf.confirm_on_disk(@folder, name, record) catch _ { false }) { return name }
   }
 
   none

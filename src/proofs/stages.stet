@@ -35,12 +35,14 @@ pub spec fn Stop.stage(self, tiles: [Tile]) -> Stage {
 }
 
 // To a proof, this is none if the call panics.
-fn known_gap(laid: Patch, extra: Patch, edge: Edge) -> Gap? { laid.gap_at(edge, extra) }
+fn known_fillings(laid: Patch, extra: Patch, edge: Edge) -> Fillings? {
+  laid.fillings_at(edge, extra)
+}
 
 spec fn round(laid: Patch, extra: Patch, unchecked: [Edge], free: [Edge]) -> Stop? {
   edge = unchecked.first() else return Stop { finding: :all_free, unchecked, free }
   rest = unchecked[1..]
-  match try known_gap(laid, extra, edge) {
+  match try known_fillings(laid, extra, edge) {
     :covered => round(laid, extra, rest, free)
     :free => round(laid, extra, rest, free + [edge])
     :forced(forced) => Stop { finding: :forced(edge, forced), unchecked: rest, free }
