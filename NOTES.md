@@ -28,12 +28,10 @@ These are the ones that neither SPEC.md nor README.md gives.
 
 ### Growing
 - The spec's "local" means legal, as README.md defines it, and the program looks no further. So a legal
-  choice can, rarely, force a dead end. It's allowed, even if the preview has foreseen that. Growth
-  stops at that gap, which is marked, and it's left to the player to undo the choice.
+  choice can, rarely, force a dead end. It's allowed, even if the preview has foreseen that.
 - A patch has no size limit: twelve choices can make 791,437 tiles, or just 149. A pause comes at each
   million tiles that one choice forces. Enter or `u` ends it, and `f` doesn't.
-- No tile can be chosen while tiles are growing, but undo and save work.
-- A garden starts empty, and its first tile counts as a choice. A choice that's undone doesn't count.
+- A garden starts empty. No tile can be chosen while tiles are growing, but undo and save work.
 - A flower on a tile's outline is covered. A dead end wins nothing, whatever it covers.
 
 ### The screen

@@ -40,6 +40,20 @@ test "a saved patch outlives the program" with scenarios {
   })
 }
 
+test "the first win in README.md goes as it's shown there" with scenarios {
+  scenarios.run(main.main, autostart: false, () => {
+    program = start_walk(0)
+    goal = "Cover every ❀ with few choices."
+    press(program, key.challenges + key.enter, "{goal} Enter lays a thick tile. Space changes it.")
+    press(program, key.space, "{goal} Enter lays a thin tile. Space changes it.")
+    press(program, key.enter, "Choice 1 forced 2 tiles. Enter lays a thin tile.")
+    verdict = "Covered in 2 choices. Nobody could do it in fewer! Saved. Press c for another."
+    press(program, key.enter, verdict)
+    expect screen(program).contains("First flower: 1 of 1 covered, par 2")
+    expect screen(program).contains("2 choices, 13 tiles")
+  })
+}
+
 test "a win is kept without asking, unless the folder is an ordinary file" with scenarios {
   scenarios.run(main.main, autostart: false, () => {
     is_blocked = each(false, true)
