@@ -1,5 +1,4 @@
 // The tiles that have been laid, and the rule for what may join them.
-import hint
 import ./plane { Direction, Golden, Point, Spot, origin }
 import ./ring { Ring, Wedge }
 import ./rules
@@ -87,8 +86,9 @@ pub fn Patch.is_covered(self, edge: Edge) -> Bool {
 }
 
 // The matching rules. A closed ring's marks all match, so checking the corners checks the edges.
-// The `extra` tiles count as if they were in the patch.
-pub fn Patch.fits(self, tile: Tile, extra: Patch = Patch.new()) -> Bool {
+// The `extra` tiles count as if they were in the patch. It's inline for speed, since a preview
+// takes about a tenth longer otherwise.
+pub inline fn Patch.fits(self, tile: Tile, extra: Patch = Patch.new()) -> Bool {
   claim result == rules.is_legal(@tiles + extra.tiles, tile)
   claim tile.head.is_on_floor()
 
@@ -125,8 +125,6 @@ fn Patch.accepts(self, point: Point, direction: Direction, wedge: Wedge, extra: 
 fn Patch.has_room_for(self, tile: Tile) -> Bool {
   proved require tile.head.is_on_floor()
   claim result == every laid in @tiles { not laid.overlaps(tile) }
-
-  hint.no_inline()  // With two copies of this in `fits`, a preview took 7% longer.
 
   prove every laid in @tiles {
     if laid.overlaps(tile) { are_neighbors(square_of(laid), square_of(tile)) }

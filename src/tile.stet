@@ -88,7 +88,8 @@ pub fn Edge.tile(self, shape: Shape) -> Tile {
 // `facing` is the direction from the head to the right corner.
 pub data Tile { shape: Shape, head: Point, facing: Direction }
 
-pub fn Tile.corner(self, corner: Corner) -> Point {
+// This and `side` are inline for speed, since the search for an overlap keeps calling them.
+pub inline fn Tile.corner(self, corner: Corner) -> Point {
   match corner {
     :head => @head
     :right => @head.step(@facing)
@@ -97,7 +98,7 @@ pub fn Tile.corner(self, corner: Corner) -> Point {
   }
 }
 
-pub fn Tile.side(self, from: Corner) -> Edge {
+pub inline fn Tile.side(self, from: Corner) -> Edge {
   Edge {
     start: @corner(from),
     direction: turned(@facing, @shape.turn_to(from)),
